@@ -1,0 +1,14 @@
+// The names and numbers that callers send, each with its limits.
+import unicode
+
+// Names are compared exactly. A stray space would turn one part into two, so it's refused.
+pub type Name = Text where is_name(it), "must be 1 to 100 characters, with no space at either end"
+
+fn is_name(text: Str) -> Bool {
+  1 <= text.char_count() <= 100
+    and unicode.trim(text) == text
+    and not text.char_list().any(c => c.is_unsafe_to_print())
+}
+
+expect is_name("M8 × 20") and is_name("é".repeat(100))
+expect not is_name(each("", " M8", "M8\u{a0}", "M\n8", "M\u{0}8", "x".repeat(101)))
