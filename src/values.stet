@@ -12,3 +12,12 @@ fn is_name(text: Str) -> Bool {
 
 expect is_name("M8 × 20") and is_name("é".repeat(100))
 expect not is_name(each("", " M8", "M8\u{a0}", "M\n8", "M\u{0}8", "x".repeat(101)))
+
+pub const max_units = 100_000
+
+// What's left of a purchase line, which may be nothing.
+pub type Units = Int where 0 <= it <= max_units
+
+// All amounts are in one currency.
+pub type Money = Decimal(2)
+pub type Price = Money where 0 <= it <= 10_000_000

@@ -1,0 +1,155 @@
+// Decides, for one part of one project, which purchase lines should shrink or grow. Stations play
+// no role here: a project's units of a part are one pool, so moving them can't cause a purchase.
+import json { Json }
+import sql { Row }
+import ./values { Price, Units, max_units }
+
+// In the order that a line goes through them.
+pub type Status = unsent | confirmed | shipped | received
+pub Status is Json
+pub Status is Row
+
+pub data Line {
+  id: Int,
+  status: Status,
+  quantity: Units,
+  unit_price: Price,
+  // What it costs to back out of one unit, at each status.
+  confirmed_fee: Price,
+  shipped_fee: Price,
+  received_fee: Price,
+  // What the supplier has refused since the line reached its status.
+  refused_cut: Bool = false,
+  refused_increase: Bool = false,
+}
+
+pub Line is Row
+
+pub fn Line.fee_per_unit(self) -> Price {
+  match @status {
+    :unsent => 0
+    :confirmed => @confirmed_fee
+    :shipped => @shipped_fee
+    :received => @received_fee
+  }
+}
+
+// If the fee is more than the price, it's cheaper to keep the units.
+pub fn Line.can_back_out(self) -> Bool { not @refused_cut and @fee_per_unit() <= @unit_price }
+
+// What one surplus unit on this line loses: its fee, or its whole price if it has to be kept.
+pub fn Line.loss_per_unit(self) -> Price {
+  if @can_back_out() { @fee_per_unit() } else { @unit_price }
+}
+
+// A line that has been canceled in full isn't brought back.
+fn Line.can_grow_by(self, units: Int) -> Bool {
+  @status is :unsent | :confirmed and not @refused_increase and 0 < @quantity <= max_units - units
+}
+
+pub data Balance { required: Size, committed: Size, uncovered: Size, surplus: Size }
+
+pub fn balance(required: Size, lines: [Line]) -> Balance {
+  claim result.committed + result.uncovered == result.required + result.surplus
+  claim result.required == required and result.committed == lines.sum(line => line.quantity)
+  claim result.uncovered == 0 or result.surplus == 0
+
+  committed = lines.sum(line => line.quantity)
+  Balance {
+    required,
+    committed,
+    uncovered: max(required - committed, 0),
+    surplus: max(committed - required, 0),
+  }
+}
+
+// What a plan says of one line: how many of its units are surplus, or how many it should gain.
+pub data Step { line: Line, surplus: Units = 0, increase: Units = 0 }
+
+// The units to cancel or return.
+pub fn Step.cut(self) -> Units {
+  // Backing out never costs more than keeping the units would.
+  claim if result > 0 { @line.fee_per_unit() <= @line.unit_price }
+
+  if @line.can_back_out() { @surplus } else { 0 }
+}
+
+// The surplus that has to be kept.
+pub fn Step.stranded(self) -> Units { @surplus - @cut() }
+
+// Returns a step for each line.
+pub fn plan(required: Size, lines: [Line]) -> List<Step> {
+  spec committed = lines.sum(line => line.quantity)
+  claim is_permutation(result.map(step => step.line), lines)
+  claim result.sum(step => step.surplus) == max(committed - required, 0)
+  claim every step in result { step.surplus <= step.line.quantity }
+
+  claim is_cheapest_first(result)
+
+  // Nothing that's needed is given up, and nothing is bought that isn't needed.
+  claim committed - result.sum(step => step.cut()) >= min(required, committed)
+  claim result.sum(step => step.increase) <= max(required - committed, 0)
+
+  now = balance(required, lines)
+  if now.uncovered > 0 { cover(now.uncovered, lines) } else { place_surplus(now.surplus, lines) }
+}
+
+// Surplus only falls on a line once each line that's cheaper to back out of is used up.
+spec fn is_cheapest_first(steps: [Step]) -> Bool {
+  every step in steps {
+    every other in steps {
+      if step.surplus > 0 and is_cheaper_exit(other.line, step.line) {
+        other.surplus == other.line.quantity
+      }
+    }
+  }
+}
+
+spec fn is_cheaper_exit(line: Line, than: Line) -> Bool {
+  line.can_back_out() and (not than.can_back_out() or line.fee_per_unit() < than.fee_per_unit())
+}
+
+fn place_surplus(surplus: Size, lines: [Line]) -> List<Step> {
+  require surplus <= lines.sum(line => line.quantity)
+  claim is_permutation(result.map(step => step.line), lines)
+  claim result.sum(step => step.surplus) == surplus
+  claim every step in result { step.surplus <= step.line.quantity and step.increase == 0 }
+  claim is_cheapest_first(result)
+
+  // The last two keys settle ties the same way each time, so that nothing is redrafted needlessly.
+  cheapest_first = lines.sorted_by(line => {
+    (not line.can_back_out(), line.loss_per_unit(), Int(line.status), line.id)
+  })
+
+  var steps = List<Step>(), left = surplus
+  for at, line in cheapest_first {
+    invariant steps.map(step => step.line) == cheapest_first[..at]
+    invariant left == max(surplus - cheapest_first[..at].sum(done => done.quantity), 0)
+    invariant steps.sum(step => step.surplus) == surplus - left
+    invariant every step in steps { step.surplus <= step.line.quantity and step.increase == 0 }
+    invariant every step in steps { left == 0 or step.surplus == step.line.quantity }
+    invariant is_cheapest_first(steps)
+
+    units = min(left, line.quantity)
+    steps.push(Step { line, surplus: units })
+    left -= units
+  }
+
+  steps
+}
+
+// Adds the whole shortage to the open line with the lowest price. If there's none, a buyer has to
+// find a supplier.
+fn cover(uncovered: Size, lines: [Line]) -> List<Step> {
+  claim result.map(step => step.line) == lines
+  claim every step in result { step.surplus == 0 }
+  claim result.sum(step => step.increase) <= uncovered
+
+  var steps = lines.map(line => Step { line })
+  best = lines.find_min_by(line => {
+    (not line.can_grow_by(uncovered), line.unit_price, Int(line.status), line.id)
+  })
+
+  if best is some(at) and lines[at].can_grow_by(uncovered) { steps[at].increase = uncovered }
+  steps
+}
