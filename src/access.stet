@@ -1,12 +1,15 @@
 // Who is calling, and which rows they may reach. A statement can only take a table from one of
 // these functions.
 
+import error
 import json { Json }
 import keys
 import sql { Row }
 import server/auth
 import server/http { MaybeStaff, SignedIn, Staff }
+import server/row_ids { Id }
 import server/tables
+import server/verbs { NoDatabase }
 
 // ## Callers
 
@@ -36,6 +39,33 @@ pub fn sign_in(request: http.SignInRequest, admin_token: keys.Key) -> auth.SignI
   })
 }
 
+// Anyone who works for the integrator. They may read every project.
+pub check Employee {}
+
+pub Employee is verbs.Caller<Text> {
+  checks = ["employee"]
+  fn admit(take by: SignedIn<Text>, _given: (), edit _tx: NoDatabase) -> Employee {
+    if by.role == Int(Role.supplier) { fail error.forbidden() }
+    Employee {}
+  }
+}
+
+pub check Lead {}
+
+pub Lead is verbs.Caller<Text> {
+  checks = ["lead"]
+  fn admit(take by: SignedIn<Text>, _given: (), edit _tx: NoDatabase) -> Lead {
+    _ = account_with_role(by, :lead)
+    Lead {}
+  }
+}
+
+// Returns the caller's account id. No role includes another's writes.
+fn account_with_role(caller: SignedIn<Text>, role: Role) -> Int {
+  if caller.role != Int(role) { fail error.forbidden() }
+  caller.id.to_int() else panic("sign_in makes each id from a number")
+}
+
 // ## Tables
 
 pub type Accounts {}
@@ -48,3 +78,14 @@ Accounts is tables.Shared {
 pub fn accounts_for_admin(_: Staff<Text>) -> sql.Writable<Accounts, sql.Everyone> {
   Accounts.rows()
 }
+
+pub type Projects {}
+Projects is tables.Shared { name = "project" }
+
+pub Projects is row_ids.Table {
+  Key = Int
+  fn column() -> row_ids.Column { Projects.whole().ids_in("id") }
+}
+
+pub fn projects(_: Employee) -> sql.Rows<Projects> { Projects.rows().read_only() }
+pub fn projects_for_lead(_: Lead) -> sql.Writable<Projects, sql.Everyone> { Projects.rows() }

@@ -23,5 +23,9 @@ pub Migrations is db.Schema {
         insert into account (name, role) values ('admin', 'admin')
         """,
     ),
+    db.step(
+      "create_project",
+      "create table project (id bigserial primary key, name text not null unique)",
+    ),
   ]
 }

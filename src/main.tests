@@ -25,3 +25,16 @@ test "only an admin hands out tokens, and a new token ends the last one" {
     expect lead.client.post(path, "").status() == 401
   })
 }
+
+// ## Projects
+
+test "a lead starts a project, which employees see and suppliers don't" {
+  with_server(() => {
+    (lead, buyer) = (add_account("Lena", "lead").client, add_account("Bo", "buyer").client)
+    expect buyer.post("/projects", `{"name":"Weld cell"}`).status() == 403
+    expect lead.post("/projects", `{"name":"Weld cell"}`).status() == 201
+    expect lead.post("/projects", `{"name":"Weld cell"}`).text_at("code") == "name_taken"
+    expect buyer.get("/projects").json_at("items") == `[{"id":1,"name":"Weld cell"}]`
+    expect add_account("Acme", "supplier").client.get("/projects").status() == 403
+  })
+}

@@ -1,5 +1,6 @@
 // The names and numbers that callers send, each with its limits.
 import unicode
+import server/owned
 
 // Names are compared exactly. A stray space would turn one part into two, so it's refused.
 pub type Name = Text where is_name(it), "must be 1 to 100 characters, with no space at either end"
@@ -21,3 +22,6 @@ pub type Units = Int where 0 <= it <= max_units
 // All amounts are in one currency.
 pub type Money = Decimal(2)
 pub type Price = Money where 0 <= it <= 10_000_000
+
+// Reads a list's `after` and `limit` from the query string.
+pub type Paging = owned.Wanted<500>
