@@ -16,6 +16,8 @@ expect not is_name(each("", " M8", "M8\u{a0}", "M\n8", "M\u{0}8", "x".repeat(101
 
 pub const max_units = 100_000
 
+pub type Quantity = Int where 1 <= it <= max_units
+
 // What's left of a purchase line, which may be nothing.
 pub type Units = Int where 0 <= it <= max_units
 
