@@ -6,6 +6,7 @@ import json { Json }
 import keys
 import sql { Row }
 import server/auth
+import server/db { Tx }
 import server/http { MaybeStaff, SignedIn, Staff }
 import server/row_ids { Id }
 import server/tables
@@ -60,6 +61,15 @@ pub Lead is verbs.Caller<Text> {
   }
 }
 
+pub check Engineer { pub readonly id: Int }
+
+pub Engineer is verbs.Caller<Text> {
+  checks = ["engineer"]
+  fn admit(take by: SignedIn<Text>, _given: (), edit _tx: NoDatabase) -> Engineer {
+    Engineer { id: account_with_role(by, :engineer) }
+  }
+}
+
 // Returns the caller's account id. No role includes another's writes.
 fn account_with_role(caller: SignedIn<Text>, role: Role) -> Int {
   if caller.role != Int(role) { fail error.forbidden() }
@@ -89,3 +99,56 @@ pub Projects is row_ids.Table {
 
 pub fn projects(_: Employee) -> sql.Rows<Projects> { Projects.rows().read_only() }
 pub fn projects_for_lead(_: Lead) -> sql.Writable<Projects, sql.Everyone> { Projects.rows() }
+
+// ## A project's rows
+
+// A project that the caller may read.
+pub check Project { pub readonly id: Int }
+
+// A project that this transaction may write. All writes to its rows need this, so they take turns,
+// and what one has read stays true until it commits.
+pub check Locked { pub readonly project: Project }
+
+pub fn Employee.open(self, edit tx: Tx, id: Int) -> Project {
+  Project { id: error.found(tx.one<Int>("select id from {projects(self)} where id = {id}")) }
+}
+
+pub fn Engineer.lock(self, edit tx: Tx, project: Int) -> Locked { lock(edit tx, project) }
+
+data ProjectKey is Row { id: Int }
+
+fn lock(edit tx: Tx, id: Int) -> Locked {
+  Locked {
+    project: Project { id: error.found(tx.find_for_update<ProjectKey>(Projects.rows(), id)).id },
+  }
+}
+
+pub type Revisions {}
+
+Revisions is tables.Shared {
+  name = "revision"
+  fixed = ["project_id"]
+}
+
+pub fn Project.revisions(self) -> sql.Rows<Revisions> {
+  Revisions.rows().where("project_id = {@id}").read_only()
+}
+
+pub fn Locked.revisions(self) -> sql.Writable<Revisions, sql.Everyone> {
+  Revisions.rows().where("project_id = {@project.id}")
+}
+
+pub type Items {}
+
+Items is tables.Shared {
+  name = "revision_item"
+  fixed = ["project_id"]
+}
+
+pub fn Project.items(self) -> sql.Rows<Items> {
+  Items.rows().where("project_id = {@id}").read_only()
+}
+
+pub fn Locked.items(self) -> sql.Writable<Items, sql.Everyone> {
+  Items.rows().where("project_id = {@project.id}")
+}

@@ -1,6 +1,6 @@
 // The people in the tests' scenes.
-import json
-import server/scenarios { TestClient, as_user }
+import json { Json }
+import server/scenarios { Reply, TestClient, as_user }
 
 pub const admin_token: Str = "the admin's token for tests"
 
@@ -19,4 +19,36 @@ pub fn add_account(name: Str, role: Str) -> Account {
     id,
     client: with_token(name, admin().post("/accounts/{id}/token", "").text_at("token")),
   }
+}
+
+// A project, with one person in each of the integrator's roles.
+pub data Cell { path: Text, lead: TestClient, engineer: TestClient, buyer: TestClient }
+
+pub fn new_cell(name: Str = "Weld cell") -> Cell {
+  lead = add_account("{name} lead", "lead").client
+  id = lead.post("/projects", json.object().put("name", name).finish()).int_at("id")
+  Cell {
+    path: "/projects/{id}",
+    lead,
+    engineer: add_account("{name} engineer", "engineer").client,
+    buyer: add_account("{name} buyer", "buyer").client,
+  }
+}
+
+// Reads something of the project's, as its lead.
+pub fn Cell.get(self, path: Str) -> Reply { @lead.get("{@path}{path}") }
+
+data ListedItem is Json { station: Text, part: Text, quantity: Int }
+
+// Each item is a station, a part and a quantity.
+pub fn Cell.revise_from(self, based_on: Int, items: [(Str, Str, Int)]) -> Reply {
+  listed = items.map(((station, part, quantity)) => ListedItem { station, part, quantity })
+  body = json.object().put("based_on", based_on).put("items", listed).finish()
+  @engineer.post("{@path}/revisions", body)
+}
+
+pub fn Cell.revise(self, items: [(Str, Str, Int)]) -> Reply {
+  reply = @revise_from(@get("/revisions").int_at("items.size"), items)
+  expect reply.status() == 201
+  reply
 }

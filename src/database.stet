@@ -27,5 +27,25 @@ pub Migrations is db.Schema {
       "create_project",
       "create table project (id bigserial primary key, name text not null unique)",
     ),
+    db.step(
+      "create_revision",
+      """
+        create table revision (
+          project_id bigint not null references project,
+          number bigint not null check (number >= 1),
+          note text not null,
+          author_id bigint not null references account,
+          created_at timestamptz not null default now(),
+          primary key (project_id, number));
+        create table revision_item (
+          project_id bigint not null,
+          revision bigint not null,
+          part text not null,
+          station text not null,
+          quantity bigint not null check (quantity >= 1),
+          primary key (project_id, revision, part, station),
+          foreign key (project_id, revision) references revision)
+        """,
+    ),
   ]
 }

@@ -1,9 +1,10 @@
 // These tests run the real server beside an empty database, on a simulated network and clock.
 import keys { FakeKeys }
+import tasks
 import server/db { Schema }
 import server/scenarios { anonymous }
 import server/test_db
-import ./clients { add_account, admin, admin_token }
+import ./clients { add_account, admin, admin_token, new_cell }
 
 with scenarios
 
@@ -36,5 +37,48 @@ test "a lead starts a project, which employees see and suppliers don't" {
     expect lead.post("/projects", `{"name":"Weld cell"}`).text_at("code") == "name_taken"
     expect buyer.get("/projects").json_at("items") == `[{"id":1,"name":"Weld cell"}]`
     expect add_account("Acme", "supplier").client.get("/projects").status() == 403
+  })
+}
+
+// ## Revisions
+
+test "a revision is kept, and compared with the one before" {
+  with_server(() => {
+    cell = new_cell()
+    _ = cell.revise([("A", "cam", 2), ("A", "arm", 1)])
+    reply = cell.revise([("B", "cam", 3), ("A", "arm", 1)])
+    moves = `"moves":[{"from":"A","to":"B","quantity":2}]`
+    expected = `[{"part":"cam","required_before":2,"required_after":3,` + moves + "}]"
+    expect reply.int_at("number") == 2 and reply.json_at("differences") == expected
+    expect cell.get("/revisions/2").json_at("differences") == expected
+    expect cell.get("/revisions/1").json_at("items.1")
+      == `{"station":"A","part":"cam","quantity":2}`
+    expect cell.get("/revisions/3").status() == 404
+    expect cell.lead.get("/projects/9/revisions").status() == 404
+  })
+}
+
+test "a parts list that's unclear is refused" {
+  with_server(() => {
+    cell = new_cell()
+    expect cell.revise_from(0, [("A", "cam", 1), ("A", "cam", 2)]).text_at("field") == "items[1]"
+    expect cell.revise_from(0, [("A", "cam", 0)]).status() == 400
+    expect cell.revise_from(0, [("A", "cam ", 1)]).status() == 400
+
+    // Leaving the list out mustn't be taken to mean that nothing is needed.
+    for body in [`{"based_on":0}`, `{"based_on":0,"items":null}`] {
+      expect cell.engineer.post("{cell.path}/revisions", body).status() == 400
+    }
+
+    expect cell.get("/revisions").int_at("items.size") == 0
+  })
+}
+
+test "when two engineers revise at once, neither overwrites the other unseen" {
+  with_server(() => {
+    cell = new_cell()
+    statuses = tasks.map_index(2, i => cell.revise_from(0, [("A", "cam", i + 1)]).status())
+    expect statuses.sorted() == [201, 409]
+    expect cell.revise_from(2, []).text_at("code") == "stale_revision"
   })
 }

@@ -1,0 +1,88 @@
+// An engineer sends a project's whole parts list, and it becomes the next revision.
+import error
+import format
+import json { Json }
+import sql { Row }
+import server/db { Page, Tx }
+import server/http { Created }
+import server/row
+import server/row_ids
+import server/verbs { Verbs }
+import ./access { Employee, Engineer, Project }
+import ./parts_list { Difference, Item }
+import ./values { Paging }
+
+pub fn add_routes(edit router: http.Router<Text>) {
+  router.with(http.Options { max_body: 4 << 20, cpu: 2s }, group => {
+    group.change("POST /projects/:project/revisions", revise)
+  })
+
+  router.query("GET /projects/:project/revisions", list_revisions)
+  router.query("GET /projects/:project/revisions/:number", show_revision)
+}
+
+type Note = Text where it.char_count() <= 2_000
+type Items = List<Item> where it.size <= 10_000, "can have at most 10,000 items"
+
+// `based_on` is the revision that the engineer started from, or 0 for the first.
+data NewRevision is Json { based_on: Int, note: Note = "", items: Items }
+
+data Revised is Json { number: Int, differences: List<Difference> }
+
+// A revision is never deleted, so a repeated request may always be shown this again.
+Revised is row_ids.Searchable { skip differences }
+
+data ItemRow is Row { project_id: Int, revision: Int, item: Item }
+
+fn revise(engineer: Engineer, edit tx: Tx, project: Int, new: NewRevision) -> Created<Revised> {
+  if parts_list.find_repeat(new.items) is some(at) {
+    fail error.with_field(error.bad_request("its station already lists that part"), "items[{at}]")
+  }
+
+  locked = engineer.lock(edit tx, project)
+  latest = latest_number(edit tx, locked.project)
+  if new.based_on != latest {
+    fail error.conflict("the latest revision is {latest}", code: "stale_revision")
+  }
+
+  number = latest + 1
+  tx.execute("""
+    insert into {locked.revisions()} (project_id, number, note, author_id)
+    values ({project}, {number}, {new.note}, {engineer.id})
+    """)
+  rows = new.items.map(item => ItemRow { project_id: project, revision: number, item })
+  _ = tx.insert_all(locked.items(), rows)
+
+  differences = parts_list.compare(items_of(edit tx, locked.project, latest), new.items)
+  Created(Revised { number, differences })
+}
+
+fn latest_number(edit tx: Tx, project: Project) -> Int {
+  row.required(tx.one<Int>("select coalesce(max(number), 0) from {project.revisions()}"))
+}
+
+fn items_of(edit tx: Tx, project: Project, number: Int) -> List<Item> {
+  tx.all<Item>("select * from {project.items()} where revision = {number} order by station, part")
+}
+
+data Heading is Json, Row { number: Int, note: Text, author_id: Int, created_at: Moment }
+
+fn list_revisions(employee: Employee, edit tx: Tx, project: Int, paging: Paging) -> Page<Heading> {
+  opened = employee.open(edit tx, project)
+  tx.page<Heading>(opened.revisions(), "number", paging.page())
+}
+
+data RevisionView is Json {
+  heading: format.Flat<Heading>,
+  items: List<Item>,
+  differences: List<Difference>,
+}
+
+fn show_revision(employee: Employee, edit tx: Tx, project: Int, number: Int) -> RevisionView {
+  opened = employee.open(edit tx, project)
+  heading =
+    error.found(tx.one<Heading>("select * from {opened.revisions()} where number = {number}"))
+  items = items_of(edit tx, opened, number)
+  differences = parts_list.compare(items_of(edit tx, opened, number - 1), items)
+  RevisionView { heading: format.Flat(heading), items, differences }
+}
