@@ -70,6 +70,15 @@ pub Engineer is verbs.Caller<Text> {
   }
 }
 
+pub check Buyer { pub readonly id: Int }
+
+pub Buyer is verbs.Caller<Text> {
+  checks = ["buyer"]
+  fn admit(take by: SignedIn<Text>, _given: (), edit _tx: NoDatabase) -> Buyer {
+    Buyer { id: account_with_role(by, :buyer) }
+  }
+}
+
 // Returns the caller's account id. No role includes another's writes.
 fn account_with_role(caller: SignedIn<Text>, role: Role) -> Int {
   if caller.role != Int(role) { fail error.forbidden() }
@@ -87,6 +96,13 @@ Accounts is tables.Shared {
 
 pub fn accounts_for_admin(_: Staff<Text>) -> sql.Writable<Accounts, sql.Everyone> {
   Accounts.rows()
+}
+
+pub fn suppliers(_: Employee) -> sql.Rows<Accounts> { supplier_accounts() }
+pub fn Buyer.suppliers(self) -> sql.Rows<Accounts> { supplier_accounts() }
+
+fn supplier_accounts() -> sql.Rows<Accounts> {
+  Accounts.rows().where("role = 'supplier'").read_only()
 }
 
 pub type Projects {}
@@ -114,6 +130,7 @@ pub fn Employee.open(self, edit tx: Tx, id: Int) -> Project {
 }
 
 pub fn Engineer.lock(self, edit tx: Tx, project: Int) -> Locked { lock(edit tx, project) }
+pub fn Buyer.lock(self, edit tx: Tx, project: Int) -> Locked { lock(edit tx, project) }
 
 data ProjectKey is Row { id: Int }
 
@@ -151,4 +168,19 @@ pub fn Project.items(self) -> sql.Rows<Items> {
 
 pub fn Locked.items(self) -> sql.Writable<Items, sql.Everyone> {
   Items.rows().where("project_id = {@project.id}")
+}
+
+pub type Lines {}
+
+Lines is tables.Shared {
+  name = "line"
+  fixed = ["project_id", "part", "supplier_id", "first_quantity"]
+}
+
+pub fn Project.lines(self) -> sql.Rows<Lines> {
+  Lines.rows().where("project_id = {@id}").read_only()
+}
+
+pub fn Locked.lines(self) -> sql.Writable<Lines, sql.Everyone> {
+  Lines.rows().where("project_id = {@project.id}")
 }

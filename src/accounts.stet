@@ -2,15 +2,16 @@
 import json { Json }
 import sql { Row }
 import server/auth
-import server/db { Tx }
+import server/db { Page, Tx }
 import server/http { Created, Staff }
 import server/row
 import server/verbs { Verbs }
-import ./access { Role }
-import ./values { Name }
+import ./access { Employee, Role }
+import ./values { Name, Paging }
 
 pub fn add_routes(edit router: http.Router<Text>) {
   router.change("POST /accounts", add_account)
+  router.read("GET /suppliers", list_suppliers)
 
   // A token is never stored, so a retry can't be sent the same one. It gets a new one.
   router.change("POST /accounts/:id/token", replace_token, key: :ignored)
@@ -33,4 +34,10 @@ fn replace_token(admin: Staff<Text>, edit tx: Tx, id: Int) -> http.Response {
     "update {access.accounts_for_admin(admin)} set token_hash = {token.hash} where id = {id}"
   )
   http.json_with_token(201, "token", token)
+}
+
+data SupplierView is Json, Row { id: Int, name: Text }
+
+fn list_suppliers(employee: Employee, paging: Paging) -> Page<SupplierView> {
+  db.page<SupplierView>(access.suppliers(employee), "id", paging.page())
 }

@@ -1,6 +1,7 @@
 // The people in the tests' scenes.
 import json { Json }
 import server/scenarios { Reply, TestClient, as_user }
+import ./values { Money }
 
 pub const admin_token: Str = "the admin's token for tests"
 
@@ -21,8 +22,14 @@ pub fn add_account(name: Str, role: Str) -> Account {
   }
 }
 
-// A project, with one person in each of the integrator's roles.
-pub data Cell { path: Text, lead: TestClient, engineer: TestClient, buyer: TestClient }
+// A project, with one person in each of the integrator's roles, and a supplier.
+pub data Cell {
+  path: Text,
+  lead: TestClient,
+  engineer: TestClient,
+  buyer: TestClient,
+  supplier: Account,
+}
 
 pub fn new_cell(name: Str = "Weld cell") -> Cell {
   lead = add_account("{name} lead", "lead").client
@@ -32,6 +39,7 @@ pub fn new_cell(name: Str = "Weld cell") -> Cell {
     lead,
     engineer: add_account("{name} engineer", "engineer").client,
     buyer: add_account("{name} buyer", "buyer").client,
+    supplier: add_account("{name} supplier", "supplier"),
   }
 }
 
@@ -51,4 +59,28 @@ pub fn Cell.revise(self, items: [(Str, Str, Int)]) -> Reply {
   reply = @revise_from(@get("/revisions").int_at("items.size"), items)
   expect reply.status() == 201
   reply
+}
+
+pub data Order is Json {
+  part: Text = "cam",
+  supplier_id: Int,
+  status: Text = "unsent",
+  quantity: Int = 1,
+  unit_price: Money = 100,
+  confirmed_fee: Money = 10,
+  shipped_fee: Money = 20,
+  received_fee: Money = 30,
+}
+
+pub fn Cell.post_order(self, order: Order) -> Reply {
+  @buyer.post("{@path}/lines", json.encode(order))
+}
+
+// Records a line with the project's supplier, on the usual terms, and returns its id.
+pub fn Cell.order(self, status: Str, quantity: Int, part: Str = "cam") -> Int {
+  @post_order(Order { part, supplier_id: @supplier.id, status, quantity }).int_at("id")
+}
+
+pub fn Cell.advance(self, line: Int, status: Str) -> Reply {
+  @buyer.put("{@path}/lines/{line}/status", json.object().put("status", status).finish())
 }

@@ -47,5 +47,26 @@ pub Migrations is db.Schema {
           foreign key (project_id, revision) references revision)
         """,
     ),
+    db.step(
+      "create_line",
+      """
+        create table line (
+          id bigserial primary key,
+          project_id bigint not null references project,
+          part text not null,
+          supplier_id bigint not null references account,
+          status text not null check (status in ('unsent', 'confirmed', 'shipped', 'received')),
+          first_quantity bigint not null,
+          quantity bigint not null check (quantity >= 0),
+          unit_price numeric(10, 2) not null,
+          confirmed_fee numeric(10, 2) not null,
+          shipped_fee numeric(10, 2) not null,
+          received_fee numeric(10, 2) not null,
+          refused_cut boolean not null default false,
+          refused_increase boolean not null default false);
+        create index line_by_part on line (project_id, part);
+        create index line_by_supplier on line (supplier_id, id)
+        """,
+    ),
   ]
 }

@@ -4,7 +4,7 @@ import tasks
 import server/db { Schema }
 import server/scenarios { anonymous }
 import server/test_db
-import ./clients { add_account, admin, admin_token, new_cell }
+import ./clients { Order, add_account, admin, admin_token, new_cell }
 
 with scenarios
 
@@ -80,5 +80,39 @@ test "when two engineers revise at once, neither overwrites the other unseen" {
     statuses = tasks.map_index(2, i => cell.revise_from(0, [("A", "cam", i + 1)]).status())
     expect statuses.sorted() == [201, 409]
     expect cell.revise_from(2, []).text_at("code") == "stale_revision"
+  })
+}
+
+// ## Purchase lines
+
+test "a line only moves forward, and only in its own project" {
+  with_server(() => {
+    (cell, other) = (new_cell(), new_cell("Paint cell"))
+    line = cell.order("unsent", 4)
+    expect cell.advance(line, "shipped").text_at("status") == "shipped"
+    expect cell.advance(line, "shipped").status() == 200
+    expect cell.advance(line, "confirmed").text_at("code") == "goes_backward"
+    expect other.advance(line, "received").status() == 404
+    expect cell.get("/lines?part=cam").text_at("items.0.status") == "shipped"
+    expect cell.get("/lines?part=arm").int_at("items.size") == 0
+    expect other.get("/lines").int_at("items.size") == 0
+  })
+}
+
+test "a line needs a supplier, and amounts that make sense" {
+  with_server(() => {
+    cell = new_cell()
+    expect cell.buyer.get("/suppliers").json_at("items") == `[{"id":5,"name":"Weld cell supplier"}]`
+    usual = Order { supplier_id: cell.supplier.id }
+    for (order, field) in [
+      (Order { ..usual, supplier_id: 1 }, "supplier_id"),
+      (Order { ..usual, quantity: 0 }, "quantity"),
+      (Order { ..usual, quantity: 100_001 }, "quantity"),
+      (Order { ..usual, shipped_fee: -0.01 }, "shipped_fee"),
+      (Order { ..usual, status: "lost" }, "status"),
+    ] {
+      reply = cell.post_order(order)
+      expect reply.status() == 400 and reply.text_at("field") == field
+    }
   })
 }

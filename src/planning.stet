@@ -23,6 +23,7 @@ pub data Line {
   refused_increase: Bool = false,
 }
 
+pub Line is Json
 pub Line is Row
 
 pub fn Line.fee_per_unit(self) -> Price {

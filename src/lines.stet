@@ -1,0 +1,101 @@
+// A buyer records each purchase line, and how far it has got.
+import error
+import format
+import json { Json }
+import sql { Row }
+import server/db { Page, Tx }
+import server/http { Created }
+import server/row
+import server/row_ids
+import server/verbs { Verbs }
+import ./access { Buyer, Employee, Project }
+import ./planning { Line, Status }
+import ./values { Name, Paging, Price, Quantity }
+
+pub fn add_routes(edit router: http.Router<Text>) {
+  router.change("POST /projects/:project/lines", add_line)
+  router.query("GET /projects/:project/lines", list_lines)
+  router.change("PUT /projects/:project/lines/:id/status", advance)
+}
+
+// With the limits on a quantity and a price, this also keeps a revision's waste within a Money.
+const max_lines_per_project = 10_000
+
+data LineView is Json, Row {
+  line: format.Flat<Line>,
+  part: Text,
+  supplier_id: Int,
+  first_quantity: Int,
+}
+
+// A line is never deleted, so a repeated request may always be shown this again.
+LineView is row_ids.Searchable { skip part }
+
+data NewLine is Json {
+  part: Name,
+  supplier_id: Int,
+  status: Status = :unsent,
+  quantity: Quantity,
+  unit_price: Price,
+  confirmed_fee: Price,
+  shipped_fee: Price,
+  received_fee: Price,
+}
+
+fn add_line(buyer: Buyer, edit tx: Tx, project: Int, new: NewLine) -> Created<LineView> {
+  locked = buyer.lock(edit tx, project)
+  supplier = tx.one<Int>("select id from {buyer.suppliers()} where id = {new.supplier_id}")
+  supplier_id = error.check_field("supplier_id", supplier, "isn't a supplier")
+  if row.required(tx.one<Int>("select count(*) from {locked.lines()}")) >= max_lines_per_project {
+    fail error.conflict("a project can have {max_lines_per_project} lines", code: "too_many_lines")
+  }
+
+  Created(row.required(tx.execute_one<LineView>("""
+    insert into {locked.lines()} (project_id, part, supplier_id, status, first_quantity, quantity,
+      unit_price, confirmed_fee, shipped_fee, received_fee)
+    values ({project}, {new.part}, {supplier_id}, {new.status}, {new.quantity}, {new.quantity},
+      {new.unit_price}, {new.confirmed_fee}, {new.shipped_fee}, {new.received_fee})
+    returning *
+    """)))
+}
+
+data Filter is http.Query { part: Name? = none }
+
+fn list_lines(
+  employee: Employee,
+  edit tx: Tx,
+  project: Int,
+  filter: Filter,
+  paging: Paging,
+) -> Page<LineView> {
+  var rows = employee.open(edit tx, project).lines()
+  if filter.part is some(part) { rows = rows.where("part = {part}") }
+  tx.page<LineView>(rows, "id", paging.page())
+}
+
+fn find_line(edit tx: Tx, project: Project, id: Int) -> LineView {
+  error.found(tx.find<LineView>(project.lines(), id))
+}
+
+data NewStatus is Json { status: Status }
+
+// A refusal was about the line as it stood, so the supplier may be asked again at its new status.
+fn advance(buyer: Buyer, edit tx: Tx, project: Int, id: Int, new: NewStatus) -> LineView {
+  locked = buyer.lock(edit tx, project)
+  before = find_line(edit tx, locked.project, id)
+  line = before.line.value
+  if new.status == line.status { return before }
+  if Int(new.status) < Int(line.status) {
+    fail error.conflict("the line is already {line.status}", code: "goes_backward")
+  }
+
+  if line.quantity == 0 {
+    fail error.conflict("the line has no units left", code: "line_is_empty")
+  }
+
+  tx.must_change("""
+    update {locked.lines()} set status = {new.status}, refused_cut = false, refused_increase = false
+    where id = {id}
+    """)
+  find_line(edit tx, locked.project, id)
+}
