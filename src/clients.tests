@@ -1,6 +1,7 @@
 // The people in the tests' scenes.
 import json { Json }
 import server/scenarios { Reply, TestClient, as_user }
+import ./coverage { Coverage }
 import ./values { Money }
 
 pub const admin_token: Str = "the admin's token for tests"
@@ -83,4 +84,11 @@ pub fn Cell.order(self, status: Str, quantity: Int, part: Str = "cam") -> Int {
 
 pub fn Cell.advance(self, line: Int, status: Str) -> Reply {
   @buyer.put("{@path}/lines/{line}/status", json.object().put("status", status).finish())
+}
+
+// A part's required, committed, uncovered and surplus units.
+pub fn Cell.balance(self, part: Str = "cam") -> (Int, Int, Int, Int) {
+  parts = json.decode<List<Coverage>>(@get("/coverage").json_at("parts"))
+  found = parts.first_where(each => each.part == part) else return (0, 0, 0, 0)
+  (found.required, found.committed, found.uncovered, found.surplus)
 }

@@ -11,6 +11,7 @@ import server/http
 import ./access { Role }
 import ./accounts
 import ./database
+import ./coverage
 import ./lines
 import ./revisions
 import ./projects
@@ -20,6 +21,7 @@ fn add_routes(edit router: http.Router<Text>) {
   projects.add_routes(edit router)
   revisions.add_routes(edit router)
   lines.add_routes(edit router)
+  coverage.add_routes(edit router)
   router.health("/healthz", () => true)
 }
 

@@ -116,3 +116,21 @@ test "a line needs a supplier, and amounts that make sense" {
     }
   })
 }
+
+// ## Coverage
+
+test "the lead sees what's uncovered, by the latest list and this project's lines" {
+  with_server(() => {
+    (cell, other) = (new_cell(), new_cell("Paint cell"))
+    for status in ["unsent", "confirmed", "shipped", "received"] { _ = cell.order(status, 1) }
+    expect cell.balance() == (0, 4, 0, 4)
+
+    _ = cell.revise([("A", "cam", 9), ("A", "belt", 1)])
+    _ = cell.revise([("A", "cam", 1), ("B", "cam", 2), ("B", "arm", 2)])
+    for _ in 0..3 { _ = other.revise([("A", "cam", 7)]) }
+    _ = other.order("received", 5, "arm")
+    expect cell.balance() == (3, 4, 0, 1)
+    expect cell.get("/coverage?only_uncovered=true").json_at("parts")
+      == `[{"part":"arm","required":2,"committed":0,"uncovered":2,"surplus":0,"to_buy":2,"stranded":0}]`
+  })
+}
