@@ -66,6 +66,7 @@ pub fn balance(required: Size, lines: [Line]) -> Balance {
 
 // What a plan says of one line: how many of its units are surplus, or how many it should gain.
 pub data Step { line: Line, surplus: Units = 0, increase: Units = 0 }
+  where surplus == 0 or increase == 0
 
 // The units to cancel or return.
 pub fn Step.cut(self) -> Units {
