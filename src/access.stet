@@ -184,3 +184,18 @@ pub fn Project.lines(self) -> sql.Rows<Lines> {
 pub fn Locked.lines(self) -> sql.Writable<Lines, sql.Everyone> {
   Lines.rows().where("project_id = {@project.id}")
 }
+
+pub type Changes {}
+
+Changes is tables.Shared {
+  name = "line_change"
+  fixed = ["project_id", "line_id", "kind", "quantity", "fee_per_unit"]
+}
+
+pub fn Project.changes(self) -> sql.Rows<Changes> {
+  Changes.rows().where("project_id = {@id}").read_only()
+}
+
+pub fn Locked.changes(self) -> sql.Writable<Changes, sql.Everyone> {
+  Changes.rows().where("project_id = {@project.id}")
+}

@@ -1,7 +1,9 @@
 // The people in the tests' scenes.
 import json { Json }
 import server/scenarios { Reply, TestClient, as_user }
+import ./changes { ChangeView }
 import ./coverage { Coverage }
+import ./drafting { Proposal }
 import ./values { Money }
 
 pub const admin_token: Str = "the admin's token for tests"
@@ -91,4 +93,16 @@ pub fn Cell.balance(self, part: Str = "cam") -> (Int, Int, Int, Int) {
   parts = json.decode<List<Coverage>>(@get("/coverage").json_at("parts"))
   found = parts.first_where(each => each.part == part) else return (0, 0, 0, 0)
   (found.required, found.committed, found.uncovered, found.surplus)
+}
+
+pub fn Cell.changes(self, query: Str = "status=draft&status=sent") -> List<ChangeView> {
+  json.decode<List<ChangeView>>(@get("/changes?{query}").json_at("items"))
+}
+
+// Each open change, as in "draft cancellation of 2 on line 1 at 10.00".
+pub fn Cell.open_changes(self) -> List<Text> {
+  @changes().map(change => {
+    Proposal { kind, quantity, fee_per_unit } = change.proposal.value
+    "{change.status} {kind} of {quantity} on line {change.line_id} at {fee_per_unit}"
+  })
 }

@@ -68,5 +68,21 @@ pub Migrations is db.Schema {
         create index line_by_supplier on line (supplier_id, id)
         """,
     ),
+    db.step(
+      "create_line_change",
+      """
+        create table line_change (
+          id bigserial primary key,
+          project_id bigint not null references project,
+          line_id bigint not null references line,
+          kind text not null check (kind in ('increase', 'decrease', 'cancellation', 'return')),
+          quantity bigint not null check (quantity >= 1),
+          fee_per_unit numeric(10, 2) not null,
+          status text not null default 'draft'
+            check (status in ('draft', 'sent', 'accepted', 'refused', 'applied', 'withdrawn')));
+        create index line_change_by_project on line_change (project_id, id);
+        create index line_change_by_line on line_change (line_id, status)
+        """,
+    ),
   ]
 }

@@ -10,6 +10,7 @@ import server/row_ids
 import server/verbs { Verbs }
 import ./access { Buyer, Employee, Project }
 import ./planning { Line, Status }
+import ./replanning
 import ./values { Name, Paging, Price, Quantity }
 
 pub fn add_routes(edit router: http.Router<Text>) {
@@ -50,13 +51,15 @@ fn add_line(buyer: Buyer, edit tx: Tx, project: Int, new: NewLine) -> Created<Li
     fail error.conflict("a project can have {max_lines_per_project} lines", code: "too_many_lines")
   }
 
-  Created(row.required(tx.execute_one<LineView>("""
+  added = row.required(tx.execute_one<LineView>("""
     insert into {locked.lines()} (project_id, part, supplier_id, status, first_quantity, quantity,
       unit_price, confirmed_fee, shipped_fee, received_fee)
     values ({project}, {new.part}, {supplier_id}, {new.status}, {new.quantity}, {new.quantity},
       {new.unit_price}, {new.confirmed_fee}, {new.shipped_fee}, {new.received_fee})
     returning *
-    """)))
+    """))
+  _ = replanning.replan(edit tx, locked, [added.part])
+  Created(added)
 }
 
 data Filter is http.Query { part: Name? = none }
@@ -97,5 +100,6 @@ fn advance(buyer: Buyer, edit tx: Tx, project: Int, id: Int, new: NewStatus) -> 
     update {locked.lines()} set status = {new.status}, refused_cut = false, refused_increase = false
     where id = {id}
     """)
+  _ = replanning.replan(edit tx, locked, [before.part])
   find_line(edit tx, locked.project, id)
 }

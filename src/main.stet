@@ -11,6 +11,7 @@ import server/http
 import ./access { Role }
 import ./accounts
 import ./database
+import ./changes
 import ./coverage
 import ./lines
 import ./revisions
@@ -22,6 +23,7 @@ fn add_routes(edit router: http.Router<Text>) {
   revisions.add_routes(edit router)
   lines.add_routes(edit router)
   coverage.add_routes(edit router)
+  changes.add_routes(edit router)
   router.health("/healthz", () => true)
 }
 

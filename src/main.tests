@@ -134,3 +134,55 @@ test "the lead sees what's uncovered, by the latest list and this project's line
       == `[{"part":"arm","required":2,"committed":0,"uncovered":2,"surplus":0,"to_buy":2,"stranded":0}]`
   })
 }
+
+// ## Drafts
+
+test "a part that moves between stations causes no purchase" {
+  with_server(() => {
+    cell = new_cell()
+    _ = cell.revise([("A", "cam", 3), ("B", "cam", 1)])
+    _ = cell.order(each("unsent", "received"), 4)
+    reply = cell.revise([("B", "cam", 2), ("C", "cam", 2)])
+    expect reply.int_at("differences.0.moves.size") == 2 and reply.json_at("changes") == "[]"
+    expect reply.int_at("coverage.0.to_buy") == 0 and cell.balance() == (4, 4, 0, 0)
+    expect cell.changes("").is_empty()
+  })
+}
+
+test "freed units are reused, and only the remainder is drafted" {
+  with_server(() => {
+    cell = new_cell()
+    _ = cell.revise([("A", "cam", 4)])
+    _ = cell.order("confirmed", 4)
+    expect cell.revise([("A", "cam", 1), ("B", "cam", 5)]).json_at("changes.0")
+      == `{"id":1,"line_id":1,"part":"cam","supplier_id":5,`
+        + `"kind":"increase","quantity":2,"fee_per_unit":0.00,"status":"draft"}`
+    expect cell.balance() == (6, 4, 2, 0)
+
+    // The buyer gets them elsewhere, so the amendment isn't needed.
+    _ = cell.order("received", 2)
+    expect cell.open_changes().is_empty()
+  })
+}
+
+test "surplus is drafted where the fee is lowest, and again when a fee changes" {
+  with_server(() => {
+    cell = new_cell()
+    _ = cell.revise([("A", "cam", 8)])
+    for status in ["received", "shipped", "confirmed", "unsent"] { _ = cell.order(status, 2) }
+    _ = cell.revise([("A", "cam", 3)])
+    expect cell.open_changes() == [
+      "draft decrease of 2 on line 4 at 0.00",
+      "draft cancellation of 2 on line 3 at 10.00",
+      "draft goods_return of 1 on line 2 at 20.00",
+    ]
+
+    _ = cell.advance(3, "received")
+    expect cell.open_changes() == [
+      "draft decrease of 2 on line 4 at 0.00",
+      "draft goods_return of 2 on line 2 at 20.00",
+      "draft goods_return of 1 on line 1 at 30.00",
+    ]
+    expect cell.balance() == (3, 8, 0, 5)
+  })
+}

@@ -9,7 +9,10 @@ import server/row
 import server/row_ids
 import server/verbs { Verbs }
 import ./access { Employee, Engineer, Project }
+import ./changes { ChangeView }
+import ./coverage { Coverage }
 import ./parts_list { Difference, Item }
+import ./replanning
 import ./values { Paging }
 
 pub fn add_routes(edit router: http.Router<Text>) {
@@ -27,10 +30,20 @@ type Items = List<Item> where it.size <= 10_000, "can have at most 10,000 items"
 // `based_on` is the revision that the engineer started from, or 0 for the first.
 data NewRevision is Json { based_on: Int, note: Note = "", items: Items }
 
-data Revised is Json { number: Int, differences: List<Difference> }
+// `coverage` and `changes` are for the parts that differ.
+data Revised is Json {
+  number: Int,
+  differences: List<Difference>,
+  coverage: List<Coverage>,
+  changes: List<ChangeView>,
+}
 
 // A revision is never deleted, so a repeated request may always be shown this again.
-Revised is row_ids.Searchable { skip differences }
+Revised is row_ids.Searchable {
+  skip differences
+  skip coverage
+  skip changes
+}
 
 data ItemRow is Row { project_id: Int, revision: Int, item: Item }
 
@@ -54,7 +67,14 @@ fn revise(engineer: Engineer, edit tx: Tx, project: Int, new: NewRevision) -> Cr
   _ = tx.insert_all(locked.items(), rows)
 
   differences = parts_list.compare(items_of(edit tx, locked.project, latest), new.items)
-  Created(Revised { number, differences })
+  parts = differences.map(difference => difference.part)
+  positions = replanning.replan(edit tx, locked, parts)
+  Created(Revised {
+    number,
+    differences,
+    coverage: positions.map(coverage.of),
+    changes: changes.open_for(edit tx, locked.project, parts),
+  })
 }
 
 fn latest_number(edit tx: Tx, project: Project) -> Int {

@@ -1,0 +1,42 @@
+// Brings a project's open changes in line with its plan. Whatever changes a part's list or lines
+// calls this in the same transaction, so an open change is never out of date.
+import sql { Row }
+import server/db { Tx }
+import ./access { Locked }
+import ./drafting { Open, Proposal }
+import ./planning
+import ./positions { Position }
+
+data OpenOnLine is Row { line_id: Int, change: Open }
+data Draft is Row { project_id: Int, line_id: Int, proposal: Proposal }
+
+// Returns the parts' positions.
+pub fn replan(edit tx: Tx, locked: Locked, parts: [Text]) -> List<Position> {
+  loaded = positions.load(edit tx, locked.project, parts)
+  steps = loaded.flat_map(position => planning.plan(position.required, position.lines))
+  redraft(edit tx, locked, steps)
+  loaded
+}
+
+fn redraft(edit tx: Tx, locked: Locked, steps: [planning.Step]) {
+  line_ids = steps.map(step => step.line.id)
+  var open = Map<Int, List<Open>>()
+  for found in tx.all<OpenOnLine>("""
+    select *, status = 'sent' as is_sent from {locked.changes()}
+    where line_id = any({line_ids}) and status in ('draft', 'sent') order by id
+    """) {
+    open.get_or_insert(found.line_id, []).push(found.change)
+  }
+
+  var withdrawn = List<Int>(), drafts = List<Draft>()
+  for step in steps {
+    result = drafting.redraft(step, open.swap_remove(step.line.id) else [])
+    withdrawn.append(result.withdrawn.map(change => change.id))
+    if result.draft is some(proposal) {
+      drafts.push(Draft { project_id: locked.project.id, line_id: step.line.id, proposal })
+    }
+  }
+
+  tx.execute("update {locked.changes()} set status = 'withdrawn' where id = any({withdrawn})")
+  _ = tx.insert_all(locked.changes(), drafts)
+}
