@@ -79,6 +79,15 @@ pub Buyer is verbs.Caller<Text> {
   }
 }
 
+pub check Supplier { pub readonly id: Int }
+
+pub Supplier is verbs.Caller<Text> {
+  checks = ["supplier"]
+  fn admit(take by: SignedIn<Text>, _given: (), edit _tx: NoDatabase) -> Supplier {
+    Supplier { id: account_with_role(by, :supplier) }
+  }
+}
+
 // Returns the caller's account id. No role includes another's writes.
 fn account_with_role(caller: SignedIn<Text>, role: Role) -> Int {
   if caller.role != Int(role) { fail error.forbidden() }
@@ -198,4 +207,24 @@ pub fn Project.changes(self) -> sql.Rows<Changes> {
 
 pub fn Locked.changes(self) -> sql.Writable<Changes, sql.Everyone> {
   Changes.rows().where("project_id = {@project.id}")
+}
+
+// ## What has been sent to a supplier
+
+pub fn Supplier.lines(self) -> sql.Rows<Lines> {
+  Lines.rows().where("supplier_id = {@id} and status <> 'unsent'").read_only()
+}
+
+// This includes a change that was withdrawn after it was sent, so that they can see that it was.
+pub fn Supplier.changes(self) -> sql.Rows<Changes> {
+  Changes.rows()
+    .where("approved_by is not null and status <> 'applied'")
+    .where("line_id in (select id from {@lines()})")
+    .read_only()
+}
+
+// An answer redrafts the part's other changes, so it needs the whole project. Nothing but the
+// answered change may be shown to the supplier.
+pub fn Supplier.lock_for_change(self, edit tx: Tx, id: Int) -> Locked {
+  lock(edit tx, error.found(tx.one<Int>("select project_id from {@changes()} where id = {id}")))
 }

@@ -1,16 +1,22 @@
-// The changes that have been drafted for a project's purchase lines.
+// The changes that have been drafted for a project's purchase lines, and a buyer's approval.
+import error
 import format
 import json { Json }
 import sql { Row }
 import server/db { Page, Tx }
 import server/http
+import server/row
+import server/row_ids
 import server/verbs { Verbs }
-import ./access { Employee, Project }
+import ./access { Buyer, Changes, Employee, Lines, Locked, Project }
 import ./drafting { Proposal }
+import ./planning { Line }
+import ./replanning
 import ./values { Paging }
 
 pub fn add_routes(edit router: http.Router<Text>) {
   router.query("GET /projects/:project/changes", list_changes)
+  router.change("POST /projects/:project/changes/:id/approve", approve)
 }
 
 // The first two are open. A change to an unsent line is applied, with no supplier to accept it.
@@ -30,22 +36,34 @@ pub data ChangeView {
 pub ChangeView is Json
 pub ChangeView is Row
 
-fn views(project: Project) -> sql.Rows<ChangeView> {
+// A change is never deleted, so a repeated request may always be shown this again.
+pub ChangeView is row_ids.Searchable { skip part }
+
+pub fn views(changes: sql.Rows<Changes>, lines: sql.Rows<Lines>) -> sql.Rows<ChangeView> {
   """
     select line_change.id, line_id, part, supplier_id, kind, line_change.quantity, fee_per_unit,
       line_change.status
-    from {project.changes()} join {project.lines()} on line.id = line_id
+    from {changes} join {lines} on line.id = line_id
     """
 }
 
-pub fn open_for(edit tx: Tx, project: Project, parts: [Text]) -> List<ChangeView> {
-  tx.all<ChangeView>("""
-    select * from {views(project).where("part = any({parts}) and status in ('draft', 'sent')")}
-    order by id
-    """)
+fn views_in(project: Project) -> sql.Rows<ChangeView> { views(project.changes(), project.lines()) }
+
+pub fn find(edit tx: Tx, project: Project, id: Int) -> ChangeView {
+  error.found(tx.find<ChangeView>(views_in(project), id))
 }
 
-data Filter is http.Query { status: List<ChangeStatus> = [] }
+pub fn open_for(edit tx: Tx, project: Project, parts: [Text]) -> List<ChangeView> {
+  rows = views_in(project).where("part = any({parts}) and status in ('draft', 'sent')")
+  tx.all<ChangeView>("select * from {rows} order by id")
+}
+
+pub data Filter { status: List<ChangeStatus> = [] }
+pub Filter is http.Query
+
+pub fn Filter.narrow(self, take rows: sql.Rows<ChangeView>) -> sql.Rows<ChangeView> {
+  if @status.is_empty() { rows } else { rows.where("status = any({@status})") }
+}
 
 fn list_changes(
   employee: Employee,
@@ -54,7 +72,32 @@ fn list_changes(
   filter: Filter,
   paging: Paging,
 ) -> Page<ChangeView> {
-  var rows = views(employee.open(edit tx, project))
-  if not filter.status.is_empty() { rows = rows.where("status = any({filter.status})") }
-  tx.page<ChangeView>(rows, "id", paging.page())
+  opened = employee.open(edit tx, project)
+  tx.page<ChangeView>(filter.narrow(views_in(opened)), "id", paging.page())
+}
+
+// Sends a draft to its supplier. If they haven't been sent the line either, it's changed at once.
+fn approve(buyer: Buyer, edit tx: Tx, project: Int, id: Int) -> ChangeView {
+  locked = buyer.lock(edit tx, project)
+  change = find(edit tx, locked.project, id)
+  if change.status is not :draft {
+    fail error.conflict("the change is already {change.status}", code: "not_a_draft")
+  }
+
+  line = row.required(tx.find<Line>(locked.lines(), change.line_id))
+  status: ChangeStatus = if line.status is :unsent { :applied } else { :sent }
+  tx.must_change(
+    "update {locked.changes()} set status = {status}, approved_by = {buyer.id} where id = {id}"
+  )
+  if status is :applied { carry_out(edit tx, locked, change) }
+  ChangeView { ..change, status }
+}
+
+// Changes the line's quantity, for a change that has just been accepted or applied.
+pub fn carry_out(edit tx: Tx, locked: Locked, change: ChangeView) {
+  effect = change.proposal.value.effect()
+  tx.must_change(
+    "update {locked.lines()} set quantity = quantity + {effect} where id = {change.line_id}"
+  )
+  _ = replanning.replan(edit tx, locked, [change.part])
 }

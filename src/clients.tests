@@ -106,3 +106,28 @@ pub fn Cell.open_changes(self) -> List<Text> {
     "{change.status} {kind} of {quantity} on line {change.line_id} at {fee_per_unit}"
   })
 }
+
+pub fn Cell.approve(self, change: Int) -> Reply {
+  @buyer.post("{@path}/changes/{change}/approve", "")
+}
+
+// The answer is "accept" or "refuse".
+pub fn Account.answer(self, change: Int, answer: Str) -> Reply {
+  @client.post("/supplier/changes/{change}/{answer}", "")
+}
+
+// Approves the oldest draft, and returns its id.
+pub fn Cell.approve_next(self) -> Int {
+  id = @changes("status=draft")[0].id
+  expect @approve(id).status() == 200
+  id
+}
+
+// Starts with 5 cameras on line 1, and revises the list to need `required`, which drafts change 1.
+pub fn revised_cell(status: Str, required: Int) -> Cell {
+  cell = new_cell()
+  _ = cell.revise([("A", "cam", 5)])
+  _ = cell.order(status, 5)
+  _ = cell.revise([("A", "cam", required)])
+  cell
+}

@@ -84,5 +84,15 @@ pub Migrations is db.Schema {
         create index line_change_by_line on line_change (line_id, status)
         """,
     ),
+    db.step(
+      "add_change_deciders",
+      """
+        alter table line_change
+          add column approved_by bigint references account,
+          add column answered_by bigint references account,
+          add constraint answer_has_author
+            check ((status in ('accepted', 'refused')) = (answered_by is not null))
+        """,
+    ),
   ]
 }

@@ -11,6 +11,7 @@ import server/http
 import ./access { Role }
 import ./accounts
 import ./database
+import ./suppliers
 import ./changes
 import ./coverage
 import ./lines
@@ -24,6 +25,7 @@ fn add_routes(edit router: http.Router<Text>) {
   lines.add_routes(edit router)
   coverage.add_routes(edit router)
   changes.add_routes(edit router)
+  suppliers.add_routes(edit router)
   router.health("/healthz", () => true)
 }
 

@@ -4,7 +4,7 @@ import tasks
 import server/db { Schema }
 import server/scenarios { anonymous }
 import server/test_db
-import ./clients { Order, add_account, admin, admin_token, new_cell }
+import ./clients { Order, add_account, admin, admin_token, new_cell, revised_cell }
 
 with scenarios
 
@@ -184,5 +184,79 @@ test "surplus is drafted where the fee is lowest, and again when a fee changes" 
       "draft goods_return of 1 on line 1 at 30.00",
     ]
     expect cell.balance() == (3, 8, 0, 5)
+  })
+}
+
+// ## Approvals and answers
+
+test "surplus stays on order until the supplier accepts" {
+  with_server(() => {
+    cell = revised_cell("confirmed", 2)
+    expect cell.supplier.answer(1, "accept").status() == 404
+    expect cell.supplier.client.get("/supplier/changes").int_at("items.size") == 0
+    expect cell.approve(1).text_at("status") == "sent"
+    expect cell.approve(1).text_at("code") == "not_a_draft"
+    expect cell.supplier.client.get("/supplier/changes?status=sent").int_at("items.0.quantity") == 3
+    expect cell.balance() == (2, 5, 0, 3)
+
+    expect cell.buyer.post("/supplier/changes/1/accept", "").status() == 403
+    expect add_account("Rival", "supplier").answer(1, "accept").status() == 404
+    expect cell.supplier.answer(1, "accept").text_at("status") == "accepted"
+    expect cell.supplier.answer(1, each("accept", "refuse")).text_at("code") == "not_open"
+    expect cell.balance() == (2, 2, 0, 0) and cell.open_changes().is_empty()
+  })
+}
+
+test "an unsent line changes at once, and its supplier never sees that" {
+  with_server(() => {
+    required = each(2, 7)
+    cell = revised_cell("unsent", required)
+    expect cell.approve(1).text_at("status") == "applied"
+    expect cell.balance() == (required, required, 0, 0)
+    expect cell.supplier.client.get("/supplier/lines").int_at("items.size") == 0
+
+    _ = cell.advance(1, "confirmed")
+    expect cell.supplier.client.get("/supplier/lines").int_at("items.0.quantity") == required
+    expect cell.supplier.client.get("/supplier/changes").int_at("items.size") == 0
+  })
+}
+
+test "a shortage stays uncovered until an increase is accepted" {
+  with_server(() => {
+    cell = revised_cell("confirmed", 7)
+    _ = cell.approve(1)
+    expect cell.balance() == (7, 5, 2, 0) and cell.get("/coverage").int_at("parts.0.to_buy") == 0
+    _ = cell.supplier.answer(1, "accept")
+    expect cell.balance() == (7, 7, 0, 0)
+
+    _ = cell.revise([("A", "cam", 8)])
+    _ = cell.supplier.answer(cell.approve_next(), "refuse")
+    expect cell.get("/coverage").int_at("parts.0.to_buy") == 1 and cell.open_changes().is_empty()
+  })
+}
+
+test "after a refusal the next cheapest line is tried, and the first again once it has moved on" {
+  with_server(() => {
+    cell = new_cell()
+    _ = cell.revise([("A", "cam", 5)])
+    _ = (cell.order("confirmed", 3), cell.order("received", 2))
+    _ = cell.revise([("A", "cam", 2)])
+    expect cell.supplier.answer(cell.approve_next(), "refuse").text_at("status") == "refused"
+    expect cell.open_changes() == ["draft goods_return of 2 on line 2 at 30.00"]
+    expect cell.balance() == (2, 5, 0, 3) and cell.get("/coverage").int_at("parts.0.stranded") == 1
+
+    _ = cell.advance(1, "shipped")
+    expect cell.open_changes() == ["draft goods_return of 3 on line 1 at 20.00"]
+  })
+}
+
+test "a cancellation is withdrawn if a later revision needs the units" {
+  with_server(() => {
+    cell = revised_cell("confirmed", 2)
+    _ = cell.approve(1)
+    expect cell.revise([("A", "cam", 2), ("B", "cam", 3)]).json_at("changes") == "[]"
+    expect cell.supplier.client.get("/supplier/changes").text_at("items.0.status") == "withdrawn"
+    expect cell.supplier.answer(1, "accept").text_at("code") == "not_open"
+    expect cell.balance() == (5, 5, 0, 0)
   })
 }
