@@ -209,6 +209,36 @@ pub fn Locked.changes(self) -> sql.Writable<Changes, sql.Everyone> {
   Changes.rows().where("project_id = {@project.id}")
 }
 
+pub type Surplus {}
+
+Surplus is tables.Shared {
+  name = "surplus"
+  fixed = ["project_id"]
+}
+
+pub fn Project.surplus(self) -> sql.Rows<Surplus> {
+  Surplus.rows().where("project_id = {@id}").read_only()
+}
+
+pub fn Locked.surplus(self) -> sql.Writable<Surplus, sql.Everyone> {
+  Surplus.rows().where("project_id = {@project.id}")
+}
+
+pub type Charges {}
+
+Charges is tables.Shared {
+  name = "charge"
+  fixed = ["project_id"]
+}
+
+pub fn Project.charges(self) -> sql.Rows<Charges> {
+  Charges.rows().where("project_id = {@id}").read_only()
+}
+
+pub fn Locked.charges(self) -> sql.Writable<Charges, sql.Everyone> {
+  Charges.rows().where("project_id = {@project.id}")
+}
+
 // ## What has been sent to a supplier
 
 pub fn Supplier.lines(self) -> sql.Rows<Lines> {

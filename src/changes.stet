@@ -10,6 +10,7 @@ import server/row_ids
 import server/verbs { Verbs }
 import ./access { Buyer, Changes, Employee, Lines, Locked, Project }
 import ./drafting { Proposal }
+import ./ledger
 import ./planning { Line }
 import ./replanning
 import ./values { Paging }
@@ -95,7 +96,12 @@ fn approve(buyer: Buyer, edit tx: Tx, project: Int, id: Int) -> ChangeView {
 
 // Changes the line's quantity, for a change that has just been accepted or applied.
 pub fn carry_out(edit tx: Tx, locked: Locked, change: ChangeView) {
-  effect = change.proposal.value.effect()
+  proposal = change.proposal.value
+  if proposal.kind is not :increase {
+    ledger.charge(edit tx, locked, change.id, change.line_id, proposal.quantity)
+  }
+
+  effect = proposal.effect()
   tx.must_change(
     "update {locked.lines()} set quantity = quantity + {effect} where id = {change.line_id}"
   )

@@ -131,3 +131,13 @@ pub fn revised_cell(status: Str, required: Int) -> Cell {
   _ = cell.revise([("A", "cam", required)])
   cell
 }
+
+// The fees paid, the stranded cost and the fees pending, of a revision or else of overordering.
+pub fn Cell.waste(self, revision: Int?) -> (Money, Money, Money) {
+  path: Text = if revision is some(number) { "revisions.{number - 1}" } else { "overordered" }
+  found = json.decode<Waste>(@get("/waste").json_at(path))
+  expect found.wasted == found.fees_paid + found.stranded_cost
+  (found.fees_paid, found.stranded_cost, found.fees_pending)
+}
+
+data Waste is Json { wasted: Money, fees_paid: Money, stranded_cost: Money, fees_pending: Money }

@@ -94,5 +94,26 @@ pub Migrations is db.Schema {
             check ((status in ('accepted', 'refused')) = (answered_by is not null))
         """,
     ),
+    db.step(
+      "create_surplus_and_charge",
+      """
+        create table surplus (
+          project_id bigint not null references project,
+          line_id bigint not null references line,
+          revision bigint,
+          units bigint not null check (units >= 1),
+          foreign key (project_id, revision) references revision);
+        create index surplus_by_line on surplus (line_id);
+        create index surplus_by_project on surplus (project_id);
+        create table charge (
+          project_id bigint not null references project,
+          change_id bigint not null references line_change,
+          revision bigint,
+          units bigint not null check (units >= 1),
+          foreign key (project_id, revision) references revision);
+        create index charge_by_change on charge (change_id);
+        create index charge_by_project on charge (project_id)
+        """,
+    ),
   ]
 }

@@ -11,6 +11,7 @@ import server/http
 import ./access { Role }
 import ./accounts
 import ./database
+import ./waste
 import ./suppliers
 import ./changes
 import ./coverage
@@ -26,6 +27,7 @@ fn add_routes(edit router: http.Router<Text>) {
   coverage.add_routes(edit router)
   changes.add_routes(edit router)
   suppliers.add_routes(edit router)
+  waste.add_routes(edit router)
   router.health("/healthz", () => true)
 }
 

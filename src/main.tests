@@ -260,3 +260,50 @@ test "a cancellation is withdrawn if a later revision needs the units" {
     expect cell.balance() == (5, 5, 0, 0)
   })
 }
+
+// ## Waste
+
+test "each fee goes to the revision that caused it, in whatever order suppliers answer" {
+  with_server(() => {
+    cell = new_cell()
+    _ = cell.revise([("A", "cam", 6)])
+    _ = (cell.order("confirmed", 3), cell.order("received", 3))
+    _ = cell.revise([("A", "cam", 4)])
+    _ = cell.revise([("A", "cam", 1)])
+    _ = cell.revise([("B", "cam", 1), ("B", "arm", 1)])
+    expect cell.waste(2) == (0, 0, 20) and cell.waste(3) == (0, 0, 70)
+
+    ids = [cell.approve_next(), cell.approve_next()]
+    first = each(0, 1)
+    for id in [ids[first], ids[1 - first]] { _ = cell.supplier.answer(id, "accept") }
+    expect cell.waste(2) == (20, 0, 0) and cell.waste(3) == (70, 0, 0)
+    for blameless in [some(1), some(4), none] { expect cell.waste(blameless) == (0, 0, 0) }
+  })
+}
+
+test "refused surplus is wasted at its price, until a later revision reuses it" {
+  with_server(() => {
+    cell = revised_cell("received", 2)
+    _ = cell.supplier.answer(cell.approve_next(), "refuse")
+    expect cell.waste(2) == (0, 300, 0)
+    _ = cell.revise([("A", "cam", 2), ("B", "cam", 2)])
+    expect cell.waste(2) == (0, 100, 0) and cell.waste(3) == (0, 0, 0)
+  })
+}
+
+test "a fee that's been paid stays wasted, even if the units are needed again" {
+  with_server(() => {
+    cell = revised_cell("shipped", 2)
+    _ = cell.supplier.answer(cell.approve_next(), "accept")
+    expect cell.revise([("A", "cam", 5)]).int_at("coverage.0.to_buy") == 3
+    expect cell.waste(2) == (60, 0, 0) and cell.waste(3) == (0, 0, 0)
+  })
+}
+
+test "no revision is blamed for what a buyer overorders" {
+  with_server(() => {
+    cell = revised_cell("confirmed", 3)
+    _ = cell.order("received", 4)
+    expect cell.waste(2) == (0, 0, 20) and cell.waste(none) == (0, 0, 60)
+  })
+}

@@ -4,17 +4,19 @@ import sql { Row }
 import server/db { Tx }
 import ./access { Locked }
 import ./drafting { Open, Proposal }
+import ./ledger
 import ./planning
 import ./positions { Position }
 
 data OpenOnLine is Row { line_id: Int, change: Open }
 data Draft is Row { project_id: Int, line_id: Int, proposal: Proposal }
 
-// Returns the parts' positions.
-pub fn replan(edit tx: Tx, locked: Locked, parts: [Text]) -> List<Position> {
+// Returns the parts' positions. `cause` is the revision that changed them, if one did.
+pub fn replan(edit tx: Tx, locked: Locked, parts: [Text], cause: Int? = none) -> List<Position> {
   loaded = positions.load(edit tx, locked.project, parts)
-  steps = loaded.flat_map(position => planning.plan(position.required, position.lines))
-  redraft(edit tx, locked, steps)
+  plans = loaded.map(position => planning.plan(position.required, position.lines))
+  redraft(edit tx, locked, plans.flat_map(steps => steps))
+  ledger.update(edit tx, locked, plans, cause)
   loaded
 }
 

@@ -68,7 +68,7 @@ fn revise(engineer: Engineer, edit tx: Tx, project: Int, new: NewRevision) -> Cr
 
   differences = parts_list.compare(items_of(edit tx, locked.project, latest), new.items)
   parts = differences.map(difference => difference.part)
-  positions = replanning.replan(edit tx, locked, parts)
+  positions = replanning.replan(edit tx, locked, parts, cause: number)
   Created(Revised {
     number,
     differences,

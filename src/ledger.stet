@@ -1,0 +1,57 @@
+// Saves who is to blame for each line's surplus, and the fees that have been charged for it.
+import sql { Row }
+import server/db { Tx }
+import ./access { Locked }
+import ./blame { Holding, Share }
+import ./planning { Step }
+import ./values { Quantity }
+
+data LineShare is Row { project_id: Int, line_id: Int, share: Share }
+data Charge is Row { project_id: Int, change_id: Int, share: Share }
+
+// `plans` has the new steps of each part that changed. New surplus is blamed on `cause`.
+pub fn update(edit tx: Tx, locked: Locked, plans: [List<Step>], cause: Int?) {
+  var held = take_shares(edit tx, locked, plans.flat_map(steps => steps.map(step => step.line.id)))
+  var rows = List<LineShare>()
+  for steps in plans {
+    holdings = steps.map(step => {
+      Holding { surplus: step.surplus, shares: held.swap_remove(step.line.id) else [] }
+    })
+
+    for at, shares in blame.reassign(holdings, cause) {
+      rows.append(rows_for(locked, steps[at].line.id, shares))
+    }
+  }
+
+  _ = tx.insert_all(locked.surplus(), rows)
+}
+
+// Takes the units that a change has cut out of its line's surplus, and charges its fee for each to
+// the revision that was to blame.
+pub fn charge(edit tx: Tx, locked: Locked, change_id: Int, line_id: Int, units: Quantity) {
+  var held = take_shares(edit tx, locked, [line_id])
+  cut = blame.split(held.swap_remove(line_id) else [], units)
+  if cut.missing > 0 { panic("an open change only cuts surplus") }
+
+  charges = cut.first.map(share => Charge { project_id: locked.project.id, change_id, share })
+  _ = tx.insert_all(locked.charges(), charges)
+  _ = tx.insert_all(locked.surplus(), rows_for(locked, line_id, cut.rest))
+}
+
+// Deletes these lines' shares, and returns them by line, with the oldest revision's first.
+fn take_shares(edit tx: Tx, locked: Locked, line_ids: [Int]) -> Map<Int, List<Share>> {
+  rows = tx.all<LineShare>("""
+    select project_id, line_id, revision, sum(units)::bigint as units from {locked.surplus()}
+    where line_id = any({line_ids})
+    group by project_id, line_id, revision order by revision nulls first
+    """)
+  tx.execute("delete from {locked.surplus()} where line_id = any({line_ids})")
+
+  var by_line = Map<Int, List<Share>>()
+  for found in rows { by_line.get_or_insert(found.line_id, []).push(found.share) }
+  by_line
+}
+
+fn rows_for(locked: Locked, line_id: Int, shares: [Share]) -> List<LineShare> {
+  shares.map(share => LineShare { project_id: locked.project.id, line_id, share })
+}
