@@ -141,3 +141,9 @@ pub fn Cell.waste(self, revision: Int?) -> (Money, Money, Money) {
 }
 
 data Waste is Json { wasted: Money, fees_paid: Money, stranded_cost: Money, fees_pending: Money }
+
+pub fn Cell.discard(self, line: Int) -> Reply { @buyer.post("{@path}/lines/{line}/discard", "") }
+
+pub fn Cell.forget_refusals(self, line: Int) -> Reply {
+  @buyer.delete("{@path}/lines/{line}/refusals")
+}

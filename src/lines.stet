@@ -17,6 +17,8 @@ pub fn add_routes(edit router: http.Router<Text>) {
   router.change("POST /projects/:project/lines", add_line)
   router.query("GET /projects/:project/lines", list_lines)
   router.change("PUT /projects/:project/lines/:id/status", advance)
+  router.change("POST /projects/:project/lines/:id/discard", discard)
+  router.change("DELETE /projects/:project/lines/:id/refusals", forget_refusals)
 }
 
 // With the limits on a quantity and a price, this also keeps a revision's waste within a Money.
@@ -100,6 +102,38 @@ fn advance(buyer: Buyer, edit tx: Tx, project: Int, id: Int, new: NewStatus) -> 
     update {locked.lines()} set status = {new.status}, refused_cut = false, refused_increase = false
     where id = {id}
     """)
+  _ = replanning.replan(edit tx, locked, [before.part])
+  find_line(edit tx, locked.project, id)
+}
+
+// Empties an unsent line, such as one with a mistake in it, even if that leaves units uncovered.
+fn discard(buyer: Buyer, edit tx: Tx, project: Int, id: Int) -> LineView {
+  locked = buyer.lock(edit tx, project)
+  before = find_line(edit tx, locked.project, id)
+  line = before.line.value
+  if line.status is not :unsent {
+    fail error.conflict("only its supplier can cancel a {line.status} line", code: "already_sent")
+  }
+
+  if line.quantity == 0 { return before }
+
+  tx.execute("""
+    insert into {locked.changes()}
+      (project_id, line_id, kind, quantity, fee_per_unit, status, approved_by)
+    values ({project}, {id}, 'decrease', {line.quantity}, 0, 'applied', {buyer.id})
+    """)
+  tx.must_change("update {locked.lines()} set quantity = 0 where id = {id}")
+  _ = replanning.replan(edit tx, locked, [before.part])
+  find_line(edit tx, locked.project, id)
+}
+
+// Lets a supplier be asked again, as when they've changed their mind.
+fn forget_refusals(buyer: Buyer, edit tx: Tx, project: Int, id: Int) -> LineView {
+  locked = buyer.lock(edit tx, project)
+  before = find_line(edit tx, locked.project, id)
+  tx.must_change(
+    "update {locked.lines()} set refused_cut = false, refused_increase = false where id = {id}"
+  )
   _ = replanning.replan(edit tx, locked, [before.part])
   find_line(edit tx, locked.project, id)
 }

@@ -307,3 +307,28 @@ test "no revision is blamed for what a buyer overorders" {
     expect cell.waste(2) == (0, 0, 20) and cell.waste(none) == (0, 0, 60)
   })
 }
+
+// ## A buyer's corrections
+
+test "a buyer can discard an unsent line, but not one that the supplier has" {
+  with_server(() => {
+    cell = revised_cell("confirmed", 3)
+    mistake = cell.order("unsent", 50)
+    expect cell.discard(1).text_at("code") == "already_sent"
+    for _ in 0..2 { expect cell.discard(mistake).int_at("quantity") == 0 }
+    expect cell.advance(mistake, "confirmed").text_at("code") == "line_is_empty"
+    expect cell.open_changes() == ["draft cancellation of 2 on line 1 at 10.00"]
+    expect cell.balance() == (3, 5, 0, 2) and cell.waste(2) == (0, 0, 20)
+  })
+}
+
+test "a refusal outlasts revisions, until a buyer asks again" {
+  with_server(() => {
+    cell = revised_cell("received", 3)
+    _ = cell.supplier.answer(cell.approve_next(), "refuse")
+    expect cell.revise([("A", "cam", 2)]).json_at("changes") == "[]"
+    expect cell.forget_refusals(1).status() == 200
+    expect cell.open_changes() == ["draft goods_return of 3 on line 1 at 30.00"]
+    expect cell.waste(2) == (0, 0, 60) and cell.waste(3) == (0, 0, 30)
+  })
+}
