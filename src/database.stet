@@ -1,5 +1,6 @@
 // The tables, and the rules that the database itself keeps.
 import server/db
+import server/db_rules
 import server/idempotency_sql
 
 pub type Migrations {}
@@ -113,6 +114,53 @@ pub Migrations is db.Schema {
           foreign key (project_id, revision) references revision);
         create index charge_by_change on charge (change_id);
         create index charge_by_project on charge (project_id)
+        """,
+    ),
+    // Together, these keep a confirmed line's units on order until its supplier agrees.
+    db_rules.always(
+      "quantity_follows_changes",
+      "line",
+      """
+        quantity = first_quantity + (
+          select coalesce(sum(case when kind = 'increase' then quantity else -quantity end), 0)
+          from line_change where line_id = line.id and status in ('accepted', 'applied'))
+        """,
+    ),
+    db_rules.on_insert(
+      "change_starts_as_draft",
+      "line_change",
+      """
+        new.status = 'draft'
+          or new.status = 'applied' and (select status from line where id = new.line_id) = 'unsent'
+        """,
+    ),
+    db_rules.on_update(
+      "change_is_decided_once",
+      "line_change",
+      """
+        case new.status
+          when 'withdrawn' then old.status in ('draft', 'sent')
+          when 'sent' then old.status = 'draft'
+          when 'applied' then
+            old.status = 'draft' and (select status from line where id = new.line_id) = 'unsent'
+          else
+            old.status = 'sent'
+              and new.answered_by = (select supplier_id from line where id = new.line_id)
+        end
+        """,
+    ),
+    db_rules.on_update(
+      "sent_line_stays_sent",
+      "line",
+      "old.status = 'unsent' or new.status <> 'unsent'",
+    ),
+
+    db_rules.always(
+      "fee_is_charged_once",
+      "line_change",
+      """
+        status = 'applied' or (select coalesce(sum(units), 0) from charge where change_id = line_change.id)
+          = case when status = 'accepted' and kind <> 'increase' then quantity else 0 end
         """,
     ),
   ]

@@ -1,5 +1,6 @@
 // These tests run the real server beside an empty database, on a simulated network and clock.
 import keys { FakeKeys }
+import sql
 import tasks
 import server/db { Schema }
 import server/scenarios { anonymous }
@@ -331,4 +332,80 @@ test "a refusal outlasts revisions, until a buyer asks again" {
     expect cell.open_changes() == ["draft goods_return of 3 on line 1 at 30.00"]
     expect cell.waste(2) == (0, 0, 60) and cell.waste(3) == (0, 0, 30)
   })
+}
+
+// ## Races and failures
+
+test "when everyone acts at once, needed units aren't lost and no fee is paid twice" {
+  with_server(() => {
+    cell = revised_cell("confirmed", 2)
+    _ = cell.approve(1)
+    statuses = simulate(only: [], () => tasks.map_index(4, i => match i {
+      0 | 1 => cell.supplier.answer(1, "accept").status()
+      2 => cell.revise_from(2, [("B", "cam", 5)]).status()
+      else => cell.advance(1, "shipped").status()
+    }))
+
+    expect statuses[2] == 201 and statuses[3] == 200 and cell.open_changes().is_empty()
+    if statuses[..2].sorted() == [200, 409] {
+      expect cell.balance() == (5, 2, 3, 0) and cell.waste(2) == (30, 0, 0)
+    } else {
+      expect statuses[..2] == [409, 409]
+      expect cell.balance() == (5, 5, 0, 0) and cell.waste(2) == (0, 0, 0)
+    }
+  })
+}
+
+test "whatever fails, a retried order is recorded once, and so is a retried acceptance" {
+  set_time_limit(5m)
+  with_server(() => {
+    var cell = revised_cell("confirmed", 2)
+    _ = cell.approve(1)
+    cell.buyer = cell.buyer.with_header("idempotency-key", "order")
+    cell.supplier.client = cell.supplier.client.with_header("idempotency-key", "answer")
+    order = Order { part: "arm", supplier_id: cell.supplier.id, quantity: 4 }
+
+    simulate(() => {
+      _ = (cell.post_order(order), cell.supplier.answer(1, "accept"))
+    })
+
+    expect cell.post_order(order).status() == 201
+      and cell.supplier.answer(1, "accept").status() == 200
+    expect cell.balance("arm") == (0, 4, 0, 4)
+    expect cell.balance() == (2, 2, 0, 0) and cell.waste(2) == (30, 0, 0)
+  })
+}
+
+test "the database refuses a write that goes around the supplier or the ledger" {
+  with_server(() => {
+    cell = revised_cell("confirmed", 7)
+    _ = cell.approve(1)
+    grow: Sql = "update line set quantity = 7"
+    accept: Sql = "update line_change set status = 'accepted', answered_by"
+    expect not is_saved([grow])
+    expect not is_saved([grow, "{accept} = 1"])
+    expect not is_saved([grow, "update line_change set status = 'applied'"])
+    expect not is_saved([
+      grow,
+      """
+        insert into line_change (project_id, line_id, kind, quantity, fee_per_unit, status)
+        values (1, 1, 'increase', 2, 0, 'applied')
+        """,
+    ])
+    expect not is_saved(["update line set status = 'unsent'"])
+    expect not is_saved(["insert into charge values (1, 1, 2, 1)"])
+    expect is_saved([grow, "{accept} = {cell.supplier.id}"])
+  })
+}
+
+fn is_saved(statements: [Sql]) -> Bool {
+  with db.Pool = db.new_pool(), Db = test_db.of_scene() {
+    db.transaction(
+      tx => for statement in statements { tx.execute(db.unchecked(statement)) }
+    ) catch _ {
+      return false
+    }
+  }
+
+  true
 }
