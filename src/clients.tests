@@ -118,7 +118,7 @@ pub fn Account.answer(self, change: Int, answer: Str) -> Reply {
 
 // Approves the oldest draft, and returns its id.
 pub fn Cell.approve_next(self) -> Int {
-  id = @changes("status=draft")[0].id
+  id = @get("/changes?status=draft").int_at("items.0.id")
   expect @approve(id).status() == 200
   id
 }
@@ -138,6 +138,18 @@ pub fn Cell.waste(self, revision: Int?) -> (Money, Money, Money) {
   found = json.decode<Waste>(@get("/waste").json_at(path))
   expect found.wasted == found.fees_paid + found.stranded_cost
   (found.fees_paid, found.stranded_cost, found.fees_pending)
+}
+
+// The same three amounts, added up over the whole project.
+pub fn Cell.total_waste(self) -> (Money, Money, Money) {
+  report = @get("/waste")
+  all = json.decode<List<Waste>>(report.json_at("revisions"))
+    + [json.decode<Waste>(report.json_at("overordered"))]
+  (
+    all.sum(each => each.fees_paid),
+    all.sum(each => each.stranded_cost),
+    all.sum(each => each.fees_pending),
+  )
 }
 
 data Waste is Json { wasted: Money, fees_paid: Money, stranded_cost: Money, fees_pending: Money }

@@ -2,10 +2,12 @@
 import keys { FakeKeys }
 import sql
 import tasks
+import server/access_test { Customer }
 import server/db { Schema }
 import server/scenarios { anonymous }
 import server/test_db
 import ./clients { Order, add_account, admin, admin_token, new_cell, revised_cell }
+import ./model
 
 with scenarios
 
@@ -408,4 +410,69 @@ fn is_saved(statements: [Sql]) -> Bool {
   }
 
   true
+}
+
+// ## The whole server
+
+test "a long run of revisions, orders and answers agrees with a plain model" {
+  set_time_limit(5m)
+  seed: u64 = each(1, 2, 3)
+  with_server(() => model.walk(new_cell(), seed, steps: 120))
+}
+
+// The integrator's people may see every supplier's lines, so here they're the staff.
+fn set_up_supplier(name: Str) -> Customer {
+  cell = new_cell(name)
+  parts: List<Text> = ["{name} cam", "{name} arm", "{name} belt", "{name} vise", "{name} jig"]
+  _ = cell.revise(parts.map(part => ("A", part[..], 5)))
+  for part in parts { _ = cell.order("confirmed", 5, part) }
+  _ = cell.revise(parts.map(part => ("A", part[..], 2)))
+  for _ in 0..3 { _ = cell.approve_next() }
+  for list in ["/supplier/lines", "/supplier/changes"] {
+    next = cell.supplier.client.get("{list}?limit=1").text_at("next")
+    _ = cell.supplier.client.get("{list}?after={next}")
+  }
+
+  Customer {
+    people: [cell.supplier.client],
+    staff: [admin(), cell.lead, cell.engineer, cell.buyer],
+    staff_only: ["/accounts", "/suppliers", "/projects/*"],
+  }
+}
+
+test "each route keeps suppliers apart" {
+  set_time_limit(5m)
+
+  // Trying this route as the admin would sign the others out. The next test covers who may call it.
+  access_test.run(with_server, set_up_supplier, [:untested("/accounts/:id/token")])
+}
+
+test "each write is for one role" {
+  with_server(() => {
+    cell = new_cell()
+    people = [
+      ("admin", admin()),
+      ("lead", cell.lead),
+      ("engineer", cell.engineer),
+      ("buyer", cell.buyer),
+      ("supplier", cell.supplier.client),
+    ]
+    for (role, method, path) in [
+      ("admin", "POST", "/accounts"),
+      ("admin", "POST", "/accounts/99/token"),
+      ("lead", "POST", "/projects"),
+      ("engineer", "POST", "/projects/1/revisions"),
+      ("buyer", "POST", "/projects/1/lines"),
+      ("buyer", "PUT", "/projects/1/lines/1/status"),
+      ("buyer", "POST", "/projects/1/lines/1/discard"),
+      ("buyer", "DELETE", "/projects/1/lines/1/refusals"),
+      ("buyer", "POST", "/projects/1/changes/1/approve"),
+      ("supplier", "POST", "/supplier/changes/1/accept"),
+      ("supplier", "POST", "/supplier/changes/1/refuse"),
+    ] {
+      for (own_role, person) in people {
+        expect (person.call(method, path, "").status() == 403) == (own_role != role)
+      }
+    }
+  })
 }
