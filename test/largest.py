@@ -1,0 +1,125 @@
+#!/usr/bin/env python3
+"""Sends the built server the longest parts list, with the highest quantities and prices.
+
+Four buyers record LINE_COUNT purchase lines at once. slow/most-lines.sh runs it with the most allowed.
+"""
+import json
+import os
+import subprocess
+import time
+import urllib.error
+import urllib.request
+import uuid
+from concurrent.futures import ThreadPoolExecutor
+from decimal import Decimal
+
+MAX_ITEMS, MAX_LINES, UNITS, PRICE = 10_000, 10_000, 100_000, 10_000_000
+LINES = int(os.environ.get("LINE_COUNT", 400))
+PARTS = int(os.environ.get("PARTS", 100))
+URL, ADMIN = os.environ["URL"], "a token that's only for this test"
+
+
+def call(token, method, path, body=None, status=200, key=None):
+    headers = {"authorization": f"Bearer {token}", "content-type": "application/json"}
+    if method != "GET":
+        headers["idempotency-key"] = key or str(uuid.uuid4())
+    data = None if body is None else json.dumps(body).encode()
+    request = urllib.request.Request(URL + path, data, headers, method=method)
+    try:
+        reply = urllib.request.urlopen(request, timeout=60)
+    except urllib.error.HTTPError as refusal:
+        reply = refusal
+    text = reply.read()
+    assert reply.status == status, (method, path, reply.status, text[:300])
+    return json.loads(text, parse_float=Decimal)
+
+
+def timed(token, method, path, body=None, status=200, key=None):
+    start = time.monotonic()
+    reply = call(token, method, path, body, status, key)
+    print(f"{time.monotonic() - start:6.2f} s  {method} {path}", flush=True)
+    return reply
+
+
+def account(role):
+    id = call(ADMIN, "POST", "/accounts", {"name": role, "role": role}, 201)["id"]
+    return id, call(ADMIN, "POST", f"/accounts/{id}/token", status=201)["token"]
+
+
+def part(number):
+    return f"part {number % PARTS}".ljust(100, "x")
+
+
+def parts_list(station, size):
+    return [
+        {"station": f"{station} {n}".ljust(100, "x"), "part": part(n), "quantity": UNITS}
+        for n in range(size)
+    ]
+
+
+def run():
+    (_, lead), (_, engineer), (_, buyer) = map(account, ["lead", "engineer", "buyer"])
+    supplier_id, supplier = account("supplier")
+    cell = f"/projects/{call(lead, 'POST', '/projects', {'name': 'cell'}, 201)['id']}"
+
+    def revise(based_on, items, status=201):
+        body = {"based_on": based_on, "items": items}
+        return timed(engineer, "POST", f"{cell}/revisions", body, status, f"{based_on}-{len(items)}")
+
+    def order(number, status=201, send=call):
+        line = {"part": part(number), "supplier_id": supplier_id, "status": "received"}
+        line |= {"quantity": UNITS, "unit_price": PRICE}
+        line |= {"confirmed_fee": 0, "shipped_fee": 0, "received_fee": PRICE}
+        return send(buyer, "POST", f"{cell}/lines", line, status)
+
+    revise(0, parts_list("old", MAX_ITEMS + 1), 400)
+    revise(0, parts_list("old", MAX_ITEMS))
+    with ThreadPoolExecutor(4) as buyers:
+        list(buyers.map(order, range(LINES - 1)))
+    order(LINES - 1, send=timed)
+    if LINES == MAX_LINES:
+        assert order(0, 409)["code"] == "too_many_lines"
+
+    moved = revise(1, parts_list("new", MAX_ITEMS))
+    assert moved["changes"] == []
+    # That reply is too large to be kept, so a retry is only told that it was done.
+    assert revise(1, parts_list("new", MAX_ITEMS), 409)["code"] == "already_done"
+    assert sum(len(each["moves"]) for each in moved["differences"]) == MAX_ITEMS
+    assert len(timed(lead, "GET", f"{cell}/revisions/2")["items"]) == MAX_ITEMS
+
+    changes = revise(2, [])["changes"]
+    assert len(changes) == LINES
+    timed(buyer, "POST", f"{cell}/changes/{changes[0]['id']}/approve")
+    assert len(timed(supplier, "GET", "/supplier/changes")["items"]) == 1
+    timed(supplier, "POST", f"/supplier/changes/{changes[0]['id']}/accept")
+
+    for listing in ["lines", "changes"]:
+        assert len(timed(lead, "GET", f"{cell}/{listing}")["items"]) == min(LINES, 500)
+    coverage = timed(lead, "GET", f"{cell}/coverage")["parts"]
+    assert sum(each["surplus"] for each in coverage) == (LINES - 1) * UNITS
+    waste = timed(lead, "GET", f"{cell}/waste")["revisions"][2]
+    assert waste["wasted"] == UNITS * PRICE
+    assert waste["fees_pending"] == (LINES - 1) * UNITS * PRICE
+
+    assert revise(3, parts_list("old", MAX_ITEMS))["changes"] == []
+
+
+def wait_until_up(server):
+    for _ in range(600):
+        assert server.poll() is None, "the server exited"
+        try:
+            return urllib.request.urlopen(URL + "/healthz", timeout=5).close()
+        except OSError:
+            time.sleep(0.1)
+    raise TimeoutError("the server didn't start")
+
+
+with open("server.log", "w") as log:
+    settings = os.environ | {"ADMIN_TOKEN": ADMIN}
+    server = subprocess.Popen([os.environ["PROGRAM"]], env=settings, stderr=log)
+    try:
+        wait_until_up(server)
+        run()
+    finally:
+        server.terminate()
+        server.wait()
