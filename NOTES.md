@@ -13,3 +13,20 @@
 5. Nothing that the current parts list needs is canceled or returned, and no amendment buys more than it needs.
 6. Each fee is counted once, against the revision that made those units surplus.
 7. A supplier sees and answers only what was sent to them.
+
+## Other rules
+- A project's units of a part are one pool. A line belongs to no station, so coverage is by part. Nothing is reused across projects.
+- A revision's moves pair the stations that need fewer of a part with those that need more, in order of name, whether or not those units have been ordered yet.
+- Part and station names are compared exactly, including case. A name with a space at either end is refused, and so is a list in which a station has a part twice.
+- A line is committed at every status, including unsent. It has one status, so a delivery in installments is recorded as several lines.
+- A line's status never goes back, and its supplier, price and fees never change. A line with no units left keeps its status.
+- All amounts are in one currency, with two decimal places.
+- At equal fees, the line that's least far along is cut first, and then the oldest.
+- A shortage is drafted as one increase, on the unsent or confirmed line with the lowest price, at that price. A line with no units left isn't increased. The units stay uncovered until the increase is applied or accepted.
+- Changes are redrafted whenever a part's list or lines change. One that no longer fits is withdrawn, even if it was sent, as when its units are needed again or its line ships. If the surplus only grows, a sent change stays and the rest is a new draft.
+- After a supplier refuses a cut or an increase, that line isn't asked for another of those until its status changes or a buyer clears the refusal.
+- An accepted return leaves the committed units at once. Shipping it back isn't tracked.
+- Surplus that has to be kept is valued on the lowest-priced of the lines that can't be backed out of.
+- Surplus that a later revision reuses stops counting as waste: first what's stranded, and then what has the highest fee. A fee that's been paid always counts.
+- Units that a buyer orders beyond the list, or before there is one, are surplus too. Their cost is shown as `overordered`, and not against a revision.
+- Every employee can read every project. Each write is for one role alone, so an admin can't revise, buy or answer.

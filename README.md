@@ -1,3 +1,81 @@
 # Redesign After Ordering
 
 An HTTP service on Postgres that compares a robot cell's revised parts list with the purchases already under way, and drafts the amendments, cancellations and returns that are needed.
+
+An engineer sends the new list. Units that one station frees are reused at the others, and changes are drafted for the rest. A buyer approves each draft, its supplier accepts or refuses it, and the project lead sees what's still uncovered and what each revision wasted.
+
+## Running it
+Build it with `stet build`. It needs Postgres 14 or later, and creates its own tables.
+
+    export ADMIN_TOKEN=$(openssl rand -hex 16)
+    kit/bin/with-database tmp/main &
+
+That uses the database in `DATABASE_URL`, or starts one for development if that isn't set. It listens on `HOST` and `PORT`, which are 127.0.0.1 and 8080 by default.
+
+## An example
+Once it says that it's ready, add one account in each role:
+
+    api() { curl -s -w '\n' -H "Authorization: Bearer $1" -X "$2" "127.0.0.1:8080$3" ${4:+--json} ${4:+"$4"}; }
+    account() {
+      id=$(api $ADMIN_TOKEN POST /accounts "{\"name\": \"$1\", \"role\": \"$2\"}" | tr -dc 0-9)
+      api $ADMIN_TOKEN POST /accounts/$id/token | cut -d '"' -f 4
+    }
+    acme=$(account Acme supplier) lead=$(account Lena lead)
+    engineer=$(account Emil engineer) buyer=$(account Bo buyer)
+
+Five cameras are on order for the welding station:
+
+    api $lead POST /projects '{"name": "Cell 7"}'
+    api $engineer POST /projects/1/revisions '{"based_on": 0, "items": [
+      {"station": "weld", "part": "CAM-2", "quantity": 5}]}'
+    api $buyer POST /projects/1/lines '{"part": "CAM-2", "supplier_id": 2, "status": "confirmed",
+      "quantity": 5, "unit_price": 400, "confirmed_fee": 20, "shipped_fee": 60, "received_fee": 100}'
+
+The next revision moves two to inspection, and drops two. Only those two are canceled, which wastes 40.00:
+
+    api $engineer POST /projects/1/revisions '{"based_on": 1, "items": [
+      {"station": "weld", "part": "CAM-2", "quantity": 1},
+      {"station": "inspect", "part": "CAM-2", "quantity": 2}]}'
+    api $buyer POST /projects/1/changes/1/approve
+    api $acme POST /supplier/changes/1/accept
+    api $lead GET /projects/1/coverage
+    api $lead GET /projects/1/waste
+
+## Routes
+An employee is anyone but a supplier. `…` stands for `/projects/:project`.
+
+| Route | Who | What it does |
+|-|-|-|
+| `POST /accounts` | admin | Adds a `name` with a `role`: supplier, engineer, buyer, lead or admin |
+| `POST /accounts/:id/token` | admin | Issues a token, and ends the last one |
+| `GET /suppliers`, `GET /projects` | employee | Lists them |
+| `POST /projects` | lead | Starts a project with a `name` |
+| `POST …/revisions` | engineer | Saves the whole list of `items`, with an optional `note`. `based_on` has to be the latest revision, or 0. Replies with the differences, moves, coverage and open changes |
+| `GET …/revisions`, `GET …/revisions/:number` | employee | Lists them, or shows one's items and differences |
+| `POST …/lines` | buyer | Records a purchase line. Its fees are per unit, for backing out at each status |
+| `GET …/lines?part=` | employee | Lists them |
+| `PUT …/lines/:id/status` | buyer | Moves its `status` forward: unsent, confirmed, shipped, received |
+| `POST …/lines/:id/discard` | buyer | Empties an unsent line |
+| `DELETE …/lines/:id/refusals` | buyer | Lets its supplier be asked again |
+| `GET …/changes?status=` | employee | Lists changes, which are draft, sent, accepted, refused, applied or withdrawn |
+| `POST …/changes/:id/approve` | buyer | Sends a draft to its supplier, or applies it if the line is unsent |
+| `GET /supplier/lines`, `GET /supplier/changes?status=` | supplier | Lists what they've been sent |
+| `POST /supplier/changes/:id/accept`, `POST /supplier/changes/:id/refuse` | supplier | Answers a change |
+| `GET …/coverage?only_uncovered=true` | employee | Each part's required, committed, uncovered and surplus units. `to_buy` needs a new line, and `stranded` can't be backed out of |
+| `GET …/waste` | employee | Each revision's `wasted`, which is `fees_paid` plus `stranded_cost`, and its `fees_pending` |
+
+A change's `kind` is an `increase` or a `decrease` (the amendments), a `cancellation` or a `return`. A list has up to 500 `items`, and its `next` is the `after` for the following page. Send an `Idempotency-Key` header to retry a write safely: the retry gets the first reply, or 409 `already_done` if that was over 1 MiB.
+
+A revision can have 10,000 items in 4 MiB, and a project 10,000 lines. A quantity is at most 100,000, and a price or a fee at most 10,000,000.00.
+
+## What's checked
+**Proved,** given a part's required total and its lines:
+- Committed plus uncovered units equal required units plus surplus, and a part is never both short and in surplus.
+- A plan adds no more than the shortage, so it adds nothing while the total is covered, whichever stations need it. It cuts nothing that's needed.
+- A plan places all of the surplus, and puts none on a line until each one that can be backed out of for a lower fee is used up. It cuts no line whose fee is more than its price.
+- After redrafting, a line's open changes add up to just what the plan says, and each cut is at the line's current fee.
+- The shares of blame on each line add up to its surplus, and taking units out of them loses none and passes none to another revision.
+
+**Checked by the database on every write:** a line's quantity changes only by its changes, and once it's been sent, only by those that its own supplier accepted. Each unit of an accepted cancellation or return is charged once.
+
+**Only tested:** totaling the stations, reading and saving rows, redrafting after every write, which fee applies at each status, which lines can be backed out of, which line is increased, the moves that are shown, which revision is blamed, the waste's totals, and who may see and do what. The tests include races, crashes, and random runs against a plain model. `slow/most-lines.sh tmp/main` tries a project of the largest size.
