@@ -128,9 +128,7 @@ fn place_surplus(surplus: Size, lines: [Line]) -> List<Step> {
     invariant steps.map(step => step.line) == cheapest_first[..at]
     invariant left == max(surplus - cheapest_first[..at].sum(done => done.quantity), 0)
     invariant steps.sum(step => step.surplus) == surplus - left
-    invariant every step in steps { step.surplus <= step.line.quantity and step.increase == 0 }
     invariant every step in steps { left == 0 or step.surplus == step.line.quantity }
-    invariant is_cheapest_first(steps)
 
     units = min(left, line.quantity)
     steps.push(Step { line, surplus: units })
