@@ -183,7 +183,16 @@ pub type Lines {}
 
 Lines is tables.Shared {
   name = "line"
-  fixed = ["project_id", "part", "supplier_id", "first_quantity"]
+  fixed = [
+    "project_id",
+    "part",
+    "supplier_id",
+    "first_quantity",
+    "unit_price",
+    "confirmed_fee",
+    "shipped_fee",
+    "received_fee",
+  ]
 }
 
 pub fn Project.lines(self) -> sql.Rows<Lines> {

@@ -163,5 +163,42 @@ pub Migrations is db.Schema {
           = case when status = 'accepted' and kind <> 'increase' then quantity else 0 end
         """,
     ),
+
+    db_rules.on_update(
+      "line_only_moves_forward",
+      "line",
+      """
+        case old.status
+          when 'unsent' then true
+          when 'confirmed' then new.status in ('confirmed', 'shipped', 'received')
+          when 'shipped' then new.status in ('shipped', 'received')
+          else new.status = 'received'
+        end
+        """,
+    ),
+
+    // The rules above read these columns and rows, so rewriting one would be a way around them.
+    db_rules.on_update(
+      "line_keeps_its_terms",
+      "line",
+      """
+        new.project_id = old.project_id and new.part = old.part
+          and new.supplier_id = old.supplier_id and new.first_quantity = old.first_quantity
+          and new.unit_price = old.unit_price and new.confirmed_fee = old.confirmed_fee
+          and new.shipped_fee = old.shipped_fee and new.received_fee = old.received_fee
+        """,
+    ),
+    db_rules.on_update(
+      "change_keeps_its_terms",
+      "line_change",
+      """
+        new.project_id = old.project_id and new.line_id = old.line_id and new.kind = old.kind
+          and new.quantity = old.quantity and new.fee_per_unit = old.fee_per_unit
+        """,
+    ),
+    db_rules.on_update("charge_is_final", "charge", "false"),
+    db_rules.on_delete("line_is_kept", "line", "false"),
+    db_rules.on_delete("change_is_kept", "line_change", "false"),
+    db_rules.on_delete("charge_is_kept", "charge", "false"),
   ]
 }

@@ -8,6 +8,7 @@ import server/scenarios { anonymous }
 import server/test_db
 import ./clients { Order, add_account, admin, admin_token, new_cell, revised_cell }
 import ./model
+import ./planning { Status }
 
 with scenarios
 
@@ -400,11 +401,65 @@ test "the database refuses a write that goes around the supplier or the ledger" 
   })
 }
 
+test "the database lets a line's status move forward, and never back" {
+  with_server(() => {
+    cell = new_cell()
+    for from in Status.all {
+      for to in Status.all {
+        line = cell.order(from.name, 1)
+        expect is_saved(["update line set status = {to} where id = {line}"])
+          == (Int(to) >= Int(from))
+      }
+    }
+  })
+}
+
+test "the database keeps a line's terms, even before it's sent" {
+  with_server(() => {
+    (cell, _) = (new_cell(), new_cell("Paint cell"))
+    _ = cell.revise([("A", "cam", 5)])
+    _ = cell.order(each("unsent", "confirmed"), 5)
+    rewrites: List<Sql> = [
+      "update line set project_id = 2",
+      "update line set part = 'arm'",
+      "update line set supplier_id = 9",
+      "update line set first_quantity = 4, quantity = 4",
+      "update line set unit_price = 1",
+      "update line set confirmed_fee = 1",
+      "update line set shipped_fee = 1",
+      "update line set received_fee = 1",
+      "delete from line",
+    ]
+    for rewrite in rewrites { expect not is_saved([rewrite]) }
+    expect is_saved(["update line set refused_cut = true"])
+  })
+}
+
+test "the database keeps what a supplier agreed to, and who was charged for it" {
+  with_server(() => {
+    cell = revised_cell("confirmed", 2)
+    _ = (new_cell("Paint cell"), cell.order("confirmed", 1, "arm"))
+    send: Sql = "update line_change set status = 'sent'"
+    terms: List<Sql> = [
+      "project_id = 2", "line_id = 2", "kind = 'return'", "quantity = 5", "fee_per_unit = 0",
+    ]
+    for term in terms { expect not is_saved(["{send}, {term} where id = 1"]) }
+    expect not is_saved(["delete from line_change where id = 1"])
+    expect is_saved(["{send}, approved_by = 4 where id = 1"])
+
+    expect cell.supplier.answer(1, "accept").status() == 200
+    expect not is_saved(["update charge set revision = 1"])
+    expect not is_saved(["delete from charge", "insert into charge values (1, 1, 1, 3)"])
+  })
+}
+
 fn is_saved(statements: [Sql]) -> Bool {
   with db.Pool = db.new_pool(), Db = test_db.of_scene() {
     db.transaction(
       tx => for statement in statements { tx.execute(db.unchecked(statement)) }
-    ) catch _ {
+    ) catch e {
+      // Any other failure would be a mistake in the test's own statement.
+      expect "{e}".starts_with("it broke the rule")
       return false
     }
   }
