@@ -1,7 +1,7 @@
 // Turns a plan's step into changes to its line, and keeps the open ones that still fit.
 import json { Json }
 import sql { Row }
-import ./planning { Step }
+import ./planning { Status, Step }
 import ./values { Price, Quantity }
 
 // An increase and a decrease are amendments. Only an unsent line is decreased.
@@ -43,6 +43,15 @@ spec fn Redraft.proposals(self) -> [Proposal] {
   @kept.map(change => change.proposal) + if @draft is some(draft) { [draft] } else { [] }
 }
 
+spec fn is_cut_for(status: Status, kind: Kind) -> Bool {
+  match kind {
+    :increase => false
+    :decrease => status is :unsent
+    :cancellation => status is :confirmed
+    :goods_return => status is :shipped | :received
+  }
+}
+
 // `open` has the line's open changes, oldest first. One that's been sent stays if it's still part
 // of what's wanted, so the supplier isn't asked twice. A draft stays only if it's exactly the rest.
 pub fn redraft(step: Step, open: [Open]) -> Redraft {
@@ -55,7 +64,8 @@ pub fn redraft(step: Step, open: [Open]) -> Redraft {
     if step.increase > 0 {
       proposal.kind is :increase and proposal.fee_per_unit == 0
     } else {
-      proposal.kind is not :increase and proposal.fee_per_unit == step.line.fee_per_unit()
+      is_cut_for(step.line.status, proposal.kind)
+        and proposal.fee_per_unit == planning.current_fee(step.line)
     }
   }
 

@@ -26,7 +26,22 @@ pub data Line {
 pub Line is Json
 pub Line is Row
 
+// The claims use these two, and not the methods below, so that a slip in a method can't change
+// what's claimed as well. Don't merge them.
+pub spec fn current_fee(line: Line) -> Price {
+  if line.status is :unsent { return 0 }
+  if line.status is :confirmed { return line.confirmed_fee }
+  if line.status is :shipped { return line.shipped_fee }
+  line.received_fee
+}
+
+pub spec fn must_keep(line: Line) -> Bool {
+  line.refused_cut or current_fee(line) > line.unit_price
+}
+
 pub fn Line.fee_per_unit(self) -> Price {
+  claim result == current_fee(self)
+
   match @status {
     :unsent => 0
     :confirmed => @confirmed_fee
@@ -36,10 +51,16 @@ pub fn Line.fee_per_unit(self) -> Price {
 }
 
 // If the fee is more than the price, it's cheaper to keep the units.
-pub fn Line.can_back_out(self) -> Bool { not @refused_cut and @fee_per_unit() <= @unit_price }
+pub fn Line.can_back_out(self) -> Bool {
+  claim result == not must_keep(self)
+
+  not @refused_cut and @fee_per_unit() <= @unit_price
+}
 
 // What one surplus unit on this line loses: its fee, or its whole price if it has to be kept.
 pub fn Line.loss_per_unit(self) -> Price {
+  claim result == if must_keep(self) { @unit_price } else { current_fee(self) }
+
   if @can_back_out() { @fee_per_unit() } else { @unit_price }
 }
 
@@ -70,8 +91,10 @@ pub data Step { line: Line, surplus: Units = 0, increase: Units = 0 }
 
 // The units to cancel or return.
 pub fn Step.cut(self) -> Units {
+  claim result == if must_keep(@line) { 0 } else { @surplus }
+
   // Backing out never costs more than keeping the units would.
-  claim if result > 0 { @line.fee_per_unit() <= @line.unit_price }
+  claim if result > 0 { current_fee(@line) <= @line.unit_price }
 
   if @line.can_back_out() { @surplus } else { 0 }
 }
@@ -96,19 +119,24 @@ pub fn plan(required: Size, lines: [Line]) -> List<Step> {
   if now.uncovered > 0 { cover(now.uncovered, lines) } else { place_surplus(now.surplus, lines) }
 }
 
-// Surplus only falls on a line once each line that's cheaper to back out of is used up.
+// Surplus only falls on a line once each line that goes before it is used up.
 spec fn is_cheapest_first(steps: [Step]) -> Bool {
   every step in steps {
     every other in steps {
-      if step.surplus > 0 and is_cheaper_exit(other.line, step.line) {
+      if step.surplus > 0 and goes_before(other.line, step.line) {
         other.surplus == other.line.quantity
       }
     }
   }
 }
 
-spec fn is_cheaper_exit(line: Line, than: Line) -> Bool {
-  line.can_back_out() and (not than.can_back_out() or line.fee_per_unit() < than.fee_per_unit())
+// Lines that can be backed out of go first, by their fee, and then the rest, by their price.
+spec fn goes_before(line: Line, other: Line) -> Bool {
+  if must_keep(line) != must_keep(other) { return must_keep(other) }
+  if must_keep(line) { return line.unit_price < other.unit_price }
+  if current_fee(line) != current_fee(other) { return current_fee(line) < current_fee(other) }
+  if line.status != other.status { return Int(line.status) < Int(other.status) }
+  line.id < other.id
 }
 
 fn place_surplus(surplus: Size, lines: [Line]) -> List<Step> {
