@@ -64,8 +64,16 @@ pub fn Line.loss_per_unit(self) -> Price {
   if @can_back_out() { @fee_per_unit() } else { @unit_price }
 }
 
+// Whether an amendment may add these units. Like the two above, it's kept apart from the method.
+pub spec fn may_increase(line: Line, units: Int) -> Bool {
+  if line.status is :shipped | :received or line.refused_increase { return false }
+  line.quantity > 0 and line.quantity + units <= 100_000
+}
+
 // A line that has been canceled in full isn't brought back.
 fn Line.can_grow_by(self, units: Int) -> Bool {
+  claim result == may_increase(self, units)
+
   @status is :unsent | :confirmed and not @refused_increase and 0 < @quantity <= max_units - units
 }
 
@@ -110,6 +118,10 @@ pub fn plan(required: Size, lines: [Line]) -> List<Step> {
   claim every step in result { step.surplus <= step.line.quantity }
 
   claim is_cheapest_first(result)
+  claim result.sum(step => step.cut()) == min(max(committed - required, 0), cuttable_units(lines))
+
+  claim result.sum(step => step.increase) == amendable_units(max(required - committed, 0), lines)
+  claim is_bought_cheapest(max(required - committed, 0), result)
 
   // Nothing that's needed is given up, and nothing is bought that isn't needed.
   claim committed - result.sum(step => step.cut()) >= min(required, committed)
@@ -139,12 +151,33 @@ spec fn goes_before(line: Line, other: Line) -> Bool {
   line.id < other.id
 }
 
+pub spec fn cuttable_units(lines: [Line]) -> Int {
+  lines.sum(line => if must_keep(line) { 0 } else { line.quantity })
+}
+
+// A shortage is never split, so it's amended in full or not at all.
+pub spec fn amendable_units(shortage: Int, lines: [Line]) -> Int {
+  if lines.any(line => may_increase(line, shortage)) { shortage } else { 0 }
+}
+
+// An increase is for the whole shortage, and no line that could take it has a lower price.
+spec fn is_bought_cheapest(shortage: Int, steps: [Step]) -> Bool {
+  every step in steps {
+    if step.increase > 0 {
+      step.increase == shortage and may_increase(step.line, shortage) and every other in steps {
+        if may_increase(other.line, shortage) { step.line.unit_price <= other.line.unit_price }
+      }
+    }
+  }
+}
+
 fn place_surplus(surplus: Size, lines: [Line]) -> List<Step> {
   require surplus <= lines.sum(line => line.quantity)
   claim is_permutation(result.map(step => step.line), lines)
   claim result.sum(step => step.surplus) == surplus
   claim every step in result { step.surplus <= step.line.quantity and step.increase == 0 }
   claim is_cheapest_first(result)
+  claim result.sum(step => step.cut()) == min(surplus, cuttable_units(lines))
 
   // The last two keys settle ties the same way each time, so that nothing is redrafted needlessly.
   cheapest_first = lines.sorted_by(line => {
@@ -157,6 +190,12 @@ fn place_surplus(surplus: Size, lines: [Line]) -> List<Step> {
     invariant left == max(surplus - cheapest_first[..at].sum(done => done.quantity), 0)
     invariant steps.sum(step => step.surplus) == surplus - left
     invariant every step in steps { left == 0 or step.surplus == step.line.quantity }
+    invariant steps.sum(step => step.cut()) == min(surplus, cuttable_units(cheapest_first[..at]))
+
+    // No line that has to be kept comes before one that doesn't.
+    prove if not must_keep(line) {
+      cuttable_units(cheapest_first[..at]) == cheapest_first[..at].sum(done => done.quantity)
+    }
 
     units = min(left, line.quantity)
     steps.push(Step { line, surplus: units })
@@ -171,7 +210,8 @@ fn place_surplus(surplus: Size, lines: [Line]) -> List<Step> {
 fn cover(uncovered: Size, lines: [Line]) -> List<Step> {
   claim result.map(step => step.line) == lines
   claim every step in result { step.surplus == 0 }
-  claim result.sum(step => step.increase) <= uncovered
+  claim result.sum(step => step.increase) == amendable_units(uncovered, lines)
+  claim is_bought_cheapest(uncovered, result)
 
   var steps = lines.map(line => Step { line })
   best = lines.find_min_by(line => {
