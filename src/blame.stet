@@ -13,12 +13,19 @@ spec fn owed_by(revision: Int?, shares: [Share]) -> Int {
   shares.sum(share => if share.revision == revision { share.units } else { 0 })
 }
 
+// Who is to blame for each unit, in order.
+spec fn by_unit(shares: [Share]) -> [Int?] {
+  shares.flat_map(share => range_list(0, share.units).map(_ => share.revision))
+}
+
 pub data Split { first: List<Share>, rest: List<Share>, missing: Units }
 
 // Takes the first `units` units, and says how many were missing.
 pub fn split(shares: [Share], units: Units) -> Split {
   claim total(result.first) == min(units, total(shares))
   claim total(result.first) + result.missing == units
+  claim total(result.first) + total(result.rest) == total(shares)
+  claim by_unit(result.first) + by_unit(result.rest) == by_unit(shares)
 
   // No unit is lost, counted twice or passed to another revision.
   claim every revision: Int? {
@@ -28,6 +35,9 @@ pub fn split(shares: [Share], units: Units) -> Split {
   var first = List<Share>(), rest = List<Share>(), missing = units
   for at, share in shares {
     invariant total(first) == min(units, total(shares[..at])) and total(first) + missing == units
+    invariant total(first) + total(rest) == total(shares[..at])
+    invariant missing == 0 or rest.is_empty()
+    invariant by_unit(first) + by_unit(rest) == by_unit(shares[..at])
     invariant every revision: Int? {
       owed_by(revision, first) + owed_by(revision, rest) == owed_by(revision, shares[..at])
     }
@@ -44,16 +54,66 @@ pub fn split(shares: [Share], units: Units) -> Split {
 // One of a part's lines, with the surplus that it has now, and the shares that it had before.
 pub data Holding { surplus: Units, shares: List<Share> }
 
+spec fn owed_before(revision: Int?, lines: [Holding]) -> Int {
+  lines.sum(line => owed_by(revision, line.shares))
+}
+
+spec fn owed_after(revision: Int?, lines: [List<Share>]) -> Int {
+  lines.sum(shares => owed_by(revision, shares))
+}
+
 // Returns each line's new shares. A share stays on its line if it can, and otherwise follows the
 // surplus to another. Only surplus that's new is blamed on `cause`, and any that's gone is
 // forgiven.
 pub fn reassign(lines: [Holding], cause: Int?) -> List<List<Share>> {
+  spec growth = lines.sum(line => line.surplus) - lines.sum(line => total(line.shares))
   claim result.size == lines.size
   claim every at, shares in result { total(shares) == lines[at].surplus }
 
+  // The cause takes on just what the surplus has grown by. Nobody else's blame grows, and nobody's
+  // shrinks unless the surplus has.
+  claim every revision: Int? {
+    gained = owed_after(revision, result) - owed_before(revision, lines)
+    if growth < 0 {
+      gained <= 0
+    } else {
+      gained == if revision == cause { growth } else { 0 }
+    }
+  }
+
+  // The units that a line has held longest stay on it, so it's the latest that move or are
+  // forgiven.
+  claim every at, shares in result {
+    by_unit(shares).is_prefix_of(by_unit(lines[at].shares))
+      or by_unit(lines[at].shares).is_prefix_of(by_unit(shares))
+  }
+
   splits = lines.map(line => split(line.shares, line.surplus))
   var displaced = splits.flat_map(each => each.rest), reassigned = List<List<Share>>()
-  for kept in splits {
+  spec pool = displaced
+  proof pool_adds_up(splits)
+  prove growth == splits.sum(each => each.missing) - total(pool)
+  prove every revision: Int? {
+    owed_before(revision, lines)
+      == splits.sum(each => owed_by(revision, each.first)) + owed_by(revision, pool)
+  }
+
+  for at, kept in splits {
+    invariant reassigned.size == at
+    invariant total(displaced) == max(total(pool) - splits[..at].sum(each => each.missing), 0)
+    invariant every revision: Int? {
+      fresh = max(splits[..at].sum(each => each.missing) - total(pool), 0)
+      owed_after(revision, reassigned) + owed_by(revision, displaced)
+        == splits[..at].sum(each => owed_by(revision, each.first))
+          + owed_by(revision, pool)
+          + if revision == cause { fresh } else { 0 }
+    }
+
+    invariant every done, shares in reassigned {
+      by_unit(shares).is_prefix_of(by_unit(lines[done].shares))
+        or by_unit(lines[done].shares).is_prefix_of(by_unit(shares))
+    }
+
     var shares = kept.first
     if kept.missing > 0 {
       moved = split(displaced, kept.missing)
@@ -66,4 +126,12 @@ pub fn reassign(lines: [Holding], cause: Int?) -> List<List<Share>> {
   }
 
   reassigned
+}
+
+proof fn pool_adds_up(splits: [Split]) {
+  spec pool = splits.flat_map(each => each.rest)
+  claim total(pool) == splits.sum(each => total(each.rest))
+  claim every revision: Int? {
+    owed_by(revision, pool) == splits.sum(each => owed_by(revision, each.rest))
+  }
 }
