@@ -27,6 +27,6 @@
 - After a supplier refuses a cut or an increase, that line isn't asked for another of those until its status changes or a buyer clears the refusal.
 - An accepted return leaves the committed units at once. Shipping it back isn't tracked.
 - Surplus that has to be kept is valued on the lowest-priced of the lines that can't be backed out of.
-- Surplus that a later revision reuses stops counting as waste: first what's stranded, and then what has the highest fee. A fee that's been paid always counts.
+- Surplus that a later revision reuses stops counting as waste: first what's stranded, then what has the highest fee, and on one line, what became surplus there last. A fee that's been paid always counts.
 - Units that a buyer orders beyond the list, or before there is one, are surplus too. Their cost is shown as `overordered`, and not against a revision.
 - Every employee can read every project. Each write is for one role alone, so an admin can't revise, buy or answer.

@@ -51,6 +51,24 @@ pub fn split(shares: [Share], units: Units) -> Split {
   Split { first, rest, missing }
 }
 
+// Joins a line's neighboring shares that blame the same revision, so that they don't pile up.
+pub fn merge_runs(shares: [Share]) -> List<Share> {
+  claim by_unit(result) == by_unit(shares)
+
+  var merged = List<Share>()
+  for at, share in shares {
+    invariant by_unit(merged) == by_unit(shares[..at])
+
+    if merged.last() is some(last) and last.revision == share.revision {
+      merged[merged.size - 1].units += share.units
+    } else {
+      merged.push(share)
+    }
+  }
+
+  merged
+}
+
 // One of a part's lines, with the surplus that it has now, and the shares that it had before.
 pub data Holding { surplus: Units, shares: List<Share> }
 

@@ -200,5 +200,8 @@ pub Migrations is db.Schema {
     db_rules.on_delete("line_is_kept", "line", "false"),
     db_rules.on_delete("change_is_kept", "line_change", "false"),
     db_rules.on_delete("charge_is_kept", "charge", "false"),
+
+    // A share's place among its line's, from the one that the line has held longest.
+    db.step("add_surplus_place", "alter table surplus add column place bigint not null default 0"),
   ]
 }

@@ -6,7 +6,7 @@ import ./blame { Holding, Share }
 import ./planning { Step }
 import ./values { Quantity }
 
-data LineShare is Row { project_id: Int, line_id: Int, share: Share }
+data LineShare is Row { project_id: Int, line_id: Int, place: Int, share: Share }
 data Charge is Row { project_id: Int, change_id: Int, share: Share }
 
 // `plans` has the new steps of each part that changed. New surplus is blamed on `cause`.
@@ -38,12 +38,12 @@ pub fn charge(edit tx: Tx, locked: Locked, change_id: Int, line_id: Int, units: 
   _ = tx.insert_all(locked.surplus(), rows_for(locked, line_id, cut.rest))
 }
 
-// Deletes these lines' shares, and returns them by line, with the oldest revision's first.
+// Deletes these lines' shares, and returns them by line, in the order that they came to it. Those
+// that were saved before shares had a place go by their revision.
 fn take_shares(edit tx: Tx, locked: Locked, line_ids: [Int]) -> Map<Int, List<Share>> {
   rows = tx.all<LineShare>("""
-    select project_id, line_id, revision, sum(units)::bigint as units from {locked.surplus()}
-    where line_id = any({line_ids})
-    group by project_id, line_id, revision order by revision nulls first
+    select * from {locked.surplus()} where line_id = any({line_ids})
+    order by place, revision nulls first
     """)
   tx.execute("delete from {locked.surplus()} where line_id = any({line_ids})")
 
@@ -53,5 +53,8 @@ fn take_shares(edit tx: Tx, locked: Locked, line_ids: [Int]) -> Map<Int, List<Sh
 }
 
 fn rows_for(locked: Locked, line_id: Int, shares: [Share]) -> List<LineShare> {
-  shares.map(share => LineShare { project_id: locked.project.id, line_id, share })
+  merged = blame.merge_runs(shares)
+  List.filled_by(merged.size, place => {
+    LineShare { project_id: locked.project.id, line_id, place, share: merged[place] }
+  })
 }

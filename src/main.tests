@@ -312,6 +312,25 @@ test "no revision is blamed for what a buyer overorders" {
   })
 }
 
+test "a cancellation is charged to its revision, though a buyer overorders while it's out" {
+  with_server(() => {
+    cell = revised_cell("confirmed", 3)
+    _ = cell.approve(1)
+    _ = cell.order("received", 3)
+    _ = cell.supplier.answer(1, "accept")
+    expect cell.waste(2) == (20, 0, 0) and cell.waste(none) == (0, 0, 30)
+  })
+}
+
+test "a line that's ordered and then discarded takes no blame off a revision" {
+  with_server(() => {
+    cell = revised_cell("unsent", 3)
+    _ = cell.discard(cell.order("unsent", 3))
+    _ = cell.advance(1, "confirmed")
+    expect cell.waste(2) == (0, 0, 20) and cell.waste(none) == (0, 0, 0)
+  })
+}
+
 // ## A buyer's corrections
 
 test "a buyer can discard an unsent line, but not one that the supplier has" {
