@@ -28,5 +28,6 @@
 - An accepted return leaves the committed units at once. Shipping it back isn't tracked.
 - Surplus that has to be kept is valued on the lowest-priced of the lines that can't be backed out of.
 - Surplus that a later revision reuses stops counting as waste: first what's stranded, then what has the highest fee, and on one line, what became surplus there last. A fee that's been paid always counts.
+- A line's open cuts stand for its surplus units in the order that those became surplus there. Each is charged for its own units, in whatever order they're answered.
 - Units that a buyer orders beyond the list, or before there is one, are surplus too. Their cost is shown as `overordered`, and not against a revision.
 - Every employee can read every project. Each write is for one role alone, so an admin can't revise, buy or answer.

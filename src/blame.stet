@@ -18,6 +18,17 @@ spec fn by_unit(shares: [Share]) -> [Int?] {
   shares.flat_map(share => range_list(0, share.units).map(_ => share.revision))
 }
 
+proof fn one_for_each_unit(shares: [Share]) {
+  about by_unit
+  claim by_unit(shares).size == total(shares)
+
+  if shares.last() is some(last) {
+    earlier = shares[..shares.size - 1]
+    one_for_each_unit(earlier)
+    prove by_unit(shares) == by_unit(earlier) + by_unit([last])
+  }
+}
+
 pub data Split { first: List<Share>, rest: List<Share>, missing: Units }
 
 // Takes the first `units` units, and says how many were missing.
@@ -49,6 +60,19 @@ pub fn split(shares: [Share], units: Units) -> Split {
   }
 
   Split { first, rest, missing }
+}
+
+pub data Removal { removed: List<Share>, rest: List<Share> }
+
+// Takes out the `units` units that come after the first `skipped`.
+pub fn remove(shares: [Share], skipped: Units, units: Units) -> Removal {
+  require skipped + units <= shares.sum(share => share.units)
+  claim by_unit(result.removed) == by_unit(shares)[skipped..skipped + units]
+  claim by_unit(result.rest) == by_unit(shares)[..skipped] + by_unit(shares)[skipped + units..]
+
+  earlier = split(shares, skipped)
+  own = split(earlier.rest, units)
+  Removal { removed: own.first, rest: earlier.first + own.rest }
 }
 
 // Joins a line's neighboring shares that blame the same revision, so that they don't pile up.

@@ -4,6 +4,9 @@ fn line(surplus: Units, take shares: List<Share>) -> Holding { Holding { surplus
 expect split([share(2, 3), share(3, 2)], 4)
   == Split { first: [share(2, 3), share(3, 1)], rest: [share(3, 1)], missing: 0 }
 
+expect remove([share(2, 3), share(3, 2)], 1, 3)
+  == Removal { removed: [share(2, 2), share(3, 1)], rest: [share(2, 1), share(3, 1)] }
+
 expect merge_runs([share(none, 1), share(2, 1), share(2, 3), share(none, 2)])
   == [share(none, 1), share(2, 4), share(none, 2)]
 

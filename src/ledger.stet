@@ -1,6 +1,7 @@
 // Saves who is to blame for each line's surplus, and the fees that have been charged for it.
 import sql { Row }
 import server/db { Tx }
+import server/row
 import ./access { Locked }
 import ./blame { Holding, Share }
 import ./planning { Step }
@@ -27,13 +28,17 @@ pub fn update(edit tx: Tx, locked: Locked, plans: [List<Step>], cause: Int?) {
 }
 
 // Takes the units that a change has cut out of its line's surplus, and charges its fee for each to
-// the revision that was to blame.
+// the revision that was to blame. A line's changes stand for its surplus units in order, so this
+// passes over those of any earlier change that's still open.
 pub fn charge(edit tx: Tx, locked: Locked, change_id: Int, line_id: Int, units: Quantity) {
+  earlier_units = row.required(tx.one<Int>("""
+    select coalesce(sum(quantity), 0)::bigint from {locked.changes()}
+    where line_id = {line_id} and status in ('draft', 'sent') and id < {change_id}
+    """))
   var held = take_shares(edit tx, locked, [line_id])
-  cut = blame.split(held.swap_remove(line_id) else [], units)
-  if cut.missing > 0 { panic("an open change only cuts surplus") }
+  cut = blame.remove(held.swap_remove(line_id) else [], earlier_units, units)
 
-  charges = cut.first.map(share => Charge { project_id: locked.project.id, change_id, share })
+  charges = cut.removed.map(share => Charge { project_id: locked.project.id, change_id, share })
   _ = tx.insert_all(locked.charges(), charges)
   _ = tx.insert_all(locked.surplus(), rows_for(locked, line_id, cut.rest))
 }

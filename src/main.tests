@@ -331,6 +331,18 @@ test "a line that's ordered and then discarded takes no blame off a revision" {
   })
 }
 
+test "two cancellations on one line are each charged to their own revision" {
+  with_server(() => {
+    cell = revised_cell("confirmed", 3)
+    first = cell.approve_next()
+    _ = cell.revise([])
+    _ = cell.supplier.answer(cell.approve_next(), "accept")
+    expect cell.waste(2) == (0, 0, 20) and cell.waste(3) == (30, 0, 0)
+    _ = cell.supplier.answer(first, "refuse")
+    expect cell.waste(2) == (0, 200, 0) and cell.waste(3) == (30, 0, 0)
+  })
+}
+
 // ## A buyer's corrections
 
 test "a buyer can discard an unsent line, but not one that the supplier has" {
