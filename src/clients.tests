@@ -133,23 +133,15 @@ pub fn revised_cell(status: Str, required: Int) -> Cell {
 }
 
 // The fees paid, the stranded cost and the fees pending, of a revision or else of overordering.
-pub fn Cell.waste(self, revision: Int?) -> (Money, Money, Money) {
-  path: Text = if revision is some(number) { "revisions.{number - 1}" } else { "overordered" }
-  found = json.decode<Waste>(@get("/waste").json_at(path))
-  expect found.wasted == found.fees_paid + found.stranded_cost
-  (found.fees_paid, found.stranded_cost, found.fees_pending)
-}
+pub fn Cell.waste(self, revision: Int?) -> (Money, Money, Money) { @all_waste()[revision else 0] }
 
-// The same three amounts, added up over the whole project.
-pub fn Cell.total_waste(self) -> (Money, Money, Money) {
+// The same three amounts for overordering, and then for each revision.
+pub fn Cell.all_waste(self) -> List<(Money, Money, Money)> {
   report = @get("/waste")
-  all = json.decode<List<Waste>>(report.json_at("revisions"))
-    + [json.decode<Waste>(report.json_at("overordered"))]
-  (
-    all.sum(each => each.fees_paid),
-    all.sum(each => each.stranded_cost),
-    all.sum(each => each.fees_pending),
-  )
+  all = [json.decode<Waste>(report.json_at("overordered"))]
+    + json.decode<List<Waste>>(report.json_at("revisions"))
+  expect all.all(each => each.wasted == each.fees_paid + each.stranded_cost)
+  all.map(each => (each.fees_paid, each.stranded_cost, each.fees_pending))
 }
 
 data Waste is Json { wasted: Money, fees_paid: Money, stranded_cost: Money, fees_pending: Money }

@@ -503,7 +503,16 @@ fn is_saved(statements: [Sql]) -> Bool {
 test "a long run of revisions, orders and answers agrees with a plain model" {
   set_time_limit(5m)
   seed: u64 = each(1, 2, 3)
-  with_server(() => model.walk(new_cell(), seed, steps: 120))
+  with_server(() => {
+    walked = model.walk(seed, steps: 250)
+    expect model.kinds_of_step.filter(kind => not walked.kinds.has(kind)) == [] and walked.fees > 0
+  })
+}
+
+// `stet test --for 5m` gives this one new seeds.
+test "a short run from any seed agrees with the plain model" (seed: u64) {
+  set_time_limit(5m)
+  with_server(() => _ = model.walk(seed, steps: 50))
 }
 
 // The integrator's people may see every supplier's lines, so here they're the staff.

@@ -1,46 +1,157 @@
-// A plain model of one part, written from the spec and NOTES.md, and a random walk that checks the
-// real server against it. It looks at one unit at a time, and calls none of the server's rules.
+// A plain model of two projects, written from the spec and NOTES.md, and a random walk that checks
+// the real server against it. It looks at one unit at a time, and calls none of the server's rules.
+// After each step it works out every part afresh, so it notices one that wasn't redrafted.
+import json { Json }
 import random
-import ./clients { Cell, Order }
+import ./clients { Account, Cell, Order, new_cell }
+import ./coverage { Coverage }
 import ./values { Money }
 
 const statuses: [Str] = ["unsent", "confirmed", "shipped", "received"]
-const price = 5
+const cut_kinds: [Str] = ["decrease", "cancellation", "return", "return"]
+const parts: [Str] = ["arm", "cam"]
 
-// `fees` has one for each status.
-data Purchase { id: Int, stage: Int, units: Int, fees: [Int; 4], is_refused: Bool = false }
-data Model { revisions: Int = 0, required: Int = 0, purchases: List<Purchase> = [], paid: Int = 0 }
+// Stands for a buyer's overordering, where a revision's number would be.
+const nobody = 0
+
+data Purchase {
+  id: Int,
+  part: Text,
+  supplier: Int,  // Its position among the suppliers.
+  stage: Int,
+  units: Int,
+  price: Int,
+  fees: [Int; 4],  // One for each status.
+  refused_cut: Bool = false,
+  refused_increase: Bool = false,
+  blamed: List<Int> = [],  // The revision that's to blame for each surplus unit.
+  increase: Int = 0,
+}
+
+fn Purchase.fee(self) -> Int { @fees[@stage] }
+fn Purchase.is_stuck(self) -> Bool { @refused_cut or @fee() > @price }
+
+fn Purchase.loss(self) -> Int {
+  if @is_stuck() { @price } else { @fee() }
+}
+
+data Need { station: Text, part: Text, units: Int }
+
+data Change is Json {
+  id: Int,
+  line_id: Int,
+  kind: Text,
+  quantity: Int,
+  fee_per_unit: Money,
+  status: Text,
+}
+
+data Project {
+  cell: Cell,
+  revisions: Int = 0,
+  needs: List<Need> = [],
+  purchases: List<Purchase> = [],
+  paid: Map<Int, Int> = Map(),  // By revision.
+  open: List<Change> = [],      // As the server last listed them.
+}
 
 fn dollars(amount: Int) -> Money { Money.units(amount * 100) }
 
-pub fn walk(cell: Cell, seed: u64, steps: Int) {
-  var rng = random.new(seed), model = Model {}
-  for _ in 0..steps {
-    match rng.below(8) {
-      0 | 1 => model.revise(cell, edit rng)
-      2 => model.order(cell, edit rng)
-      3 => model.advance(cell, edit rng)
-      else => model.move_a_change_on(cell, edit rng)
+// A walk is only as good as the states that it reaches, so a long one is expected to take all
+// these.
+pub const kinds_of_step: List<Text> = [
+  "revision",
+  "move",
+  "order",
+  "advance",
+  "discard",
+  "cleared refusal",
+  "sent",
+  "applied decrease",
+  "applied increase",
+  "accepted cancellation",
+  "accepted return",
+  "accepted increase",
+  "refused cancellation",
+  "refused return",
+  "refused increase",
+]
+
+// The kind of each step that was taken, and the fees that were paid.
+pub data Walked { kinds: List<Text>, fees: Int }
+
+pub fn walk(seed: u64, steps: Int) -> Walked {
+  var rng = random.new(seed), taken = List<Text>()
+  var projects = [Project { cell: new_cell() }, Project { cell: new_cell("Paint cell") }]
+  suppliers = projects.map(project => project.cell.supplier)
+  while taken.size < steps {
+    // One project is busier, so that it reaches deeper states.
+    edit project = projects[if rng.below(4) == 0 { 1 } else { 0 }]
+    revisions_before = project.revisions
+    step: Text? = match rng.below(32) {
+      0..=3 => project.revise(edit rng)
+      4 => project.swap_stations()
+      5..=7 => project.order(suppliers, edit rng)
+      8 | 9 => project.advance(edit rng)
+      10 | 11 => project.discard(edit rng)
+      12 | 13 => project.forget_refusals(edit rng)
+      else => project.move_a_change_on(suppliers, edit rng)
     }
 
-    model.compare_with(cell)
+    taken.push(step else continue)
+    cause = if project.revisions > revisions_before { project.revisions } else { nobody }
+    for part in parts { project.settle(part, cause) }
+    for edit each_project in projects { each_project.compare() }
   }
 
-  expect model.paid > 0
+  Walked { kinds: taken, fees: projects.sum(project => project.paid.values().sum()) }
 }
 
-fn Model.revise(edit self, cell: Cell, edit rng: random.Rng) {
-  items = [("A", "cam", rng.below(7)), ("B", "cam", rng.below(7))].filter(item => item.2 > 0)
-  expect cell.revise_from(@revisions, items).status() == 201
+// ## Steps
+// Each returns its kind, or none if there was nothing to do it to.
+
+fn Project.revise(edit self, edit rng: random.Rng) -> Text {
+  for part in parts {
+    if rng.below(3) == 0 { continue }
+    @needs.retain(need => need.part != part)
+    if rng.below(10) == 0 { continue }
+
+    // Staying near what's on order keeps both shortages and surpluses common.
+    half = @purchases_of(part).sum(each => each.units) / 2
+    for station in ["A", "B"] {
+      @needs.push(Need { station, part, units: half - 4 + rng.below(10) })
+    }
+  }
+
+  @needs.retain(need => need.units > 0)
+  @send_list()
+  "revision"
+}
+
+fn Project.swap_stations(edit self) -> Text {
+  for edit need in @needs {
+    need.station = if need.station == "A" { "B" } else { "A" }
+  }
+
+  @send_list()
+  expect @open_changes() == @open
+  "move"
+}
+
+fn Project.send_list(edit self) {
+  items = @needs.map(need => (need.station[..], need.part[..], need.units))
+  expect @cell.revise_from(@revisions, items).status() == 201
   @revisions += 1
-  @required = items.sum(item => item.2)
 }
 
-fn Model.order(edit self, cell: Cell, edit rng: random.Rng) {
-  (stage, units, fees) =
-    (rng.below(3), rng.below(5) + 1, [0, rng.below(4), rng.below(6), rng.below(8)])
+fn Project.order(edit self, suppliers: [Account], edit rng: random.Rng) -> Text {
+  (part, supplier) = (parts[rng.below(parts.size)], rng.below(suppliers.size))
+  stage = [0, 0, 0, 1, 1, 1, 2, 3][rng.below(8)]
+  (units, price) = (rng.below(5) + 1, rng.below(3) + 4)
+  fees = [0, rng.below(4), rng.below(6), rng.below(8)]
   order = Order {
-    supplier_id: cell.supplier.id,
+    part,
+    supplier_id: suppliers[supplier].id,
     status: statuses[stage],
     quantity: units,
     unit_price: dollars(price),
@@ -49,61 +160,187 @@ fn Model.order(edit self, cell: Cell, edit rng: random.Rng) {
     received_fee: dollars(fees[3]),
   }
 
-  @purchases.push(Purchase { id: cell.post_order(order).int_at("id"), stage, units, fees })
+  id = @cell.post_order(order).int_at("id")
+  @purchases.push(Purchase { id, part, supplier, stage, units, price, fees })
+  "order"
 }
 
-fn Model.advance(edit self, cell: Cell, edit rng: random.Rng) {
-  id = rng.choice(@purchases.filter(each => each.stage < 3 and each.units > 0).map(each => each.id))
-    else return
-  edit purchase = @purchases.first_where(each => each.id == id) else panic("it was just chosen")
+fn Project.choose(self, edit rng: random.Rng, fits: fn(Purchase) -> Bool) -> Int? {
+  rng.choice(@purchases.filter(fits).map(each => each.id))
+}
+
+fn Project.purchase(self, id: Int) -> edit Purchase {
+  @purchases.first_where(each => each.id == id) else panic("the project has no line {id}")
+}
+
+fn Project.advance(edit self, edit rng: random.Rng) -> Text? {
+  id = try @choose(edit rng, each => each.stage < 3 and each.units > 0)
+  edit purchase = @purchase(id)
   purchase.stage += 1
-  purchase.is_refused = false
-  expect cell.advance(id, statuses[purchase.stage]).status() == 200
+  (purchase.refused_cut, purchase.refused_increase) = (false, false)
+  status = statuses[purchase.stage]
+  expect @cell.advance(id, status).status() == 200
+  "advance"
 }
 
-fn Model.move_a_change_on(edit self, cell: Cell, edit rng: random.Rng) {
-  open = cell.changes()
-  change = rng.choice(open) else return
-  edit purchase =
-    @purchases.first_where(each => each.id == change.line_id) else panic("unknown line")
-  (units, is_increase) = (change.proposal.value.quantity, change.proposal.value.kind is :increase)
-  if change.status is :draft {
-    expect cell.approve(change.id).status() == 200
-    if purchase.stage > 0 { return }
-  } else if rng.below(3) == 0 {
-    expect cell.supplier.answer(change.id, "refuse").status() == 200
-    if not is_increase { purchase.is_refused = true }
-    return
-  } else {
-    expect cell.supplier.answer(change.id, "accept").status() == 200
+fn Project.discard(edit self, edit rng: random.Rng) -> Text? {
+  id = try @choose(edit rng, each => each.stage == 0 and each.units > 0)
+  @purchase(id).units = 0
+  expect @cell.discard(id).status() == 200
+  "discard"
+}
+
+fn Project.forget_refusals(edit self, edit rng: random.Rng) -> Text? {
+  id = try @choose(edit rng, each => each.refused_cut or each.refused_increase)
+  edit purchase = @purchase(id)
+  (purchase.refused_cut, purchase.refused_increase) = (false, false)
+  expect @cell.forget_refusals(id).status() == 200
+  "cleared refusal"
+}
+
+fn Project.move_a_change_on(edit self, suppliers: [Account], edit rng: random.Rng) -> Text? {
+  change = copy try rng.choice(@open)
+  supplier = suppliers[@purchase(change.line_id).supplier]
+  if change.status == "draft" {
+    expect @cell.approve(change.id).status() == 200
+    if @purchase(change.line_id).stage > 0 { return "sent" }
+    @carry_out(change)
+    return "applied {change.kind}"
   }
 
-  if is_increase {
-    purchase.units += units
-  } else {
-    purchase.units -= units
-    @paid += units * purchase.fees[purchase.stage]
+  if rng.below(5) < 2 {
+    expect supplier.answer(change.id, "refuse").status() == 200
+    edit purchase = @purchase(change.line_id)
+    if change.kind == "increase" {
+      purchase.refused_increase = true
+    } else {
+      purchase.refused_cut = true
+    }
+
+    return "refused {change.kind}"
+  }
+
+  expect supplier.answer(change.id, "accept").status() == 200
+  @carry_out(change)
+  "accepted {change.kind}"
+}
+
+fn Project.carry_out(edit self, change: Change) {
+  earlier = @open.filter(each => each.line_id == change.line_id and each.id < change.id)
+  for _ in 0..change.quantity {
+    edit purchase = @purchase(change.line_id)
+    if change.kind == "increase" {
+      purchase.units += 1
+    } else {
+      purchase.units -= 1
+      (revision, fee) = (purchase.blamed.remove(earlier.sum(each => each.quantity)), purchase.fee())
+      @paid.get_or_insert(revision, 0) += fee
+    }
   }
 }
 
-fn Model.compare_with(self, cell: Cell) {
-  committed = @purchases.sum(each => each.units)
-  (uncovered, surplus) = (max(@required - committed, 0), max(committed - @required, 0))
-  expect cell.balance() == (@required, committed, uncovered, surplus)
+// ## What should follow from a step
 
-  unit_fees = @purchases
-    .filter(each => not each.is_refused and each.fees[each.stage] <= price)
-    .flat_map(each => List.filled(each.units, each.fees[each.stage]))
-    .sorted()
-  cheapest = unit_fees.first_items(surplus)
+fn Project.required(self, part: Str) -> Int {
+  @needs.filter(need => need.part == part).sum(need => need.units)
+}
 
-  open = cell.changes().map(change => change.proposal.value)
-  cuts = open.filter(change => change.kind is not :increase)
-  expect cuts.flat_map(cut => List.filled(cut.quantity, cut.fee_per_unit)).sorted()
-    == cheapest.map(dollars)
-  added = open.filter(change => change.kind is :increase).sum(change => change.quantity)
-  expect added == 0 or added == uncovered
+fn Project.purchases_of(self, part: Str) -> List<Purchase> {
+  @purchases.filter(each => each.part == part)
+}
 
-  stranded = (surplus - cheapest.size) * price
-  expect cell.total_waste() == (dollars(@paid), dollars(stranded), dollars(cheapest.sum()))
+// Decides which of a part's units are surplus, who is to blame for each, and which line should
+// grow.
+fn Project.settle(edit self, part: Str, cause: Int) {
+  in_order =
+    @purchases_of(part).sorted_by(each => (each.is_stuck(), each.loss(), each.stage, each.id))
+  units = in_order.flat_map(each => List.filled(each.units, each.id))
+  surplus = units.first_items(max(units.size - @required(part), 0))
+
+  var displaced = List<Int>()
+  for each in in_order {
+    edit blamed = @purchase(each.id).blamed
+    while blamed.size > surplus.count(id => id == each.id) {
+      displaced.push(blamed.remove(surplus.count(id => id == each.id)))
+    }
+  }
+
+  for each in in_order {
+    edit purchase = @purchase(each.id)
+    purchase.increase = 0
+    while purchase.blamed.size < surplus.count(id => id == each.id) {
+      purchase.blamed.push(if displaced.is_empty() { cause } else { displaced.remove(0) })
+    }
+  }
+
+  can_grow =
+    in_order.filter(each => each.stage <= 1 and each.units > 0 and not each.refused_increase)
+  cheapest = can_grow.min_by(each => (each.price, each.stage, each.id)) else return
+  shortage = max(@required(part) - units.size, 0)
+  @purchase(cheapest.id).increase = shortage
+}
+
+// ## Comparing
+
+fn Project.open_changes(self) -> List<Change> {
+  json.decode<List<Change>>(@cell.get("/changes?status=draft&status=sent").json_at("items"))
+}
+
+fn Project.compare(edit self) {
+  @compare_coverage()
+  @compare_changes()
+  @compare_waste()
+}
+
+fn Project.compare_coverage(self) {
+  var expected = List<Coverage>()
+  for part in parts {
+    (required, purchases) = (@required(part), @purchases_of(part))
+    if required == 0 and purchases.is_empty() { continue }
+    committed = purchases.sum(each => each.units)
+    uncovered = max(required - committed, 0)
+    expected.push(Coverage {
+      part,
+      required,
+      committed,
+      uncovered,
+      surplus: max(committed - required, 0),
+      to_buy: uncovered - purchases.sum(each => each.increase),
+      stranded: purchases.filter(each => each.is_stuck()).sum(each => each.blamed.size),
+    })
+  }
+
+  expect json.decode<List<Coverage>>(@cell.get("/coverage").json_at("parts")) == expected
+}
+
+// Each unit of an open change is on the right line, of the right kind and at the right fee.
+fn Project.compare_changes(edit self) {
+  var expected = List<(Int, Text, Money)>()
+  for each in @purchases {
+    expected.grow_by(each.increase, (each.id, "increase", dollars(0)))
+    if each.is_stuck() { continue }
+    expected.grow_by(each.blamed.size, (each.id, cut_kinds[each.stage], dollars(each.fee())))
+  }
+
+  @open = @open_changes()
+  found = @open.sorted_by(change => change.line_id).flat_map(change => {
+    List.filled(change.quantity, (change.line_id, change.kind, change.fee_per_unit))
+  })
+
+  expect found == expected
+}
+
+fn Project.compare_waste(self) {
+  var expected = List<(Money, Money, Money)>()
+  for revision in nobody..=@revisions {
+    var stranded = 0, pending = 0
+    for each in @purchases {
+      loss = each.loss() * each.blamed.count(blamed => blamed == revision)
+      if each.is_stuck() { stranded += loss } else { pending += loss }
+    }
+
+    expected.push((dollars(@paid.get(revision) else 0), dollars(stranded), dollars(pending)))
+  }
+
+  expect @cell.all_waste() == expected
 }
