@@ -6,6 +6,7 @@ import server/access_test { Customer }
 import server/db { Schema }
 import server/scenarios { anonymous }
 import server/test_db
+import server/two_worlds
 import ./clients { Order, add_account, admin, admin_token, new_cell, revised_cell }
 import ./model
 import ./planning { Status }
@@ -540,6 +541,70 @@ test "each route keeps suppliers apart" {
 
   // Trying this route as the admin would sign the others out. The next test covers who may call it.
   access_test.run(with_server, set_up_supplier, [:untested("/accounts/:id/token")])
+}
+
+test "a supplier can't tell that there's an unsent line, or a draft" {
+  set_time_limit(5m)
+  is_line = each(true, false)
+  two_worlds.run(with_server, worlds => {
+    cell = new_cell()
+    _ = cell.revise([("A", "cam", 5)])
+    _ = cell.order("confirmed", 5)
+    _ = cell.revise([("A", "cam", 3)])
+    _ = cell.approve_next()
+    _ = worlds.secretly(owner: cell.lead, outsiders: [cell.supplier.client, anonymous()], () => {
+      if is_line {
+        cell.post_order(Order { supplier_id: cell.supplier.id, quantity: 2 })
+      } else {
+        cell.revise_from(2, [("A", "cam", 1)])
+      }
+    })
+
+    // Change 2 is the draft, where there is one.
+    for answer in ["accept", "refuse"] { expect cell.supplier.answer(2, answer).status() == 404 }
+    expect cell.supplier.answer(1, "refuse").status() == 200
+    worlds.also_get(["/supplier/changes?status=draft&status=withdrawn", "/supplier/lines?limit=1"])
+  })
+}
+
+test "a supplier can't tell what a rival charges, or how it answered" {
+  set_time_limit(5m)
+  is_price = each(true, false)
+  two_worlds.run(with_server, worlds => {
+    (cell, rival) = (new_cell(), add_account("Rival", "supplier"))
+    outsiders = [cell.supplier.client]
+    _ = cell.revise([("A", "cam", 7)])
+    _ = cell.order("confirmed", 5)
+    order = Order { supplier_id: rival.id, status: "confirmed", quantity: 2, confirmed_fee: 1 }
+    if is_price {
+      _ = worlds.secretly_either(
+        owner: rival.client,
+        outsiders,
+        () => cell.post_order(order),
+        () => cell.post_order(Order { ..order, unit_price: 7 }),
+      )
+    } else {
+      _ = cell.post_order(order)
+    }
+
+    _ = cell.revise([("A", "cam", 3)])
+    (theirs, ours) = (cell.approve_next(), cell.approve_next())
+    if not is_price {
+      _ = worlds.secretly_either(
+        owner: rival.client,
+        outsiders,
+        () => rival.answer(theirs, "accept"),
+        () => rival.answer(theirs, "refuse"),
+      )
+    }
+
+    for answer in ["accept", "refuse"] {
+      expect cell.supplier.answer(theirs, answer).status() == 404
+    }
+
+    expect cell.supplier.answer(ours, "refuse").status() == 200
+    worlds.also_get(["/supplier/changes?status=accepted", "/supplier/changes?limit=1"])
+  })
 }
 
 test "each write is for one role" {

@@ -26,6 +26,7 @@ data Purchase {
   refused_increase: Bool = false,
   blamed: List<Int> = [],  // The revision that's to blame for each surplus unit.
   increase: Int = 0,
+  sent: List<Int> = [],  // The ids of the changes that its supplier has been sent.
 }
 
 fn Purchase.fee(self) -> Int { @fees[@stage] }
@@ -102,6 +103,10 @@ pub fn walk(seed: u64, steps: Int) -> Walked {
     cause = if project.revisions > revisions_before { project.revisions } else { nobody }
     for part in parts { project.settle(part, cause) }
     for edit each_project in projects { each_project.compare() }
+    purchases = projects.flat_map(each => each.purchases).sorted_by(each => each.id)
+    for at, supplier in suppliers {
+      compare_supplier(supplier, purchases.filter(each => each.supplier == at))
+    }
   }
 
   Walked { kinds: taken, fees: projects.sum(project => project.paid.values().sum()) }
@@ -200,10 +205,18 @@ fn Project.forget_refusals(edit self, edit rng: random.Rng) -> Text? {
 
 fn Project.move_a_change_on(edit self, suppliers: [Account], edit rng: random.Rng) -> Text? {
   change = copy try rng.choice(@open)
-  supplier = suppliers[@purchase(change.line_id).supplier]
+  at = @purchase(change.line_id).supplier
+  (supplier, rival) = (suppliers[at], suppliers[1 - at])
+  either_answer = ["accept", "refuse"][change.id % 2]
+  expect rival.answer(change.id, either_answer).status() == 404
   if change.status == "draft" {
+    expect supplier.answer(change.id, either_answer).status() == 404
     expect @cell.approve(change.id).status() == 200
-    if @purchase(change.line_id).stage > 0 { return "sent" }
+    if @purchase(change.line_id).stage > 0 {
+      @purchase(change.line_id).sent.push(change.id)
+      return "sent"
+    }
+
     @carry_out(change)
     return "applied {change.kind}"
   }
@@ -343,4 +356,16 @@ fn Project.compare_waste(self) {
   }
 
   expect @cell.all_waste() == expected
+}
+
+data Listed is Json { id: Int, quantity: Int }
+
+// A supplier sees all that they were sent, and nothing else.
+fn compare_supplier(supplier: Account, purchases: [Purchase]) {
+  lines = json.decode<List<Listed>>(supplier.client.get("/supplier/lines").json_at("items"))
+  expect lines == purchases
+    .filter(each => each.stage > 0)
+    .map(each => Listed { id: each.id, quantity: each.units })
+  changes = json.decode<List<Listed>>(supplier.client.get("/supplier/changes").json_at("items"))
+  expect changes.map(change => change.id) == purchases.flat_map(each => each.sent).sorted()
 }
