@@ -79,13 +79,15 @@ fn list_changes(
 
 // Sends a draft to its supplier. If they haven't been sent the line either, it's changed at once.
 fn approve(buyer: Buyer, edit tx: Tx, project: Int, id: Int) -> ChangeView {
+  claim if succeeds { replanning.follows_each_write(result.part) }
+
   locked = buyer.lock(edit tx, project)
   change = find(edit tx, locked.project, id)
   if change.status is not :draft {
     fail error.conflict("the change is already {change.status}", code: "not_a_draft")
   }
 
-  line = row.required(tx.find<Line>(locked.lines(), change.line_id))
+  line = row.required(tx.find<Line>(locked.project.lines(), change.line_id))
   status: ChangeStatus = if line.status is :unsent { :applied } else { :sent }
   tx.must_change(
     "update {locked.changes()} set status = {status}, approved_by = {buyer.id} where id = {id}"

@@ -46,6 +46,8 @@ data NewLine is Json {
 }
 
 fn add_line(buyer: Buyer, edit tx: Tx, project: Int, new: NewLine) -> Created<LineView> {
+  claim if succeeds { replanning.follows_each_write(new.part) }
+
   locked = buyer.lock(edit tx, project)
   supplier = tx.one<Int>("select id from {buyer.suppliers()} where id = {new.supplier_id}")
   supplier_id = error.check_field("supplier_id", supplier, "isn't a supplier")
@@ -60,7 +62,7 @@ fn add_line(buyer: Buyer, edit tx: Tx, project: Int, new: NewLine) -> Created<Li
       {new.unit_price}, {new.confirmed_fee}, {new.shipped_fee}, {new.received_fee})
     returning *
     """))
-  _ = replanning.replan(edit tx, locked, [added.part])
+  _ = replanning.replan(edit tx, locked, [new.part])
   Created(added)
 }
 
@@ -86,6 +88,10 @@ data NewStatus is Json { status: Status }
 
 // A refusal was about the line as it stood, so the supplier may be asked again at its new status.
 fn advance(buyer: Buyer, edit tx: Tx, project: Int, id: Int, new: NewStatus) -> LineView {
+  claim if succeeds {
+    any find_line returned found { replanning.follows_each_write(found.part) }
+  }
+
   locked = buyer.lock(edit tx, project)
   before = find_line(edit tx, locked.project, id)
   line = before.line.value
@@ -108,6 +114,10 @@ fn advance(buyer: Buyer, edit tx: Tx, project: Int, id: Int, new: NewStatus) -> 
 
 // Empties an unsent line, such as one with a mistake in it, even if that leaves units uncovered.
 fn discard(buyer: Buyer, edit tx: Tx, project: Int, id: Int) -> LineView {
+  claim if succeeds {
+    any find_line returned found { replanning.follows_each_write(found.part) }
+  }
+
   locked = buyer.lock(edit tx, project)
   before = find_line(edit tx, locked.project, id)
   line = before.line.value
@@ -129,6 +139,10 @@ fn discard(buyer: Buyer, edit tx: Tx, project: Int, id: Int) -> LineView {
 
 // Lets a supplier be asked again, as when they've changed their mind.
 fn forget_refusals(buyer: Buyer, edit tx: Tx, project: Int, id: Int) -> LineView {
+  claim if succeeds {
+    any find_line returned found { replanning.follows_each_write(found.part) }
+  }
+
   locked = buyer.lock(edit tx, project)
   before = find_line(edit tx, locked.project, id)
   tx.must_change(

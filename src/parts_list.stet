@@ -24,20 +24,50 @@ pub data Move { from: Text, to: Text, quantity: Size }
 pub data Difference { part: Text, required_before: Size, required_after: Size, moves: List<Move> }
 pub Difference is Json
 
+spec fn needed(part: Text, items: [Item]) -> Int {
+  items.sum(item => if item.part == part { item.quantity } else { 0 })
+}
+
+spec fn net_gain(part: Text, gains: Map<Text, Map<Text, Int>>) -> Int {
+  if gains.get(part) is some(by_station) { by_station.values().sum() } else { 0 }
+}
+
 // Returns a difference for each part whose quantity changed at any station, in order of part.
 pub fn compare(before: [Item], after: [Item]) -> List<Difference> {
+  // Only these parts are redrafted, so none whose total has changed may be left out.
+  claim every part: Text {
+    if needed(part, before) != needed(part, after) { result.any(each => each.part == part) }
+  }
+
+  claim every each in result {
+    each.required_before == needed(each.part, before)
+      and each.required_after == needed(each.part, after)
+  }
+
   var gains = Map<Text, Map<Text, Int>>()  // By part, and then by station.
-  for item in before {
+  for at, item in before {
+    invariant every part: Text { net_gain(part, gains) == -needed(part, before[..at]) }
+
     gains.get_or_insert(item.part, Map()).get_or_insert(item.station, 0) -= item.quantity
   }
 
-  for item in after {
+  for at, item in after {
+    invariant every part: Text {
+      net_gain(part, gains) == needed(part, after[..at]) - needed(part, before)
+    }
+
     gains.get_or_insert(item.part, Map()).get_or_insert(item.station, 0) += item.quantity
   }
 
   (totals_before, totals_after) = (totals(before), totals(after))
   var differences = List<Difference>()
   for part, by_station in gains {
+    invariant every done: Text {
+      if not _rest.has(done) and net_gain(done, gains) != 0 {
+        differences.any(each => each.part == done)
+      }
+    }
+
     if by_station.all((_, gain) => gain == 0) { continue }
     differences.push(Difference {
       part,
@@ -52,6 +82,8 @@ pub fn compare(before: [Item], after: [Item]) -> List<Difference> {
 }
 
 fn totals(items: [Item]) -> Map<Text, Int> {
+  claim every part: Text { (result.get(part) else 0) == needed(part, items) }
+
   var by_part = Map<Text, Int>()
   for item in items { by_part.get_or_insert(item.part, 0) += item.quantity }
   by_part

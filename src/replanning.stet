@@ -11,6 +11,13 @@ import ./positions { Position }
 data OpenOnLine is Row { line_id: Int, change: Open }
 data Draft is Row { project_id: Int, line_id: Int, proposal: Proposal }
 
+// Whether the part has been redrafted since the last statement that could have written a line.
+pub spec fn follows_each_write(part: Text) -> Bool {
+  after access.Locked.lines(_) returned _ {
+    any replan(_, _, parts, cause) returned _ { parts.has(part) and cause is none }
+  }
+}
+
 // Returns the parts' positions. `cause` is the revision that changed them, if one did.
 pub fn replan(edit tx: Tx, locked: Locked, parts: [Text], cause: Int? = none) -> List<Position> {
   loaded = positions.load(edit tx, locked.project, parts)

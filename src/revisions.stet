@@ -48,6 +48,15 @@ Revised is row_ids.Searchable {
 data ItemRow is Row { project_id: Int, revision: Int, item: Item }
 
 fn revise(engineer: Engineer, edit tx: Tx, project: Int, new: NewRevision) -> Created<Revised> {
+  // Each part that differs from the last list is redrafted, with this revision as the cause.
+  claim if succeeds {
+    any parts_list.compare(_, listed) returned differences {
+      listed == new.items and any replanning.replan(_, _, parts, cause) returned _ {
+        parts == differences.map(difference => difference.part) and cause == some(new.based_on + 1)
+      }
+    }
+  }
+
   if parts_list.find_repeat(new.items) is some(at) {
     fail error.with_field(error.bad_request("its station already lists that part"), "items[{at}]")
   }

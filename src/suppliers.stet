@@ -30,6 +30,8 @@ fn list_changes(supplier: Supplier, filter: changes.Filter, paging: Paging) -> P
 }
 
 fn accept(supplier: Supplier, edit tx: Tx, id: Int) -> ChangeView {
+  claim if succeeds { replanning.follows_each_write(result.part) }
+
   locked = supplier.lock_for_change(edit tx, id)
   change = record_answer(edit tx, supplier, locked, id, :accepted)
   changes.carry_out(edit tx, locked, change)
@@ -38,6 +40,8 @@ fn accept(supplier: Supplier, edit tx: Tx, id: Int) -> ChangeView {
 
 // The line isn't asked for the same kind of change again, so the plan moves on to the next one.
 fn refuse(supplier: Supplier, edit tx: Tx, id: Int) -> ChangeView {
+  claim if succeeds { replanning.follows_each_write(result.part) }
+
   locked = supplier.lock_for_change(edit tx, id)
   change = record_answer(edit tx, supplier, locked, id, :refused)
   refusal: sql.Assign<Lines, sql.Everyone> = if change.proposal.value.kind is :increase {
