@@ -22,11 +22,7 @@ proof fn one_for_each_unit(shares: [Share]) {
   about by_unit
   claim by_unit(shares).size == total(shares)
 
-  if shares.last() is some(last) {
-    earlier = shares[..shares.size - 1]
-    one_for_each_unit(earlier)
-    prove by_unit(shares) == by_unit(earlier) + by_unit([last])
-  }
+  if not shares.is_empty() { one_for_each_unit(shares[..shares.size - 1]) }
 }
 
 pub data Split { first: List<Share>, rest: List<Share>, missing: Units }
@@ -165,6 +161,13 @@ pub fn reassign(lines: [Holding], cause: Int?) -> List<List<Share>> {
     }
 
     reassigned.push(shares)
+  }
+
+  // What's still displaced is forgiven, and there's none of it unless the surplus shrank.
+  prove if growth >= 0 { displaced.is_empty() }
+  prove every revision: Int? {
+    owed_after(revision, reassigned) + owed_by(revision, displaced)
+      == owed_before(revision, lines) + if revision == cause { max(growth, 0) } else { 0 }
   }
 
   reassigned
