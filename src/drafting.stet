@@ -55,7 +55,7 @@ spec fn is_cut_for(status: Status, kind: Kind) -> Bool {
 // `open` has the line's open changes, oldest first. One that's been sent stays if it's still part
 // of what's wanted, so the supplier isn't asked twice. A draft stays only if it's exactly the rest.
 pub fn redraft(step: Step, open: [Open]) -> Redraft {
-  claim result.kept.size + result.withdrawn.size == open.size
+  claim is_permutation(result.kept + result.withdrawn, open)
 
   // Together they do just what the plan says. None works against it, so that's also the most that
   // any of them can do, whichever the supplier accepts.
