@@ -20,6 +20,11 @@ test "blame follows the surplus to another line, as after a refusal" {
     == [[share(3, 2), share(2, 2)], [share(2, 1)]]
 }
 
+test "blame that leaves several lines at once keeps its order" {
+  lines = [line(1, []), line(0, [share(3, 1)]), line(0, [share(2, 1)]), line(1, [])]
+  expect reassign(lines, none) == [[share(3, 1)], [], [], [share(2, 1)]]
+}
+
 test "reused units are forgiven, starting with a line's last share" {
   expect reassign([line(2, [share(2, 3), share(3, 2)])], 4) == [[share(2, 2)]]
 }

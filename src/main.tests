@@ -369,6 +369,29 @@ test "a refusal outlasts revisions, until a buyer asks again" {
   })
 }
 
+test "a refused increase is drafted again once a buyer asks again" {
+  with_server(() => {
+    cell = revised_cell("confirmed", 7)
+    _ = cell.supplier.answer(cell.approve_next(), "refuse")
+    expect cell.revise([("A", "cam", 8)]).json_at("changes") == "[]"
+    expect cell.forget_refusals(1).status() == 200
+    expect cell.open_changes() == ["draft increase of 3 on line 1 at 0.00"]
+  })
+}
+
+test "a line's refusals end when its status changes" {
+  with_server(() => {
+    cell = revised_cell("confirmed", 7)
+    _ = cell.supplier.answer(cell.approve_next(), "refuse")
+    _ = cell.revise([("A", "cam", 2)])
+    _ = cell.supplier.answer(cell.approve_next(), "refuse")
+    (unmoved, moved) = (cell.advance(1, "confirmed"), cell.advance(1, "shipped"))
+    for refusal in ["refused_cut", "refused_increase"] {
+      expect unmoved.json_at(refusal) == "true" and moved.json_at(refusal) == "false"
+    }
+  })
+}
+
 // ## Races and failures
 
 test "when everyone acts at once, needed units aren't lost and no fee is paid twice" {
