@@ -4,6 +4,8 @@
 - **Must a supplier agree to change an unsent line?** We assume not, since they haven't seen it. A buyer's approval changes it at once, for no fee.
 - **Is surplus canceled even if the fee is more than the price?** We assume not, since keeping it costs less. Such a line is passed over, as if its supplier had refused.
 - **What counts as wasted?** We take it to be the fees paid to back out of a revision's surplus, plus the price of any of that surplus that can't be backed out of. Fees that no supplier has agreed to yet are shown apart.
+- **When two causes have left surplus on a part, whose units are taken back?** The units are alike, so we go by their order on each line, and not by what would have happened without one cause. So if a buyer overorders, a revision then drops more, and the buyer discards the extra line, some of the revision's surplus can stay under `overordered`.
+- **May a supplier tell how many lines and changes aren't theirs?** We assume so. Ids count up across all suppliers, so the gaps between theirs show how many others were made, though nothing about them.
 
 ## Rules that must always hold
 1. A part that merely moves between stations causes no new purchase.
@@ -13,20 +15,22 @@
 5. Nothing that the current parts list needs is canceled or returned, and no amendment buys more than it needs.
 6. Each fee is counted once, against the revision that made those units surplus.
 7. A supplier sees and answers only what was sent to them.
+8. A line's status never goes back, and its supplier, price and fees never change.
 
 ## Other rules
 - A project's units of a part are one pool. A line belongs to no station, so coverage is by part. Nothing is reused across projects.
 - A revision's moves pair the stations that need fewer of a part with those that need more, in order of name, whether or not those units have been ordered yet.
 - Part and station names are compared exactly, including case. A name with a space at either end is refused, and so is a list in which a station has a part twice.
 - A line is committed at every status, including unsent. It has one status, so a delivery in installments is recorded as several lines.
-- A line's status never goes back, and its supplier, price and fees never change. A line with no units left keeps its status.
+- A line with no units left keeps its status.
 - All amounts are in one currency, with two decimal places.
 - At equal fees, the line that's least far along is cut first, and then the oldest.
-- A shortage is drafted as one increase, on the unsent or confirmed line with the lowest price, at that price. A line with no units left isn't increased. The units stay uncovered until the increase is applied or accepted.
+- A shortage is drafted as one increase, on the unsent or confirmed line with the lowest price, at that price. At equal prices it's the line that's least far along, and then the oldest. A line with no units left isn't increased, and nor is one that would pass 100,000. The units stay uncovered until the increase is applied or accepted.
 - Changes are redrafted whenever a part's list or lines change. One that no longer fits is withdrawn, even if it was sent, as when its units are needed again or its line ships. If the surplus only grows, a sent change stays and the rest is a new draft.
 - After a supplier refuses a cut or an increase, that line isn't asked for another of those until its status changes or a buyer clears the refusal.
 - An accepted return leaves the committed units at once. Shipping it back isn't tracked.
 - Surplus that has to be kept is valued on the lowest-priced of the lines that can't be backed out of.
+- When surplus moves to other lines, as after a refusal, its blame goes with it. Both the lines that lose it and those that gain it are taken in the order that they'd be cut.
 - Surplus that a later revision reuses stops counting as waste: first what's stranded, then what has the highest fee, and on one line, what became surplus there last. A fee that's been paid always counts.
 - A line's open cuts stand for its surplus units in the order that those became surplus there. Each is charged for its own units, in whatever order they're answered.
 - Units that a buyer orders beyond the list, or before there is one, are surplus too. Their cost is shown as `overordered`, and not against a revision.

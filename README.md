@@ -69,13 +69,32 @@ A change's `kind` is an `increase` or a `decrease` (the amendments), a `cancella
 A revision can have 10,000 items in 4 MiB, and a project 10,000 lines. A quantity is at most 100,000, and a price or a fee at most 10,000,000.00.
 
 ## What's checked
-**Proved,** given a part's required total and its lines:
-- Committed plus uncovered units equal required units plus surplus, and a part is never both short and in surplus.
-- A plan adds no more than the shortage, so it adds nothing while the total is covered, whichever stations need it. It cuts nothing that's needed.
-- A plan places all of the surplus, and puts none on a line until each one that can be backed out of for a lower fee is used up. It cuts no line whose fee is more than its price.
-- After redrafting, a line's open changes add up to just what the plan says, and each cut is at the line's current fee.
-- The shares of blame on each line add up to its surplus, and taking units out of them loses none and passes none to another revision.
+The numbers are those of the rules in NOTES.md.
 
-**Checked by the database on every write:** a line's quantity changes only by its changes, and once it's been sent, only by those that its own supplier accepted. Each unit of an accepted cancellation or return is charged once.
+**Proved of one part,** given its required total, its lines, their open changes and their shares of blame:
+- Committed plus uncovered units equal required units plus surplus, and a part is never both short and in surplus (4). `to_buy` is just the shortage that no line can be amended for, and `stranded` just the surplus that no line can be cut for.
+- A plan adds nothing while the total is covered, whichever stations need it (1). It cuts nothing that's needed (5). If any line can take a shortage, the plan adds exactly that, to one such line with the lowest price.
+- A plan places all of the surplus, and cuts as much of it as can be backed out of. It puts none on a line until each one that can be backed out of for a lower fee, at its own status, is used up, with ties as NOTES.md says (2). It cuts no line whose supplier has refused, or whose fee is more than its price.
+- Redrafting keeps or withdraws each open change. Those that are then open add up to just what the plan says, and each cut has the kind and the fee of its line's status.
+- The shares of blame on each line add up to its surplus. Whatever changed the surplus is blamed for just what it grew by. Nobody else's blame grows, and nobody's shrinks unless the surplus did. A line keeps the units that it has held longest, and taking a cut's units out leaves the others as they were (6).
 
-**Only tested:** totaling the stations, reading and saving rows, redrafting after every write, which fee applies at each status, which lines can be backed out of, which line is increased, the moves that are shown, which revision is blamed, the waste's totals, and who may see and do what. The tests include races, crashes, and random runs against a plain model. `slow/most-lines.sh tmp/main` tries a project of the largest size.
+**Proved of the routes:**
+- Comparing two lists finds every part whose total differs, with the right totals. A revision that succeeds has called for those parts to be redrafted, with itself as the cause.
+- Adding, advancing or discarding a line, clearing its refusals, and approving, accepting or refusing a change each call for its part to be redrafted after any write to a line. Each route has its own claim, so a new route isn't covered until it's given one.
+
+The proofs stop at SQL. They don't know what a statement reads or writes, and so don't show that the right rows go into those functions, or that the answers are saved.
+
+**Checked by the database on every write:**
+- A line's quantity changes only by its changes, and once it's been sent, only by those that its own supplier accepted (3).
+- A line's status never goes back. Its project, part, supplier, first quantity, price and fees never change (8), and nor do a change's line, kind, quantity and fee.
+- Each unit of an accepted cancellation or return is charged once (6). A charge is never edited, and no line, change or charge is deleted.
+
+**Checked on every call:** a cut that's accepted or applied takes only units that are recorded as surplus, or the request fails and saves nothing (5).
+
+**Only tested:**
+- Totaling the stations, reading and saving rows, and that a project's writes take turns. The tests include races and crashes.
+- The moves that are shown, which of two lines at one price is increased, and which open changes are kept.
+- Which of a line's surplus units a cut is charged for, which line gets the blame that leaves another, whose blame is forgiven when some also moves, and each revision's amounts of waste.
+- Who may see and do what (7). Some tests play a scene twice, to see that a supplier's replies don't give away an unsent line, a draft, or a rival's price or answer. In those, no line or change of theirs comes after a hidden one, since its id would show a gap (see NOTES.md).
+
+Random runs over two projects, two parts and two suppliers are compared with a plain model after every step: each part's coverage, each line's open changes, each revision's waste, and what each supplier sees. `slow/most-lines.sh tmp/main` tries a project of the largest size.
