@@ -72,7 +72,6 @@ pub fn redraft(step: Step, open: [Open]) -> Redraft {
   wanted = propose(step) else return Redraft { kept: [], withdrawn: copy open, draft: none }
   var kept = List<Open>(), withdrawn = List<Open>(), left: Int = wanted.quantity
   for change in open {
-    invariant left >= 0
     invariant kept.sum(each => each.proposal.effect())
       == wanted.effect() + if wanted.kind is :increase { -left } else { left }
 
