@@ -3,35 +3,15 @@
 
 Four buyers record LINE_COUNT purchase lines at once. slow/most-lines.sh runs it with the most allowed.
 """
-import json
 import os
-import subprocess
 import time
-import urllib.error
-import urllib.request
-import uuid
 from concurrent.futures import ThreadPoolExecutor
-from decimal import Decimal
+
+from service import account, call, running_server
 
 MAX_ITEMS, MAX_LINES, UNITS, PRICE = 10_000, 10_000, 100_000, 10_000_000
 LINES = int(os.environ.get("LINE_COUNT", 400))
 PARTS = int(os.environ.get("PARTS", 100))
-URL, ADMIN = os.environ["URL"], "a token that's only for this test"
-
-
-def call(token, method, path, body=None, status=200, key=None):
-    headers = {"authorization": f"Bearer {token}", "content-type": "application/json"}
-    if method != "GET":
-        headers["idempotency-key"] = key or str(uuid.uuid4())
-    data = None if body is None else json.dumps(body).encode()
-    request = urllib.request.Request(URL + path, data, headers, method=method)
-    try:
-        reply = urllib.request.urlopen(request, timeout=60)
-    except urllib.error.HTTPError as refusal:
-        reply = refusal
-    text = reply.read()
-    assert reply.status == status, (method, path, reply.status, text[:300])
-    return json.loads(text, parse_float=Decimal)
 
 
 def timed(token, method, path, body=None, status=200, key=None):
@@ -39,11 +19,6 @@ def timed(token, method, path, body=None, status=200, key=None):
     reply = call(token, method, path, body, status, key)
     print(f"{time.monotonic() - start:6.2f} s  {method} {path}", flush=True)
     return reply
-
-
-def account(role):
-    id = call(ADMIN, "POST", "/accounts", {"name": role, "role": role}, 201)["id"]
-    return id, call(ADMIN, "POST", f"/accounts/{id}/token", status=201)["token"]
 
 
 def part(number):
@@ -104,22 +79,5 @@ def run():
     assert revise(3, parts_list("old", MAX_ITEMS))["changes"] == []
 
 
-def wait_until_up(server):
-    for _ in range(600):
-        assert server.poll() is None, "the server exited"
-        try:
-            return urllib.request.urlopen(URL + "/healthz", timeout=5).close()
-        except OSError:
-            time.sleep(0.1)
-    raise TimeoutError("the server didn't start")
-
-
-with open("server.log", "w") as log:
-    settings = os.environ | {"ADMIN_TOKEN": ADMIN}
-    server = subprocess.Popen([os.environ["PROGRAM"]], env=settings, stderr=log)
-    try:
-        wait_until_up(server)
-        run()
-    finally:
-        server.terminate()
-        server.wait()
+with running_server():
+    run()
