@@ -199,6 +199,13 @@ pub fn Project.lines(self) -> sql.Rows<Lines> {
   Lines.rows().where("project_id = {@id}").read_only()
 }
 
+// The same rows, for a join that finds each by its id. Postgres expects a project that's newer than
+// its statistics to have one line, and so would read them all again for each row of the other
+// table. The `+ 0` keeps it from finding them by their project.
+pub fn Project.lines_by_id(self) -> sql.Rows<Lines> {
+  Lines.rows().where("project_id + 0 = {@id}").read_only()
+}
+
 pub fn Locked.lines(self) -> sql.Writable<Lines, sql.Everyone> {
   Lines.rows().where("project_id = {@project.id}")
 }
@@ -212,6 +219,11 @@ Changes is tables.Shared {
 
 pub fn Project.changes(self) -> sql.Rows<Changes> {
   Changes.rows().where("project_id = {@id}").read_only()
+}
+
+// For a join, like `lines_by_id`.
+pub fn Project.changes_by_id(self) -> sql.Rows<Changes> {
+  Changes.rows().where("project_id + 0 = {@id}").read_only()
 }
 
 pub fn Locked.changes(self) -> sql.Writable<Changes, sql.Everyone> {
@@ -254,11 +266,16 @@ pub fn Supplier.lines(self) -> sql.Rows<Lines> {
   Lines.rows().where("supplier_id = {@id} and status <> 'unsent'").read_only()
 }
 
+// For a join, like `Project.lines_by_id`.
+pub fn Supplier.lines_by_id(self) -> sql.Rows<Lines> {
+  Lines.rows().where("supplier_id + 0 = {@id} and status <> 'unsent'").read_only()
+}
+
 // This includes a change that was withdrawn after it was sent, so that they can see that it was.
 pub fn Supplier.changes(self) -> sql.Rows<Changes> {
   Changes.rows()
     .where("approved_by is not null and status <> 'applied'")
-    .where("line_id in (select id from {@lines()})")
+    .where("line_id in (select id from {@lines_by_id()})")
     .read_only()
 }
 

@@ -48,7 +48,9 @@ pub fn views(changes: sql.Rows<Changes>, lines: sql.Rows<Lines>) -> sql.Rows<Cha
     """
 }
 
-fn views_in(project: Project) -> sql.Rows<ChangeView> { views(project.changes(), project.lines()) }
+fn views_in(project: Project) -> sql.Rows<ChangeView> {
+  views(project.changes(), project.lines_by_id())
+}
 
 pub fn find(edit tx: Tx, project: Project, id: Int) -> ChangeView {
   error.found(tx.find<ChangeView>(views_in(project), id))

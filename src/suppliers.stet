@@ -25,7 +25,7 @@ fn list_lines(supplier: Supplier, paging: Paging) -> Page<SentLine> {
 }
 
 fn list_changes(supplier: Supplier, filter: changes.Filter, paging: Paging) -> Page<ChangeView> {
-  rows = changes.views(supplier.changes(), supplier.lines())
+  rows = changes.views(supplier.changes(), supplier.lines_by_id())
   db.page<ChangeView>(filter.narrow(rows), "id", paging.page())
 }
 

@@ -49,14 +49,14 @@ fn show_waste(employee: Employee, edit tx: Tx, project: Int) -> Report {
   var totals = Map<Int?, Waste>()
   for paid in tx.all<Paid>("""
     select revision, sum(units * fee_per_unit) as fees
-    from {opened.charges()} join {opened.changes()} on line_change.id = change_id
+    from {opened.charges()} join {opened.changes_by_id()} on line_change.id = change_id
     group by revision
     """) {
     totals.get_or_insert(paid.revision, Waste {}).add_fee(paid.fees)
   }
 
   for found in tx.all<Surplus>(
-    "select * from {opened.surplus()} join {opened.lines()} on line.id = line_id"
+    "select * from {opened.surplus()} join {opened.lines_by_id()} on line.id = line_id"
   ) {
     totals.get_or_insert(found.share.revision, Waste {}).add_surplus(found.line, found.share.units)
   }
