@@ -332,6 +332,19 @@ test "a line that's ordered and then discarded takes no blame off a revision" {
   })
 }
 
+test "discarding an overorder takes back its own surplus, and not a later revision's" {
+  with_server(() => {
+    cell = revised_cell("unsent", 5)
+    mistake = cell.order("unsent", 3)
+    _ = cell.revise([("A", "cam", 3)])
+    if each(false, true) { _ = cell.advance(1, "confirmed") }
+    _ = cell.discard(mistake)
+    _ = cell.advance(1, "confirmed")
+    _ = cell.supplier.answer(cell.approve_next(), "accept")
+    expect cell.waste(3) == (20, 0, 0) and cell.waste(none) == (0, 0, 0)
+  })
+}
+
 test "two cancellations on one line are each charged to their own revision" {
   with_server(() => {
     cell = revised_cell("confirmed", 3)
