@@ -345,6 +345,44 @@ test "discarding an overorder takes back its own surplus, and not a later revisi
   })
 }
 
+type Few = Int where 1 <= it <= 4
+type Event = order(Status, Few) | drop(Few) | confirm_first_line
+
+// The two projects differ only in the line that's discarded. Each unit ends with the same fee, so
+// the amounts show how many units each cause is blamed for.
+test "after a discard, blame is as if the line had never been ordered" (
+  earlier: [Event; 2],
+  extra: Few,
+  later: [Event; 3],
+) {
+  set_time_limit(5m)
+  with_server(() => {
+    reports = [true, false].map(has_mistake => {
+      cell = new_cell("Cell {has_mistake}")
+      var required = 24
+      _ = cell.revise([("A", "cam", required)])
+      var lines: List<Int> = [cell.order("unsent", required - 2)], mistake: Int? = none
+      for at, event in earlier[..] + later[..] {
+        if has_mistake and at == earlier.size { mistake = cell.order("unsent", extra) }
+        match event {
+          :order(status, units) => lines.push(cell.order(status.name, units))
+          :drop(units) => {
+            required -= units
+            _ = cell.revise([("A", "cam", required)])
+          }
+          :confirm_first_line => _ = cell.advance(lines[0], "confirmed")
+        }
+      }
+
+      if mistake is some(line) { _ = cell.discard(line) }
+      for line in lines { _ = cell.advance(line, "received") }
+      cell.all_waste()
+    })
+
+    expect reports[0] == reports[1]
+  })
+}
+
 test "two cancellations on one line are each charged to their own revision" {
   with_server(() => {
     cell = revised_cell("confirmed", 3)
