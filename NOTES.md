@@ -4,7 +4,7 @@
 - **Must a supplier agree to change an unsent line?** We assume not, since they haven't seen it. A buyer's approval changes it at once, for no fee.
 - **Is surplus canceled even if the fee is more than the price?** We assume not, since keeping it costs less. Such a line is passed over, as if its supplier had refused.
 - **What counts as wasted?** We take it to be the fees paid to back out of a revision's surplus, plus the price of any of that surplus that can't be backed out of. Fees that no supplier has agreed to yet are shown apart.
-- **When two causes have left surplus on a part, whose units are taken back?** The units are alike, so we go by their order on each line, and not by what would have happened without one cause. So if a buyer overorders, a revision then drops more, and the buyer discards the extra line, some of the revision's surplus can stay under `overordered`.
+- **When two causes have left surplus on a part, whose units does a later revision reuse?** The units are alike, so we take it to reuse those that would lose the most, whoever caused them. It could go by the latest cause instead.
 - **May a supplier tell how many lines and changes aren't theirs?** We assume so. Ids count up across all suppliers, so the gaps between theirs show how many others were made, though nothing about them.
 
 ## Rules that must always hold
@@ -32,6 +32,7 @@
 - Surplus that has to be kept is valued on the lowest-priced of the lines that can't be backed out of.
 - When surplus moves to other lines, as after a refusal, its blame goes with it. Both the lines that lose it and those that gain it are taken in the order that they'd be cut.
 - Surplus that a later revision reuses stops counting as waste: first what's stranded, then what has the highest fee, and on one line, what became surplus there last. A fee that's been paid always counts.
+- Discarding a line forgives as many surplus units as it had, starting with the first that became surplus once it was ordered, on any of the part's lines. Those wouldn't have been surplus without it.
 - A line's open cuts stand for its surplus units in the order that those became surplus there. Each is charged for its own units, in whatever order they're answered.
 - Units that a buyer orders beyond the list, or before there is one, are surplus too. Their cost is shown as `overordered`, and not against a revision.
 - Every employee can read every project. Each write is for one role alone, so an admin can't revise, buy or answer.

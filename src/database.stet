@@ -203,5 +203,11 @@ pub Migrations is db.Schema {
 
     // A share's place among its line's, from the one that the line has held longest.
     db.step("add_surplus_place", "alter table surplus add column place bigint not null default 0"),
+
+    // See blame.Cause. Surplus from before this step counts as older than every line.
+    db.step(
+      "add_surplus_latest_line",
+      "alter table surplus add column latest_line bigint not null default 0",
+    ),
   ]
 }

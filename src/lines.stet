@@ -9,6 +9,7 @@ import server/row
 import server/row_ids
 import server/verbs { Verbs }
 import ./access { Buyer, Employee, Project }
+import ./ledger
 import ./planning { Line, Status }
 import ./replanning
 import ./values { Name, Paging, Price, Quantity }
@@ -133,6 +134,7 @@ fn discard(buyer: Buyer, edit tx: Tx, project: Int, id: Int) -> LineView {
     values ({project}, {id}, 'decrease', {line.quantity}, 0, 'applied', {buyer.id})
     """)
   tx.must_change("update {locked.lines()} set quantity = 0 where id = {id}")
+  ledger.undo_order(edit tx, locked, before.part, id, line.quantity)
   _ = replanning.replan(edit tx, locked, [before.part])
   find_line(edit tx, locked.project, id)
 }

@@ -345,6 +345,17 @@ test "discarding an overorder takes back its own surplus, and not a later revisi
   })
 }
 
+test "discarding a line that a revision dropped leaves a later overorder with its own fee" {
+  with_server(() => {
+    cell = revised_cell("confirmed", 8)
+    dropped = cell.order("unsent", 3)
+    _ = cell.revise([("A", "cam", 5)])
+    _ = cell.order("received", 3)
+    _ = cell.discard(dropped)
+    expect cell.waste(3) == (0, 0, 0) and cell.waste(none) == (0, 0, 30)
+  })
+}
+
 type Few = Int where 1 <= it <= 4
 type Event = order(Status, Few) | drop(Few) | confirm_first_line
 

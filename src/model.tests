@@ -14,17 +14,21 @@ const parts: [Str] = ["arm", "cam"]
 // Stands for a buyer's overordering, where a revision's number would be.
 const nobody = 0
 
+// Who is to blame for a surplus unit, and how many lines and revisions the project had by then.
+data Blame { revision: Int, time: Int }
+
 data Purchase {
   id: Int,
   part: Text,
   supplier: Int,  // Its position among the suppliers.
+  ordered_at: Int,
   stage: Int,
   units: Int,
   price: Int,
   fees: [Int; 4],  // One for each status.
   refused_cut: Bool = false,
   refused_increase: Bool = false,
-  blamed: List<Int> = [],  // The revision that's to blame for each surplus unit.
+  blamed: List<Blame> = [],  // One for each surplus unit.
   increase: Int = 0,
   sent: List<Int> = [],  // The ids of the changes that its supplier has been sent.
 }
@@ -55,6 +59,8 @@ data Project {
   paid: Map<Int, Int> = Map(),  // By revision.
   open: List<Change> = [],      // As the server last listed them.
 }
+
+fn Project.time(self) -> Int { @purchases.size + @revisions }
 
 fn dollars(amount: Int) -> Money { Money.units(amount * 100) }
 
@@ -100,8 +106,11 @@ pub fn walk(seed: u64, steps: Int) -> Walked {
     }
 
     taken.push(step else continue)
-    cause = if project.revisions > revisions_before { project.revisions } else { nobody }
-    for part in parts { project.settle(part, cause) }
+    revision = if project.revisions > revisions_before { project.revisions } else { nobody }
+    for part in parts {
+      project.settle(part, Blame { revision, time: project.time() })
+    }
+
     for edit each_project in projects { each_project.compare() }
     purchases = projects.flat_map(each => each.purchases).sorted_by(each => each.id)
     for at, supplier in suppliers {
@@ -166,7 +175,17 @@ fn Project.order(edit self, suppliers: [Account], edit rng: random.Rng) -> Text 
   }
 
   id = @cell.post_order(order).int_at("id")
-  @purchases.push(Purchase { id, part, supplier, stage, units, price, fees })
+  @purchases.push(Purchase {
+    id,
+    part,
+    supplier,
+    ordered_at: @time() + 1,
+    stage,
+    units,
+    price,
+    fees,
+  })
+
   "order"
 }
 
@@ -190,6 +209,22 @@ fn Project.advance(edit self, edit rng: random.Rng) -> Text? {
 
 fn Project.discard(edit self, edit rng: random.Rng) -> Text? {
   id = try @choose(edit rng, each => each.stage == 0 and each.units > 0)
+  discarded = copy @purchase(id)
+  for _ in 0..discarded.units {
+    // Each unit takes back the oldest surplus that came with its line or after it.
+    since = @purchases_of(discarded.part).flat_map(each => {
+      each.blamed
+        .filter(blame => blame.time >= discarded.ordered_at)
+        .map(blame => (blame.time, each.id != id, each.id))
+    })
+
+    (time, _, holder) = since.min() else break
+    edit blamed = @purchase(holder).blamed
+    _ = blamed.remove(
+      blamed.find_where(blame => blame.time == time) else panic("it was just found")
+    )
+  }
+
   @purchase(id).units = 0
   expect @cell.discard(id).status() == 200
   "discard"
@@ -246,8 +281,8 @@ fn Project.carry_out(edit self, change: Change) {
       purchase.units += 1
     } else {
       purchase.units -= 1
-      (revision, fee) = (purchase.blamed.remove(earlier.sum(each => each.quantity)), purchase.fee())
-      @paid.get_or_insert(revision, 0) += fee
+      (blame, fee) = (purchase.blamed.remove(earlier.sum(each => each.quantity)), purchase.fee())
+      @paid.get_or_insert(blame.revision, 0) += fee
     }
   }
 }
@@ -264,13 +299,13 @@ fn Project.purchases_of(self, part: Str) -> List<Purchase> {
 
 // Decides which of a part's units are surplus, who is to blame for each, and which line should
 // grow.
-fn Project.settle(edit self, part: Str, cause: Int) {
+fn Project.settle(edit self, part: Str, cause: Blame) {
   in_order =
     @purchases_of(part).sorted_by(each => (each.is_stuck(), each.loss(), each.stage, each.id))
   units = in_order.flat_map(each => List.filled(each.units, each.id))
   surplus = units.first_items(max(units.size - @required(part), 0))
 
-  var displaced = List<Int>()
+  var displaced = List<Blame>()
   for each in in_order {
     edit blamed = @purchase(each.id).blamed
     while blamed.size > surplus.count(id => id == each.id) {
@@ -348,7 +383,7 @@ fn Project.compare_waste(self) {
   for revision in nobody..=@revisions {
     var stranded = 0, pending = 0
     for each in @purchases {
-      loss = each.loss() * each.blamed.count(blamed => blamed == revision)
+      loss = each.loss() * each.blamed.count(blame => blame.revision == revision)
       if each.is_stuck() { stranded += loss } else { pending += loss }
     }
 

@@ -6,7 +6,6 @@ import server/db { Tx }
 import server/http
 import server/verbs { Verbs }
 import ./access { Employee }
-import ./blame { Share }
 import ./planning { Line }
 import ./values { Money, Price }
 
@@ -42,7 +41,7 @@ data RevisionWaste is Json { revision: Int, waste: format.Flat<Waste> }
 data Report is Json { revisions: List<RevisionWaste>, overordered: Waste }
 
 data Paid is Row { revision: Int?, fees: Money }
-data Surplus is Row { line: Line, share: Share }
+data Surplus is Row { line: Line, revision: Int?, units: Int }
 
 fn show_waste(employee: Employee, edit tx: Tx, project: Int) -> Report {
   opened = employee.open(edit tx, project)
@@ -58,7 +57,7 @@ fn show_waste(employee: Employee, edit tx: Tx, project: Int) -> Report {
   for found in tx.all<Surplus>(
     "select * from {opened.surplus()} join {opened.lines_by_id()} on line.id = line_id"
   ) {
-    totals.get_or_insert(found.share.revision, Waste {}).add_surplus(found.line, found.share.units)
+    totals.get_or_insert(found.revision, Waste {}).add_surplus(found.line, found.units)
   }
 
   numbers = tx.all<Int>("select number from {opened.revisions()} order by number")
