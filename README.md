@@ -80,7 +80,8 @@ The numbers are those of the rules in NOTES.md.
 
 **Proved of the routes:**
 - Comparing two lists finds every part whose total differs, with the right totals. A revision that succeeds has called for those parts to be redrafted, with itself as the cause.
-- Adding, advancing or discarding a line, clearing its refusals, and approving, accepting or refusing a change each call for its part to be redrafted after any write to a line. Each route has its own claim, so a new route isn't covered until it's given one.
+- Adding, advancing or discarding a line, clearing its refusals, and approving, accepting or refusing a change each call for its part to be redrafted after it takes the lines for writing.
+- No other route can take the lines or the lists for writing, so a new one is refused until it's listed in src/main.stet.
 
 The proofs stop at SQL. They don't know what a statement reads or writes, and so don't show that the right rows go into those functions, or that the answers are saved.
 

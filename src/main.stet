@@ -19,6 +19,20 @@ import ./lines
 import ./revisions
 import ./projects
 
+// Each of these claims that it redrafts the parts that it changes, and nothing else may write a
+// line or a list. So give a new route that claim before you add it here.
+claim never uses access.Locked.items except [revisions.revise]
+
+claim never uses access.Locked.lines except [
+  lines.add_line,
+  lines.advance,
+  lines.discard,
+  lines.forget_refusals,
+  changes.approve,
+  suppliers.accept,
+  suppliers.refuse,
+]
+
 fn add_routes(edit router: http.Router<Text>) {
   accounts.add_routes(edit router)
   projects.add_routes(edit router)
