@@ -79,7 +79,7 @@ The numbers are those of the rules in NOTES.md.
 - The shares of blame on each line add up to its surplus. Whatever changed the surplus is blamed for just what it grew by. Nobody else's blame grows, and nobody's shrinks unless the surplus did. A line keeps the units that it has held longest, and taking a cut's units out leaves the others as they were (6).
 
 **Proved of the routes:**
-- Comparing two lists finds every part whose total differs, with the right totals. A revision that succeeds has called for those parts to be redrafted, with itself as the cause.
+- Comparing two lists finds every part whose total differs, with the right totals. A revision that succeeds has compared its list with the one that it's based on, and called for those parts to be redrafted, with itself as the cause. It never takes the lists for writing after that.
 - Adding, advancing or discarding a line, clearing its refusals, and approving, accepting or refusing a change each call for its part to be redrafted after it takes the lines for writing.
 - No other route can take the lines or the lists for writing, so a new one is refused until it's listed in src/main.stet.
 

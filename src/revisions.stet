@@ -57,6 +57,15 @@ fn revise(engineer: Engineer, edit tx: Tx, project: Int, new: NewRevision) -> Cr
     }
   }
 
+  // It's compared with the list that it replaces, and saved before anything is redrafted by it.
+  claim before parts_list.compare(previous, _) {
+    any items_of(_, _, read_number) returned items {
+      read_number == new.based_on and items == previous
+    }
+  }
+
+  claim before access.Locked.items(_) { replanning.replan never called }
+
   if parts_list.find_repeat(new.items) is some(at) {
     fail error.with_field(error.bad_request("its station already lists that part"), "items[{at}]")
   }
