@@ -2,17 +2,18 @@
 
 ## Open questions about the spec
 - **Must a supplier agree to change an unsent line?** We assume not, since they haven't seen it. A buyer's approval changes it at once, for no fee.
-- **Is surplus canceled even if the fee is more than the price?** We assume not, since keeping it costs less. Such a line is passed over, as if its supplier had refused.
+- **Is surplus canceled even if the fee is more than the price?** We assume not, since keeping it costs less. Such a line is passed over, as if its supplier had refused. This departs from the spec's words: given a fee of 5.00 on a price of 4.00, and a fee of 50.00 on a price of 100.00, we cancel the second. That spends less in all, but shows 50.00 as wasted in place of 5.00.
 - **What counts as wasted?** We take it to be the fees paid to back out of a revision's surplus, plus the price of any of that surplus that can't be backed out of. Fees that no supplier has agreed to yet are shown apart.
 - **When two causes have left surplus on a part, whose units does a later revision reuse?** The units are alike, so we take it to reuse those that would lose the most, whoever caused them. It could go by the latest cause instead.
 - **May a supplier tell how many lines and changes aren't theirs?** We assume so. Ids count up across all suppliers, so the gaps between theirs show how many others were made, though nothing about them.
+- **Are two names that look alike the same part?** We assume not, since they're compared exactly. So `CAM-2` with a pasted zero-width space or byte order mark is another part, and a list that has it drafts a cancellation and asks for a purchase. Such names could be refused or cleaned, but some may already be saved.
 
 ## Rules that must always hold
 1. A part that merely moves between stations causes no new purchase.
-2. Surplus is canceled where the fee per unit is lowest.
+2. Surplus is canceled where the fee per unit is lowest, among the lines that can be backed out of.
 3. Units that a supplier has confirmed stay on order until that supplier agrees to the change.
 4. For every part, committed units plus uncovered units equal required units plus surplus.
-5. Nothing that the current parts list needs is canceled or returned, and no amendment buys more than it needs.
+5. Nothing that the current parts list needs is canceled or returned, and no amendment buys more than it needs. Only a buyer's discard of an unsent line can give up needed units.
 6. Each fee is counted once, against the revision that made those units surplus.
 7. A supplier sees and answers only what was sent to them.
 8. A line's status never goes back, and its supplier, price and fees never change.
@@ -35,4 +36,5 @@
 - Discarding a line forgives as many surplus units as it had, starting with the first that became surplus once it was ordered, on any of the part's lines. Those wouldn't have been surplus without it.
 - A line's open cuts stand for its surplus units in the order that those became surplus there. Each is charged for its own units, in whatever order they're answered.
 - Units that a buyer orders beyond the list, or before there is one, are surplus too. Their cost is shown as `overordered`, and not against a revision.
+- `ADMIN_TOKEN` signs in as account 1. A token that's issued for that account works as well, and outlasts a change of the setting.
 - Every employee can read every project. Each write is for one role alone, so an admin can't revise, buy or answer.

@@ -47,7 +47,7 @@ An employee is anyone but a supplier. `…` stands for `/projects/:project`.
 | Route | Who | What it does |
 |-|-|-|
 | `POST /accounts` | admin | Adds a `name` with a `role`: supplier, engineer, buyer, lead or admin |
-| `POST /accounts/:id/token` | admin | Issues a token, and ends the last one |
+| `POST /accounts/:id/token` | admin | Issues a token, and ends the last one, though never `ADMIN_TOKEN` |
 | `GET /suppliers`, `GET /projects` | employee | Lists them |
 | `POST /projects` | lead | Starts a project with a `name` |
 | `POST …/revisions` | engineer | Saves the whole list of `items`, with an optional `note`. `based_on` has to be the latest revision, or 0. Replies with the differences, moves, coverage and open changes |
@@ -76,7 +76,7 @@ The numbers are those of the rules in NOTES.md.
 - A plan adds nothing while the total is covered, whichever stations need it (1). It cuts nothing that's needed (5). If any line can take a shortage, the plan adds exactly that, to one such line with the lowest price.
 - A plan places all of the surplus, and cuts as much of it as can be backed out of. It puts none on a line until each one that can be backed out of for a lower fee, at its own status, is used up, with ties as NOTES.md says (2). It cuts no line whose supplier has refused, or whose fee is more than its price.
 - Redrafting keeps or withdraws each open change. Those that are then open add up to just what the plan says, and each cut has the kind and the fee of its line's status.
-- The shares of blame on each line add up to its surplus. Whatever changed the surplus is blamed for just what it grew by. Nobody else's blame grows, and nobody's shrinks unless the surplus did. A line keeps the units that it has held longest, and taking a cut's units out leaves the others as they were (6).
+- When blame is worked out again, the shares on each line add up to its surplus. Whatever changed the surplus is blamed for just what it grew by. Nobody else's blame grows, and nobody's shrinks unless the surplus did. A line keeps the units that it has held longest, and taking a cut's units out leaves the others as they were (6).
 
 **Proved of the routes:**
 - Comparing two lists finds every part whose total differs, with the right totals. A revision that succeeds has compared its list with the one that it's based on, and called for those parts to be redrafted, with itself as the cause. It never takes the lists for writing after that.
@@ -90,12 +90,13 @@ The proofs stop at SQL. They don't know what a statement reads or writes, and so
 - A line's status never goes back. Its project, part, supplier, first quantity, price and fees never change (8), and nor do a change's line, kind, quantity and fee.
 - Each unit of an accepted cancellation or return is charged once (6). A charge is never edited, and no line, change or charge is deleted.
 
-**Checked on every call:** a cut that's accepted or applied takes only units that are recorded as surplus, or the request fails and saves nothing (5).
+**Checked on every call:** a drafted cut that's accepted or applied takes only units that are recorded as surplus, or the request fails and saves nothing (5). A discard isn't checked, and may leave units uncovered.
 
 **Only tested:**
 - Totaling the stations, reading and saving rows, and that a project's writes take turns. The tests include races and crashes.
 - The moves that are shown, which of two lines at one price is increased, and which open changes are kept.
-- Which of a line's surplus units a cut is charged for, which line gets the blame that leaves another, whose blame is forgiven when some also moves, and each revision's amounts of waste.
+- Which of a line's surplus units a cut is charged for, which line gets the blame that leaves another, whose blame is forgiven when some also moves or a line is discarded, and each revision's amounts of waste.
+- That a request to a new project reads a number of rows in proportion to its lines, even while Postgres's statistics are old. test/new-project.py counts them, and needs `psql`.
 - Who may see and do what (7). Some tests play a scene twice, to see that a supplier's replies don't give away an unsent line, a draft, or a rival's price or answer. In those, no line or change of theirs comes after a hidden one, since its id would show a gap (see NOTES.md).
 
 Random runs over two projects, two parts and two suppliers are compared with a plain model after every step: each part's coverage, each line's open changes, each revision's waste, and what each supplier sees. `slow/most-lines.sh tmp/main` tries a project of the largest size.
