@@ -4,10 +4,10 @@ import sql
 import tasks
 import server/access_test { Customer }
 import server/db { Schema }
-import server/scenarios { anonymous }
+import server/scenarios { Reply, anonymous }
 import server/test_db
 import server/two_worlds
-import ./clients { Order, add_account, admin, admin_token, new_cell, revised_cell }
+import ./clients { Cell, Order, add_account, admin, admin_token, new_cell, revised_cell }
 import ./model
 import ./planning { Status }
 
@@ -119,6 +119,122 @@ test "a line needs a supplier, and amounts that make sense" {
       reply = cell.post_order(order)
       expect reply.status() == 400 and reply.text_at("field") == field
     }
+  })
+}
+
+// ## Part names
+
+// Five of the part are listed at weld, and confirmed on line 1. They're saved without the server,
+// as if that had been before the rule on hidden characters.
+fn saved_cell(part: Str) -> Cell {
+  cell = new_cell("Old cell")
+  project: Sql = "(select max(id) from project)"
+  expect is_saved([
+    "insert into revision (project_id, number, note, author_id) values ({project}, 1, '', 1)",
+    "insert into revision_item values ({project}, 1, {part}, 'weld', 5)",
+    """
+      insert into line (project_id, part, supplier_id, status, first_quantity, quantity,
+        unit_price, confirmed_fee, shipped_fee, received_fee)
+      values ({project}, {part}, {cell.supplier.id}, 'confirmed', 5, 5, 400, 20, 60, 100)
+      """,
+  ])
+  cell
+}
+
+fn expect_refusal(reply: Reply, field: Str, code: Str) {
+  expect reply.status() == 400
+  expect reply.text_at("field") == field
+  expect reply.text_at("error").contains("{code},")
+}
+
+test "an invisible character doesn't turn a move into a cancellation and a purchase" {
+  with_server(() => {
+    cell = saved_cell("CAM-2")
+    pasted = cell.revise_from(1, [("inspect", "CAM-2\u{200b}", 5)])
+    expect_refusal(pasted, "items[0].part", "U+200B")
+    expect cell.get("/revisions").int_at("items.size") == 1 and cell.changes("").is_empty()
+
+    moved = cell.revise([("inspect", "CAM-2", 5)])
+    expect moved.int_at("number") == 2 and moved.int_at("differences.0.moves.0.quantity") == 5
+    expect moved.json_at("changes") == "[]" and moved.int_at("coverage.0.to_buy") == 0
+  })
+}
+
+test "a refusal points at the part name, and gives its first hidden character" {
+  with_server(() => {
+    cell = saved_cell("CAM-2")
+    items = [("weld", "CAM-2", 5), ("weld", "arm", 1), ("inspect", "\u{feff}CAM\u{ad}-2", 1)]
+    expect_refusal(cell.revise_from(1, items), "items[2].part", "U+FEFF")
+    for (part, code) in [
+      ("M8\u{a0}bolt", "U+00A0"),
+      ("CAM-2\u{200e}", "U+200E"),
+      ("CAM\t2", "U+0009"),
+      ("CAM-2\u{200b}\t", "U+200B"),
+      (" CAM-2\u{e0001}", "U+E0001"),
+    ] {
+      expect_refusal(cell.post_order(Order { part, supplier_id: cell.supplier.id }), "part", code)
+    }
+
+    expect cell.get("/lines").int_at("items.size") == 1
+  })
+}
+
+test "a part name that's empty, too long or has a plain space at an end is told so" {
+  with_server(() => {
+    cell = new_cell()
+    reason = "must be 1 to 100 characters, with no space at either end"
+    for part in ["", "x".repeat(101), " cam", "cam "] {
+      expect cell.revise_from(0, [("A", part, 1)]).text_at("error") == "items[0].part: {reason}"
+      expect cell.post_order(Order { part, supplier_id: cell.supplier.id }).text_at("error")
+        == "part: {reason}"
+    }
+  })
+}
+
+test "part names in any alphabet are compared exactly, and other names may have hidden characters" {
+  with_server(() => {
+    cell = saved_cell("CAM-2")
+    parts = ["Düse", "M8 × 20", "cam-2", "减速机"]
+    station = "in\u{200c}spect"
+    reply = cell.revise([(station, "CAM-2", 5)] + parts.map(part => (station, part, 1)))
+    expect reply.json_at("changes") == "[]" and reply.int_at("coverage.0.to_buy") == 0
+    for at, part in parts {
+      expect reply.text_at("coverage.{at + 1}.part") == part
+      expect reply.int_at("coverage.{at + 1}.to_buy") == 1
+    }
+
+    expect new_cell("Paint\u{a0}cell\u{200b}").get("/revisions").status() == 200
+  })
+}
+
+test "a saved name with a hidden character is still revised, canceled, found, bought and returned" {
+  with_server(() => {
+    part = "CAM-2\u{200b}"
+    cell = saved_cell(part)
+    _ = cell.revise([("inspect", part, 3)])
+    expect cell.open_changes() == ["draft cancellation of 2 on line 1 at 20.00"]
+    expect cell.supplier.answer(cell.approve_next(), "accept").status() == 200
+    expect cell.waste(2) == (40, 0, 0)
+    expect cell.get("/lines?part={part.percent_encode()}").int_at("items.0.id") == 1
+
+    expect cell.advance(cell.order("unsent", 1, part), "received").status() == 200
+    _ = cell.revise([("inspect", part, 6)])
+    expect cell.open_changes() == ["draft increase of 2 on line 1 at 0.00"]
+    expect cell.supplier.answer(cell.approve_next(), "accept").status() == 200
+
+    _ = (cell.advance(1, "shipped"), cell.revise([("inspect", part, 5)]))
+    expect cell.supplier.answer(cell.approve_next(), "accept").text_at("kind") == "return"
+    expect cell.balance(part) == (5, 5, 0, 0)
+  })
+}
+
+test "a saved name lets in no other name, and isn't let into another project" {
+  with_server(() => {
+    part = "CAM-2\u{200b}"
+    (other, cell) = (new_cell(), saved_cell(part))
+    items = [("inspect", part, 3), ("inspect", "CAM-3\u{200b}", 1)]
+    expect_refusal(cell.revise_from(1, items), "items[1].part", "U+200B")
+    expect_refusal(other.revise_from(0, [("weld", part, 5)]), "items[0].part", "U+200B")
   })
 }
 
