@@ -10,6 +10,7 @@ import server/two_worlds
 import ./clients { Cell, Order, add_account, admin, admin_token, new_cell, revised_cell }
 import ./model
 import ./planning { Status }
+import ./values { Name }
 
 with scenarios
 
@@ -126,12 +127,16 @@ test "a line needs a supplier, and amounts that make sense" {
 
 // Five of the part are listed at weld, and confirmed on line 1. They're saved without the server,
 // as if that had been before the rule on hidden characters.
-fn saved_cell(part: Str) -> Cell {
+fn saved_cell(part: Str, has_line: Bool = true) -> Cell {
   cell = new_cell("Old cell")
   project: Sql = "(select max(id) from project)"
   expect is_saved([
     "insert into revision (project_id, number, note, author_id) values ({project}, 1, '', 1)",
     "insert into revision_item values ({project}, 1, {part}, 'weld', 5)",
+  ])
+  if not has_line { return cell }
+
+  expect is_saved([
     """
       insert into line (project_id, part, supplier_id, status, first_quantity, quantity,
         unit_price, confirmed_fee, shipped_fee, received_fee)
@@ -235,6 +240,75 @@ test "a saved name lets in no other name, and isn't let into another project" {
     items = [("inspect", part, 3), ("inspect", "CAM-3\u{200b}", 1)]
     expect_refusal(cell.revise_from(1, items), "items[1].part", "U+200B")
     expect_refusal(other.revise_from(0, [("weld", part, 5)]), "items[0].part", "U+200B")
+  })
+}
+
+// Where a name was before a request sent it.
+type Place = nowhere | other_project | older_list | latest_list | line | emptied_line
+
+fn cell_with_name_in(place: Place, part: Str) -> Cell {
+  if place is :nowhere { return new_cell() }
+  cell = saved_cell(part, has_line: place is not :older_list | :latest_list)
+  if place is :other_project { return new_cell() }
+  if place is not :latest_list { _ = cell.revise([]) }
+  if place is :emptied_line { _ = cell.supplier.answer(cell.approve_next(), "accept") }
+  cell
+}
+
+// A character at the edge of one of the model's ranges, or just outside it.
+data Edge { range: u8, side: Side }
+type Side = first | last | below | above
+
+fn Edge.char(self) -> Char {
+  (first, last) = model.hidden_ranges[Int(@range) % model.hidden_ranges.size]
+  code = match @side {
+    :first => first
+    :last => last
+    :below => first - 1
+    :above => last + 1
+  }
+
+  Char.of(u32(max(code, 0))) else panic("no range is beside a surrogate")
+}
+
+fn listings(cell: Cell) -> List<Text> {
+  ["/revisions", "/lines", "/changes"].map(path => cell.get(path).json_at("items"))
+}
+
+test "no project gains a name with a hidden character, and each keeps those that it has" (
+  edges: [Edge; 2],
+  is_at_ends: Bool,
+  drawn_place: Place,
+  is_line: Bool,
+) {
+  set_time_limit(5m)
+  (one, two) = (edges[0].char(), edges[1].char())
+  part = if is_at_ends { "{one}CAM-2{two}" } else { "C{one}AM{two}-2" }
+  hidden = part.char_list().first_where(c => model.is_hidden(Int(c)))
+  could_be_saved = Name.of(part) is not none
+  place = if could_be_saved { drawn_place } else { :nowhere }
+
+  with_server(() => {
+    cell = cell_with_name_in(place, part)
+    before = listings(cell)
+    (reply, field) = if is_line {
+      (cell.post_order(Order { part, supplier_id: cell.supplier.id }), "part")
+    } else {
+      latest = cell.get("/revisions").int_at("items.size")
+      (cell.revise_from(latest, [("A", "arm", 1), ("A", part, 1)]), "items[1].part")
+    }
+
+    if could_be_saved and (hidden is none or place is :latest_list | :line | :emptied_line) {
+      expect reply.status() == 201
+      (required, committed, _, _) = cell.balance(part)
+      expect if is_line { committed > 0 } else { required == 1 }
+      return
+    }
+
+    expect reply.status() == 400 and reply.text_at("field") == field and listings(cell) == before
+    if hidden is some(c) {
+      expect_refusal(reply, field, "U+{Int(c).hex(4).upper_ascii()}")
+    }
   })
 }
 
