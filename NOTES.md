@@ -6,7 +6,6 @@
 - **What counts as wasted?** We take it to be the fees paid to back out of a revision's surplus, plus the price of any of that surplus that can't be backed out of. Fees that no supplier has agreed to yet are shown apart.
 - **When two causes have left surplus on a part, whose units does a later revision reuse?** The units are alike, so we take it to reuse those that would lose the most, whoever caused them. It could go by the latest cause instead.
 - **May a supplier tell how many lines and changes aren't theirs?** We assume so. Ids count up across all suppliers, so the gaps between theirs show how many others were made, though nothing about them.
-- **Are two names that look alike the same part?** We assume not, since they're compared exactly. So `CAM-2` with a pasted zero-width space or byte order mark is another part, and a list that has it drafts a cancellation and asks for a purchase. Such names could be refused or cleaned, but some may already be saved.
 
 ## Rules that must always hold
 1. A part that merely moves between stations causes no new purchase.
@@ -17,11 +16,15 @@
 6. Each fee is counted once, against the revision that made those units surplus.
 7. A supplier sees and answers only what was sent to them.
 8. A line's status never goes back, and its supplier, price and fees never change.
+9. No project gains a part name that has an invisible character or an unusual space.
+10. Every project that's already saved can still be revised and bought for, under the names that it has.
 
 ## Other rules
 - A project's units of a part are one pool. A line belongs to no station, so coverage is by part. Nothing is reused across projects.
 - A revision's moves pair the stations that need fewer of a part with those that need more, in order of name, whether or not those units have been ordered yet.
 - Part and station names are compared exactly, including case. A name with a space at either end is refused, and so is a list in which a station has a part twice.
+- A part name's hidden characters are looked for once the project is found, and before `based_on` is compared. So an unknown project gets 404 first, and a stale revision gets the 400.
+- A saved name with a hidden character stays a different part from the one that it looks like. It's refused like any other once it's left the latest list, unless it has a line, even an empty one.
 - A line is committed at every status, including unsent. It has one status, so a delivery in installments is recorded as several lines.
 - A line with no units left keeps its status.
 - All amounts are in one currency, with two decimal places.

@@ -66,6 +66,8 @@ An employee is anyone but a supplier. `…` stands for `/projects/:project`.
 
 A change's `kind` is an `increase` or a `decrease` (the amendments), a `cancellation` or a `return`. A list has up to 500 `items`, and its `next` is the `after` for the following page. Send an `Idempotency-Key` header to retry a write safely: the retry gets the first reply, or 409 `already_done` if that was over 1 MiB.
 
+A part name in a revision or a new line gets 400 if it has a hidden character: an invisible one (Unicode's default ignorable code points), a control character, or any space but U+0020. The `field` points at the name, and the `error` gives the first one's code, such as `U+200B`. A name that's already on one of the project's lines, or in its latest list, is still accepted there. Names are never cleaned, and are otherwise compared exactly, so a difference of case, of dash, of alphabet, in the number of spaces or in how an accent is encoded makes another part.
+
 A revision can have 10,000 items in 4 MiB, and a project 10,000 lines. A quantity is at most 100,000, and a price or a fee at most 10,000,000.00.
 
 ## What's checked
@@ -81,6 +83,7 @@ The numbers are those of the rules in NOTES.md.
 **Proved of the routes:**
 - Comparing two lists finds every part whose total differs, with the right totals. A revision that succeeds has compared its list with the one that it's based on, and called for those parts to be redrafted, with itself as the cause. It never takes the lists for writing after that.
 - Adding, advancing or discarding a line, clearing its refusals, and approving, accepting or refusing a change each call for its part to be redrafted after it takes the lines for writing.
+- A revision takes the lists for writing, and a new line the lines, only after its part names have been checked. That check passes a name in which it found a hidden character only if looking up the project's parts returned that very name (9).
 - No other route can take the lines or the lists for writing, so a new one is refused until it's listed in src/main.stet.
 
 The proofs stop at SQL. They don't know what a statement reads or writes, and so don't show that the right rows go into those functions, or that the answers are saved.
@@ -94,6 +97,7 @@ The proofs stop at SQL. They don't know what a statement reads or writes, and so
 
 **Only tested:**
 - Totaling the stations, reading and saving rows, and that a project's writes take turns. The tests include races and crashes.
+- Which characters are hidden (every code point is compared with a separate list), that a refusal names the first, and that other names are accepted, including those that a project has saved (9, 10).
 - The moves that are shown, which of two lines at one price is increased, and which open changes are kept.
 - Which of a line's surplus units a cut is charged for, which line gets the blame that leaves another, whose blame is forgiven when some also moves or a line is discarded, and each revision's amounts of waste.
 - That a request to a new project reads a number of rows in proportion to its lines, even while Postgres's statistics are old. test/new-project.py counts them, and needs `psql`.

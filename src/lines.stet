@@ -10,6 +10,7 @@ import server/row_ids
 import server/verbs { Verbs }
 import ./access { Buyer, Employee, Project }
 import ./ledger
+import ./part_names { SentName }
 import ./planning { Line, Status }
 import ./replanning
 import ./values { Name, Paging, Price, Quantity }
@@ -36,7 +37,7 @@ data LineView is Json, Row {
 LineView is row_ids.Searchable { skip part }
 
 data NewLine is Json {
-  part: Name,
+  part: SentName,
   supplier_id: Int,
   status: Status = :unsent,
   quantity: Quantity,
@@ -48,8 +49,12 @@ data NewLine is Json {
 
 fn add_line(buyer: Buyer, edit tx: Tx, project: Int, new: NewLine) -> Created<LineView> {
   claim if succeeds { replanning.follows_each_write(new.part) }
+  claim before access.Locked.lines(_) {
+    any part_names.check(_, _, names, _) returned _ { names.has(new.part) }
+  }
 
   locked = buyer.lock(edit tx, project)
+  part_names.check(edit tx, locked, [new.part], _ => "part")
   supplier = tx.one<Int>("select id from {buyer.suppliers()} where id = {new.supplier_id}")
   supplier_id = error.check_field("supplier_id", supplier, "isn't a supplier")
   if row.required(tx.one<Int>("select count(*) from {locked.lines()}")) >= max_lines_per_project {

@@ -20,7 +20,8 @@ import ./revisions
 import ./projects
 
 // Each of these claims that it redrafts the parts that it changes, and nothing else may write a
-// line or a list. So give a new route that claim before you add it here.
+// line or a list. So give a new route that claim before you add it here. If it saves a part name,
+// it also needs the claim that it has called `part_names.check`.
 claim never uses access.Locked.items except [revisions.revise]
 
 claim never uses access.Locked.lines except [

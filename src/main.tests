@@ -174,6 +174,8 @@ test "a refusal points at the part name, and gives its first hidden character" {
       ("M8\u{a0}bolt", "U+00A0"),
       ("CAM-2\u{200e}", "U+200E"),
       ("CAM\t2", "U+0009"),
+      ("CAM\u{0}2", "U+0000"),
+      ("x".repeat(100) + "\u{200b}", "U+200B"),
       ("CAM-2\u{200b}\t", "U+200B"),
       (" CAM-2\u{e0001}", "U+E0001"),
     ] {
@@ -240,6 +242,21 @@ test "a saved name lets in no other name, and isn't let into another project" {
     items = [("inspect", part, 3), ("inspect", "CAM-3\u{200b}", 1)]
     expect_refusal(cell.revise_from(1, items), "items[1].part", "U+200B")
     expect_refusal(other.revise_from(0, [("weld", part, 5)]), "items[0].part", "U+200B")
+  })
+}
+
+test "when a revision drops a saved name as it's ordered, the order comes first or is refused" {
+  with_server(() => {
+    part = "CAM-2\u{200b}"
+    cell = saved_cell(part, has_line: false)
+    replies = simulate(only: [], () => tasks.map_index(2, i => match i {
+      0 => cell.revise_from(1, [])
+      else => cell.post_order(Order { part, supplier_id: cell.supplier.id })
+    }))
+
+    // A part that's no longer listed only has coverage if it has a line.
+    came_first = replies[0].int_at("coverage.size") == 1
+    expect replies[1].status() == if came_first { 201 } else { 400 }
   })
 }
 

@@ -410,17 +410,37 @@ fn compare_supplier(supplier: Account, purchases: [Purchase]) {
 // The first and last of each run of characters that a new part name can't have.
 pub const hidden_ranges: [(Int, Int)] = [
   // Unicode's default ignorable code points.
-  (0xad, 0xad), (0x34f, 0x34f), (0x61c, 0x61c), (0x115f, 0x1160), (0x17b4, 0x17b5),
-  (0x180b, 0x180f), (0x200b, 0x200f), (0x202a, 0x202e), (0x2060, 0x206f), (0x3164, 0x3164),
-  (0xfe00, 0xfe0f), (0xfeff, 0xfeff), (0xffa0, 0xffa0), (0xfff0, 0xfff8), (0x1bca0, 0x1bca3),
-  (0x1d173, 0x1d17a), (0xe0000, 0xe0fff),
+  (0xad, 0xad),
+  (0x34f, 0x34f),
+  (0x61c, 0x61c),
+  (0x115f, 0x1160),
+  (0x17b4, 0x17b5),
+  (0x180b, 0x180f),
+  (0x200b, 0x200f),
+  (0x202a, 0x202e),
+  (0x2060, 0x206f),
+  (0x3164, 0x3164),
+  (0xfe00, 0xfe0f),
+  (0xfeff, 0xfeff),
+  (0xffa0, 0xffa0),
+  (0xfff0, 0xfff8),
+  (0x1bca0, 0x1bca3),
+  (0x1d173, 0x1d17a),
+  (0xe0000, 0xe0fff),
 
   // Its spaces, other than U+0020 and the controls.
-  (0xa0, 0xa0), (0x1680, 0x1680), (0x2000, 0x200a), (0x2028, 0x2029), (0x202f, 0x202f),
-  (0x205f, 0x205f), (0x3000, 0x3000),
+  (0xa0, 0xa0),
+  (0x1680, 0x1680),
+  (0x2000, 0x200a),
+  (0x2028, 0x2029),
+  (0x202f, 0x202f),
+  (0x205f, 0x205f),
+  (0x3000, 0x3000),
 
   // Controls, and Stet's stand-ins for bytes that aren't UTF-8.
-  (0, 0x1f), (0x7f, 0x9f), (0x10fe80, 0x10feff),
+  (0, 0x1f),
+  (0x7f, 0x9f),
+  (0x10fe80, 0x10feff),
 ]
 
 pub fn is_hidden(code: Int) -> Bool { hidden_ranges.any(((first, last)) => first <= code <= last) }

@@ -1,14 +1,27 @@
 // Compares two parts lists, and finds the units that one station frees and another can use.
 import json { Json }
 import sql { Row }
+import ./part_names { SentName }
 import ./values { Name, Quantity }
 
 pub data Item { station: Name, part: Name, quantity: Quantity }
 pub Item is Json
 pub Item is Row
 
+// An item as an engineer sent it, before its part's name has been checked.
+pub data SentItem { station: Name, part: SentName, quantity: Quantity }
+pub SentItem is Json
+
+// Call this once `part_names.check` has passed its part.
+pub fn SentItem.checked(self) -> Item {
+  claim result.station == @station and result.part == @part and result.quantity == @quantity
+
+  part = Name.of(@part) else panic("part_names.check only passes a Name")
+  Item { station: @station, part, quantity: @quantity }
+}
+
 // Returns the position of an item whose station has already listed its part.
-pub fn find_repeat(items: [Item]) -> Int? {
+pub fn find_repeat(items: [SentItem]) -> Int? {
   var seen = Set<(Text, Text)>()
   for at, item in items {
     if seen.has((item.station, item.part)) { return at }

@@ -1,8 +1,12 @@
 fn item(station: Name, part: Name, quantity: Quantity) -> Item { Item { station, part, quantity } }
 
+fn sent(station: Name, part: SentName, quantity: Quantity) -> SentItem {
+  SentItem { station, part, quantity }
+}
+
 expect compare([], []).is_empty()
-expect find_repeat([item("A", "cam", 1), item("B", "cam", 1), item("A", "arm", 1)]) is none
-expect find_repeat([item("A", "cam", 1), item("B", "cam", 1), item("A", "cam", 2)]) == 2
+expect find_repeat([sent("A", "cam", 1), sent("B", "cam", 1), sent("A", "arm", 1)]) is none
+expect find_repeat([sent("A", "cam", 1), sent("B", "cam", 1), sent("A", "cam", 2)]) == 2
 
 test "one station's units are shared among those that need more" {
   before = [item("A", "cam", 5), item("C", "cam", 1), item("A", "arm", 1)]

@@ -11,7 +11,8 @@ import server/verbs { Verbs }
 import ./access { Employee, Engineer, Project }
 import ./changes { ChangeView }
 import ./coverage { Coverage }
-import ./parts_list { Difference, Item }
+import ./part_names
+import ./parts_list { Difference, Item, SentItem }
 import ./replanning
 import ./values { Paging }
 
@@ -25,7 +26,7 @@ pub fn add_routes(edit router: http.Router<Text>) {
 }
 
 type Note = Text where it.char_count() <= 2_000
-type Items = List<Item> where it.size <= 10_000, "can have at most 10,000 items"
+type Items = List<SentItem> where it.size <= 10_000, "can have at most 10,000 items"
 
 // `based_on` is the revision that the engineer started from, or 0 for the first.
 data NewRevision is Json { based_on: Int, note: Note = "", items: Items }
@@ -51,9 +52,11 @@ fn revise(engineer: Engineer, edit tx: Tx, project: Int, new: NewRevision) -> Cr
   // Each part that differs from the last list is redrafted, with this revision as the cause.
   claim if succeeds {
     any parts_list.compare(_, listed) returned differences {
-      listed == new.items and any replanning.replan(_, _, parts, cause) returned _ {
-        parts == differences.map(difference => difference.part) and cause == some(new.based_on + 1)
-      }
+      listed == new.items.map(sent => sent.checked())
+        and any replanning.replan(_, _, parts, cause) returned _ {
+          parts == differences.map(difference => difference.part)
+            and cause == some(new.based_on + 1)
+        }
     }
   }
 
@@ -66,11 +69,17 @@ fn revise(engineer: Engineer, edit tx: Tx, project: Int, new: NewRevision) -> Cr
 
   claim before access.Locked.items(_) { replanning.replan never called }
 
+  // Nothing is listed until all of the part names have been checked.
+  claim before access.Locked.items(_) {
+    any part_names.check(_, _, names, _) returned _ { names == new.items.map(item => item.part) }
+  }
+
   if parts_list.find_repeat(new.items) is some(at) {
     fail error.with_field(error.bad_request("its station already lists that part"), "items[{at}]")
   }
 
   locked = engineer.lock(edit tx, project)
+  part_names.check(edit tx, locked, new.items.map(item => item.part), at => "items[{at}].part")
   latest = latest_number(edit tx, locked.project)
   if new.based_on != latest {
     fail error.conflict("the latest revision is {latest}", code: "stale_revision")
@@ -81,10 +90,11 @@ fn revise(engineer: Engineer, edit tx: Tx, project: Int, new: NewRevision) -> Cr
     insert into {locked.revisions()} (project_id, number, note, author_id)
     values ({project}, {number}, {new.note}, {engineer.id})
     """)
-  rows = new.items.map(item => ItemRow { project_id: project, revision: number, item })
+  listed_items = new.items.map(sent => sent.checked())
+  rows = listed_items.map(item => ItemRow { project_id: project, revision: number, item })
   _ = tx.insert_all(locked.items(), rows)
 
-  differences = parts_list.compare(items_of(edit tx, locked.project, latest), new.items)
+  differences = parts_list.compare(items_of(edit tx, locked.project, latest), listed_items)
   parts = differences.map(difference => difference.part)
   positions = replanning.replan(edit tx, locked, parts, cause: number)
   Created(Revised {

@@ -55,6 +55,12 @@ def run():
     if LINES == MAX_LINES:
         assert order(0, 409)["code"] == "too_many_lines"
 
+    pasted = [
+        item | {"part": f"{n}\u200b".rjust(100, "x")}
+        for n, item in enumerate(parts_list("new", MAX_ITEMS))
+    ]
+    assert revise(1, pasted, 400)["field"] == "items[0].part"
+
     moved = revise(1, parts_list("new", MAX_ITEMS))
     assert moved["changes"] == []
     # That reply is too large to be kept, so a retry is only told that it was done.
