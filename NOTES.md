@@ -1,12 +1,5 @@
 # Notes
 
-## Open questions about the spec
-- **Must a supplier agree to change an unsent line?** We assume not, since they haven't seen it. A buyer's approval changes it at once, for no fee.
-- **Is surplus canceled even if the fee is more than the price?** We assume not, since keeping it costs less. Such a line is passed over, as if its supplier had refused. This departs from the spec's words: given a fee of 5.00 on a price of 4.00, and a fee of 50.00 on a price of 100.00, we cancel the second. That spends less in all, but shows 50.00 as wasted in place of 5.00.
-- **What counts as wasted?** We take it to be the fees paid to back out of a revision's surplus, plus the price of any of that surplus that can't be backed out of. Fees that no supplier has agreed to yet are shown apart.
-- **When two causes have left surplus on a part, whose units does a later revision reuse?** The units are alike, so we take it to reuse those that would lose the most, whoever caused them. It could go by the latest cause instead.
-- **May a supplier tell how many lines and changes aren't theirs?** We assume so. Ids count up across all suppliers, so the gaps between theirs show how many others were made, though nothing about them.
-
 ## Rules that must always hold
 1. A part that merely moves between stations causes no new purchase.
 2. Surplus is canceled where the fee per unit is lowest, among the lines that can be backed out of.
@@ -28,16 +21,20 @@
 - A line is committed at every status, including unsent. It has one status, so a delivery in installments is recorded as several lines.
 - A line with no units left keeps its status.
 - All amounts are in one currency, with two decimal places.
+- An unsent line is changed without its supplier's answer. A buyer's approval changes it at once, for no fee.
+- A line whose fee is more than its price is kept, and the next lowest fee is taken. Given a fee of 5.00 on a price of 4.00, and a fee of 50.00 on a price of 100.00, the second is canceled.
 - At equal fees, the line that's least far along is cut first, and then the oldest.
 - A shortage is drafted as one increase, on the unsent or confirmed line with the lowest price, at that price. At equal prices it's the line that's least far along, and then the oldest. A line with no units left isn't increased, and nor is one that would pass 100,000. The units stay uncovered until the increase is applied or accepted.
 - Changes are redrafted whenever a part's list or lines change. One that no longer fits is withdrawn, even if it was sent, as when its units are needed again or its line ships. If the surplus only grows, a sent change stays and the rest is a new draft.
 - After a supplier refuses a cut or an increase, that line isn't asked for another of those until its status changes or a buyer clears the refusal.
 - An accepted return leaves the committed units at once. Shipping it back isn't tracked.
+- A revision's waste is the fees paid to back out of its surplus, plus the price of any of that surplus that's stranded. Fees that no supplier has agreed to yet are shown apart.
 - Surplus that has to be kept is valued on the lowest-priced of the lines that can't be backed out of.
 - When surplus moves to other lines, as after a refusal, its blame goes with it. Both the lines that lose it and those that gain it are taken in the order that they'd be cut.
-- Surplus that a later revision reuses stops counting as waste: first what's stranded, then what has the highest fee, and on one line, what became surplus there last. A fee that's been paid always counts.
+- A later revision reuses the surplus that would lose the most, whoever caused it, and that stops counting as waste: first what's stranded, then what has the highest fee, and on one line, what became surplus there last. A fee that's been paid always counts.
 - Discarding a line forgives as many surplus units as it had, starting with the first that became surplus once it was ordered, on any of the part's lines. Those wouldn't have been surplus without it.
 - A line's open cuts stand for its surplus units in the order that those became surplus there. Each is charged for its own units, in whatever order they're answered.
 - Units that a buyer orders beyond the list, or before there is one, are surplus too. Their cost is shown as `overordered`, and not against a revision.
 - `ADMIN_TOKEN` signs in as account 1. A token that's issued for that account works as well, and outlasts a change of the setting.
+- A supplier may see gaps in ids. Those count up across all suppliers, so the gaps show how many other lines and changes were made, though nothing about them.
 - Every employee can read every project. Each write is for one role alone, so an admin can't revise, buy or answer.
