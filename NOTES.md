@@ -11,6 +11,9 @@
 8. A line's status never goes back, and its supplier, price and fees never change.
 9. No project gains a part name that has an invisible character or an unusual space.
 10. Every project that's already saved can still be revised and bought for, under the names that it has.
+11. A delivery never makes or loses a unit. An order's lines always add up to what was first ordered, as altered by the changes that were accepted or applied to them.
+12. A delivery alters no fee that's been paid, and leaves each revision answering for just as many surplus units as before.
+13. No order has two deliveries with the same reference and status.
 
 ## Other rules
 - A project's units of a part are one pool. A line belongs to no station, so coverage is by part. Nothing is reused across projects.
@@ -18,19 +21,23 @@
 - Part and station names are compared exactly, including case. A name with a space at either end is refused, and so is a list in which a station has a part twice.
 - A part name's hidden characters are looked for once the project is found, and before `based_on` is compared. So an unknown project gets 404 first, and a stale revision gets the 400.
 - A saved name with a hidden character stays a different part from the one that it looks like. It's refused like any other once it's left the latest list, unless it has a line, even an empty one.
-- A line is committed at every status, including unsent. It has one status, so a delivery in installments is recorded as several lines.
+- A line is committed at every status, including unsent. It has one status, so delivering some of its units moves those to a new line. Lines are never merged.
+- A line that a delivery made is like any other, and may itself be delivered in part. Where lines tie, it's as old as its delivery, and not as its order.
+- A delivery needs no answer from the supplier, and costs nothing itself. Its part is redrafted at once, with each line at its own status and fee.
+- References are compared exactly, as station names are, and may have the same hidden characters. Another order may use the same reference.
+- An `order_id` that isn't the id of one of the project's orders has no deliveries, even if it's the id of a later line of one.
 - A line with no units left keeps its status.
 - All amounts are in one currency, with two decimal places.
 - An unsent line is changed without its supplier's answer. A buyer's approval changes it at once, for no fee.
 - A line whose fee is more than its price is kept, and the next lowest fee is taken. Given a fee of 5.00 on a price of 4.00, and a fee of 50.00 on a price of 100.00, the second is canceled.
 - At equal fees, the line that's least far along is cut first, and then the oldest.
 - A shortage is drafted as one increase, on the unsent or confirmed line with the lowest price, at that price. At equal prices it's the line that's least far along, and then the oldest. A line with no units left isn't increased, and nor is one that would pass 100,000. The units stay uncovered until the increase is applied or accepted.
-- Changes are redrafted whenever a part's list or lines change. One that no longer fits is withdrawn, even if it was sent, as when its units are needed again or its line ships. If the surplus only grows, a sent change stays and the rest is a new draft.
-- After a supplier refuses a cut or an increase, that line isn't asked for another of those until its status changes or a buyer clears the refusal.
+- Changes are redrafted whenever a part's list or lines change. One that no longer fits is withdrawn, even if it was sent, as when its units are needed again or its line ships. If the surplus only grows, a sent change stays and the rest is a new draft. After a delivery, a sent change stays on its line while it still fits, and never passes to the new line.
+- After a supplier refuses a cut or an increase, that line isn't asked for another of those until its status changes or a buyer clears the refusal. Delivered units start with no refusals, and those that are left behind keep theirs.
 - An accepted return leaves the committed units at once. Shipping it back isn't tracked.
 - A revision's waste is the fees paid to back out of its surplus, plus the price of any of that surplus that's stranded. Fees that no supplier has agreed to yet are shown apart.
 - Surplus that has to be kept is valued on the lowest-priced of the lines that can't be backed out of.
-- When surplus moves to other lines, as after a refusal, its blame goes with it. Both the lines that lose it and those that gain it are taken in the order that they'd be cut.
+- When surplus moves to other lines, as after a refusal or a delivery, its blame goes with it. Both the lines that lose it and those that gain it are taken in the order that they'd be cut.
 - A later revision reuses the surplus that would lose the most, whoever caused it, and that stops counting as waste: first what's stranded, then what has the highest fee, and on one line, what became surplus there last. A fee that's been paid always counts.
 - Discarding a line forgives as many surplus units as it had, starting with the first that became surplus once it was ordered, on any of the part's lines. Those wouldn't have been surplus without it.
 - A line's open cuts stand for its surplus units in the order that those became surplus there. Each is charged for its own units, in whatever order they're answered.
