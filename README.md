@@ -61,7 +61,7 @@ An employee is anyone but a supplier. `…` stands for `/projects/:project`.
 | `POST …/changes/:id/approve` | buyer | Sends a draft to its supplier, or applies it if the line is unsent |
 | `GET /supplier/lines`, `GET /supplier/changes?status=` | supplier | Lists what they've been sent |
 | `POST /supplier/changes/:id/accept`, `POST /supplier/changes/:id/refuse` | supplier | Answers a change |
-| `GET …/coverage?only_uncovered=true` | employee | Each part's required, committed, uncovered and surplus units. `to_buy` needs a new line, and `stranded` can't be backed out of |
+| `GET …/coverage?only_uncovered=true` | employee | Each part's required, committed, uncovered and surplus units. `to_buy` needs a new line, and `stranded` can't be backed out of. `shipped` and `received` are the committed units that are now at each status |
 | `GET …/waste` | employee | Each revision's `wasted`, which is `fees_paid` plus `stranded_cost`, and its `fees_pending` |
 
 A change's `kind` is an `increase` or a `decrease` (the amendments), a `cancellation` or a `return`. A list has up to 500 `items`, and its `next` is the `after` for the following page. Send an `Idempotency-Key` header to retry a write safely: the retry gets the first reply, or 409 `already_done` if that was over 1 MiB.
@@ -74,7 +74,7 @@ A revision can have 10,000 items in 4 MiB, and a project 10,000 lines. A quantit
 The numbers are those of the rules in NOTES.md.
 
 **Proved of one part,** given its required total, its lines, their open changes and their shares of blame:
-- Committed plus uncovered units equal required units plus surplus, and a part is never both short and in surplus (4). `to_buy` is just the shortage that no line can be amended for, and `stranded` just the surplus that no line can be cut for.
+- Committed plus uncovered units equal required units plus surplus, and a part is never both short and in surplus (4). `to_buy` is just the shortage that no line can be amended for, and `stranded` just the surplus that no line can be cut for. `shipped` and `received` are just the units on its lines at each status.
 - A plan adds nothing while the total is covered, whichever stations need it (1). It cuts nothing that's needed (5). If any line can take a shortage, the plan adds exactly that, to one such line with the lowest price.
 - A plan places all of the surplus, and cuts as much of it as can be backed out of. It puts none on a line until each one that can be backed out of for a lower fee, at its own status, is used up, with ties as NOTES.md says (2). It cuts no line whose supplier has refused, or whose fee is more than its price.
 - Redrafting keeps or withdraws each open change. Those that are then open add up to just what the plan says, and each cut has the kind and the fee of its line's status.

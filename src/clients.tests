@@ -95,6 +95,12 @@ pub fn Cell.balance(self, part: Str = "cam") -> (Int, Int, Int, Int) {
   (found.required, found.committed, found.uncovered, found.surplus)
 }
 
+// The committed, shipped and received units of a project's only part.
+pub fn Cell.progress(self) -> (Int, Int, Int) {
+  found = json.decode<Coverage>(@get("/coverage").json_at("parts.0"))
+  (found.committed, found.shipped, found.received)
+}
+
 pub fn Cell.changes(self, query: Str = "status=draft&status=sent") -> List<ChangeView> {
   json.decode<List<ChangeView>>(@get("/changes?{query}").json_at("items"))
 }

@@ -4,7 +4,7 @@ import server/db { Tx }
 import server/http
 import server/verbs { Verbs }
 import ./access { Employee }
-import ./planning
+import ./planning { Line, Status }
 import ./positions { Position }
 
 pub fn add_routes(edit router: http.Router<Text>) {
@@ -19,6 +19,9 @@ pub data Coverage {
   surplus: Size,
   to_buy: Size,    // The uncovered units that no amendment can add, and so need a new line.
   stranded: Size,  // The surplus that can't be backed out of.
+  // The committed units that are now at each of these statuses.
+  shipped: Size,
+  received: Size,
 }
 
 pub Coverage is Json
@@ -32,6 +35,13 @@ pub fn of(position: Position) -> Coverage {
   claim result.to_buy
     == result.uncovered - planning.amendable_units(result.uncovered, position.lines)
   claim result.stranded == max(result.surplus - planning.cuttable_units(position.lines), 0)
+  claim result.shipped
+    == position.lines.sum(line => if line.status is :shipped { line.quantity } else { 0 })
+  claim result.received
+    == position.lines.sum(line => if line.status is :received { line.quantity } else { 0 })
+
+  // No unit is shown as both on its way and here, or as either if it isn't on order.
+  claim result.shipped + result.received <= result.committed
 
   balance = planning.balance(position.required, position.lines)
   steps = planning.plan(position.required, position.lines)
@@ -43,7 +53,13 @@ pub fn of(position: Position) -> Coverage {
     surplus: balance.surplus,
     to_buy: balance.uncovered - steps.sum(step => step.increase),
     stranded: steps.sum(step => step.stranded()),
+    shipped: units_at(:shipped, position.lines),
+    received: units_at(:received, position.lines),
   }
+}
+
+fn units_at(status: Status, lines: [Line]) -> Size {
+  lines.sum(line => if line.status == status { line.quantity } else { 0 })
 }
 
 data Filter is http.Query { only_uncovered: Bool = false }

@@ -343,7 +343,21 @@ test "the lead sees what's uncovered, by the latest list and this project's line
     _ = other.order("received", 5, "arm")
     expect cell.balance() == (3, 4, 0, 1)
     expect cell.get("/coverage?only_uncovered=true").json_at("parts")
-      == `[{"part":"arm","required":2,"committed":0,"uncovered":2,"surplus":0,"to_buy":2,"stranded":0}]`
+      == `[{"part":"arm","required":2,"committed":0,"uncovered":2,"surplus":0,"to_buy":2,`
+        + `"stranded":0,"shipped":0,"received":0}]`
+  })
+}
+
+test "coverage says how many units are shipped and received, in a revision's reply too" {
+  with_server(() => {
+    cell = new_cell()
+    for at, status in ["unsent", "confirmed", "shipped", "received", "shipped"] {
+      _ = cell.order(status, 1 << at)
+    }
+
+    expect cell.progress() == (31, 20, 8)
+    expect cell.revise([("A", "cam", 2)]).json_at("coverage")
+      == cell.get("/coverage").json_at("parts")
   })
 }
 

@@ -355,6 +355,8 @@ fn Project.compare_coverage(self) {
       surplus: max(committed - required, 0),
       to_buy: uncovered - purchases.sum(each => each.increase),
       stranded: purchases.filter(each => each.is_stuck()).sum(each => each.blamed.size),
+      shipped: purchases.filter(each => each.stage == 2).sum(each => each.units),
+      received: purchases.filter(each => each.stage == 3).sum(each => each.units),
     })
   }
 
