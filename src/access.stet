@@ -187,6 +187,7 @@ Lines is tables.Shared {
     "project_id",
     "part",
     "supplier_id",
+    "first_line_id",
     "first_quantity",
     "unit_price",
     "confirmed_fee",

@@ -209,5 +209,16 @@ pub Migrations is db.Schema {
       "add_surplus_latest_line",
       "alter table surplus add column latest_line bigint not null default 0",
     ),
+
+    // The line that began this one's order. It's null in that line itself, which a buyer added.
+    db.step(
+      "add_line_first_line",
+      "alter table line add column first_line_id bigint references line",
+    ),
+    db_rules.on_update(
+      "line_keeps_its_order",
+      "line",
+      "coalesce(new.first_line_id, 0) = coalesce(old.first_line_id, 0)",
+    ),
   ]
 }

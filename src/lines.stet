@@ -8,7 +8,7 @@ import server/http { Created }
 import server/row
 import server/row_ids
 import server/verbs { Verbs }
-import ./access { Buyer, Employee, Project }
+import ./access { Buyer, Employee, Lines, Project }
 import ./ledger
 import ./part_names { SentName }
 import ./planning { Line, Status }
@@ -26,15 +26,21 @@ pub fn add_routes(edit router: http.Router<Text>) {
 // With the limits on a quantity and a price, this also keeps a revision's waste within a Money.
 const max_lines_per_project = 10_000
 
-data LineView is Json, Row {
+pub data LineView is Json, Row {
   line: format.Flat<Line>,
   part: Text,
   supplier_id: Int,
   first_quantity: Int,
+  order_id: Int,
 }
 
 // A line is never deleted, so a repeated request may always be shown this again.
 LineView is row_ids.Searchable { skip part }
+
+// An order is a line that a buyer added, with all that came from it, and has that line's id.
+pub fn with_orders(lines: sql.Rows<Lines>) -> sql.Rows<LineView> {
+  "select *, coalesce(first_line_id, id) as order_id from {lines}"
+}
 
 data NewLine is Json {
   part: SentName,
@@ -66,7 +72,7 @@ fn add_line(buyer: Buyer, edit tx: Tx, project: Int, new: NewLine) -> Created<Li
       unit_price, confirmed_fee, shipped_fee, received_fee)
     values ({project}, {new.part}, {supplier_id}, {new.status}, {new.quantity}, {new.quantity},
       {new.unit_price}, {new.confirmed_fee}, {new.shipped_fee}, {new.received_fee})
-    returning *
+    returning *, id as order_id
     """))
   _ = replanning.replan(edit tx, locked, [new.part])
   Created(added)
@@ -83,11 +89,11 @@ fn list_lines(
 ) -> Page<LineView> {
   var rows = employee.open(edit tx, project).lines()
   if filter.part is some(part) { rows = rows.where("part = {part}") }
-  tx.page<LineView>(rows, "id", paging.page())
+  tx.page<LineView>(with_orders(rows), "id", paging.page())
 }
 
 fn find_line(edit tx: Tx, project: Project, id: Int) -> LineView {
-  error.found(tx.find<LineView>(project.lines(), id))
+  error.found(tx.find<LineView>(with_orders(project.lines()), id))
 }
 
 data NewStatus is Json { status: Status }

@@ -123,6 +123,37 @@ test "a line needs a supplier, and amounts that make sense" {
   })
 }
 
+test "a line that a buyer adds is its own order, for its supplier too" {
+  with_server(() => {
+    cell = revised_cell("confirmed", 5)
+    expect cell.post_order(Order { supplier_id: cell.supplier.id }).int_at("order_id") == 2
+    expect cell.advance(2, "confirmed").int_at("order_id") == 2
+    for listed in [cell.get("/lines"), cell.supplier.client.get("/supplier/lines")] {
+      expect listed.int_at("items.0.order_id") == 1 and listed.int_at("items.1.order_id") == 2
+    }
+  })
+}
+
+// Runs the server on a database from before there were orders, which has 10 cameras on line 7.
+fn with_upgraded_server(scene: fn()) {
+  old_rows: List<Sql> = [
+    "insert into account (name, role) values ('Acme', 'supplier')",
+    "insert into project (name) values ('Old cell')",
+    """
+      insert into line (id, project_id, part, supplier_id, status, first_quantity, quantity,
+        unit_price, confirmed_fee, shipped_fee, received_fee)
+      values (7, 1, 'cam', 2, 'confirmed', 10, 10, 400, 20, 60, 100)
+      """,
+  ]
+  test_db.run(main, database.Migrations.steps[..23], inserts: old_rows, scene)
+}
+
+test "a line that was saved before there were orders is its own" {
+  with_upgraded_server(() => {
+    expect admin().get("/projects/1/lines").int_at("items.0.order_id") == 7
+  })
+}
+
 // ## Part names
 
 // Five of the part are listed at weld, and confirmed on line 1. They're saved without the server,
@@ -761,6 +792,7 @@ test "the database keeps a line's terms, even before it's sent" {
       "update line set project_id = 2",
       "update line set part = 'arm'",
       "update line set supplier_id = 9",
+      "update line set first_line_id = 1",
       "update line set first_quantity = 4, quantity = 4",
       "update line set unit_price = 1",
       "update line set confirmed_fee = 1",

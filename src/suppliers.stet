@@ -7,6 +7,7 @@ import server/http
 import server/verbs { Verbs }
 import ./access { Lines, Locked, Supplier }
 import ./changes { ChangeStatus, ChangeView }
+import ./lines
 import ./planning { Status }
 import ./replanning
 import ./values { Paging, Price }
@@ -18,10 +19,17 @@ pub fn add_routes(edit router: http.Router<Text>) {
   router.change("POST /supplier/changes/:id/refuse", refuse)
 }
 
-data SentLine is Json, Row { id: Int, part: Text, status: Status, quantity: Int, unit_price: Price }
+data SentLine is Json, Row {
+  id: Int,
+  part: Text,
+  status: Status,
+  quantity: Int,
+  unit_price: Price,
+  order_id: Int,
+}
 
 fn list_lines(supplier: Supplier, paging: Paging) -> Page<SentLine> {
-  db.page<SentLine>(supplier.lines(), "id", paging.page())
+  db.page<SentLine>(lines.with_orders(supplier.lines()), "id", paging.page())
 }
 
 fn list_changes(supplier: Supplier, filter: changes.Filter, paging: Paging) -> Page<ChangeView> {
