@@ -220,5 +220,70 @@ pub Migrations is db.Schema {
       "line",
       "coalesce(new.first_line_id, 0) = coalesce(old.first_line_id, 0)",
     ),
+
+    // `line_id` is where the units went. It's `from_line_id` if that whole line was delivered.
+    db.step(
+      "create_delivery",
+      """
+        create table delivery (
+          id bigserial primary key,
+          project_id bigint not null references project,
+          order_id bigint not null references line,
+          from_line_id bigint not null references line,
+          line_id bigint not null references line,
+          status text not null check (status in ('shipped', 'received')),
+          quantity bigint not null check (quantity >= 1),
+          reference text,
+          constraint delivery_is_recorded_once unique (order_id, reference, status));
+        create index delivery_by_project on delivery (project_id, id);
+        create index delivery_by_source on delivery (from_line_id);
+        create unique index line_has_one_source on delivery (line_id) where line_id <> from_line_id
+        """,
+    ),
+
+    // Together, these keep an order's units in it. What a delivery takes from one line is just what
+    // another starts with, on the same terms, and a line joins an order in no other way.
+    db_rules.always(
+      "quantity_follows_changes_and_deliveries",
+      "line",
+      """
+        quantity = first_quantity + (
+          select coalesce(sum(case when kind = 'increase' then quantity else -quantity end), 0)
+          from line_change where line_id = line.id and status in ('accepted', 'applied')
+        ) - (
+          select coalesce(sum(quantity), 0)
+          from delivery where from_line_id = line.id and line_id <> from_line_id)
+        """,
+    ),
+    db_rules.drop("quantity_follows_changes"),
+    db_rules.on_insert(
+      "delivery_matches_its_lines",
+      "delivery",
+      """
+        exists (
+          select 1 from line source, line target
+          where source.id = new.from_line_id and target.id = new.line_id
+            and source.project_id = new.project_id and source.status <> 'unsent'
+            and coalesce(source.first_line_id, source.id) = new.order_id
+            and target.status = new.status and target.quantity = new.quantity
+            and (target.id = source.id
+              or target.first_line_id = new.order_id and target.first_quantity = new.quantity
+                and target.project_id = source.project_id and target.part = source.part
+                and target.supplier_id = source.supplier_id and target.unit_price = source.unit_price
+                and target.confirmed_fee = source.confirmed_fee
+                and target.shipped_fee = source.shipped_fee
+                and target.received_fee = source.received_fee))
+        """,
+    ),
+    db_rules.on_insert(
+      "later_line_was_delivered",
+      "line",
+      """
+        new.first_line_id is null
+          or exists (select 1 from delivery where line_id = new.id and line_id <> from_line_id)
+        """,
+    ),
+    db_rules.on_update("delivery_is_final", "delivery", "false"),
+    db_rules.on_delete("delivery_is_kept", "delivery", "false"),
   ]
 }

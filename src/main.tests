@@ -823,13 +823,89 @@ test "the database keeps what a supplier agreed to, and who was charged for it" 
   })
 }
 
-fn is_saved(statements: [Sql]) -> Bool {
+// These are the writes that ship 2 of the 5 cameras on line 1 as line 9, unless a value is changed.
+data Shipment {
+  left_behind: Int = 3,
+  project: Int = 1,
+  part: Text = "cam",
+  supplier: Int = 5,
+  first_line: Int? = 1,
+  status: Status = :shipped,
+  units: Int = 2,
+  amounts: [Int; 4] = [100, 10, 20, 30],
+  recorded_project: Int = 1,
+  recorded_order: Int = 1,
+}
+
+fn Shipment.writes(self) -> List<Sql> {
+  [
+    "update line set quantity = {@left_behind} where id = 1",
+    """
+      insert into line (id, project_id, part, supplier_id, first_line_id, status, first_quantity,
+        quantity, unit_price, confirmed_fee, shipped_fee, received_fee)
+      values (9, {@project}, {@part}, {@supplier}, {@first_line}, {@status}, {@units}, {@units},
+        {@amounts[0]}, {@amounts[1]}, {@amounts[2]}, {@amounts[3]})
+      """,
+    "insert into delivery values (1, {@recorded_project}, {@recorded_order}, 1, 9, 'shipped', 2, 'DN-1')",
+  ]
+}
+
+test "the database refuses a delivery that makes or loses a unit, or changes its terms" {
+  with_server(() => {
+    (cell, _) = (revised_cell("confirmed", 5), new_cell("Paint cell"))
+    other_order = cell.order("confirmed", 1)
+    for wrong in [
+      Shipment { left_behind: 2 },
+      Shipment { left_behind: 5 },
+      Shipment { units: 3 },
+      Shipment { project: 2 },
+      Shipment { project: 2, recorded_project: 2 },
+      Shipment { part: "arm" },
+      Shipment { supplier: 9 },
+      Shipment { first_line: none },
+      Shipment { first_line: other_order },
+      Shipment { first_line: other_order, recorded_order: other_order },
+      Shipment { status: :unsent },
+      Shipment { amounts: [1, 10, 20, 30] },
+      Shipment { amounts: [100, 1, 20, 30] },
+      Shipment { amounts: [100, 10, 1, 30] },
+      Shipment { amounts: [100, 10, 20, 1] },
+    ] {
+      expect not is_saved(wrong.writes())
+    }
+
+    writes = Shipment {}.writes()
+    for part_way in [writes[..1], writes[1..2], writes[..2]] { expect not is_saved(part_way) }
+    expect is_saved(writes)
+  })
+}
+
+test "the database keeps a delivery, and refuses a second with its reference and status" {
+  with_server(() => {
+    _ = revised_cell("confirmed", 5)
+    expect is_saved(Shipment {}.writes())
+    onto_same_line: List<Sql> = [
+      "update line set quantity = 1 where id = 1",
+      "insert into delivery values (2, 1, 1, 1, 9, 'shipped', 2, null)",
+    ]
+    expect not is_saved(onto_same_line, refusal: "it already exists")
+
+    ship_rest: Sql = "update line set status = 'shipped'"
+    record: Sql = "insert into delivery values (2, 1, 1, 1, 1, 'shipped', 3"
+    expect not is_saved([ship_rest, "{record}, 'DN-1')"], refusal: "it already exists")
+    expect is_saved([ship_rest, "{record}, 'DN-2')"])
+    expect not is_saved(["update delivery set reference = null"])
+    expect not is_saved(["delete from delivery where id = 2"])
+  })
+}
+
+fn is_saved(statements: [Sql], refusal: Str = "it broke the rule") -> Bool {
   with db.Pool = db.new_pool(), Db = test_db.of_scene() {
     db.transaction(
       tx => for statement in statements { tx.execute(db.unchecked(statement)) }
     ) catch e {
       // Any other failure would be a mistake in the test's own statement.
-      expect "{e}".starts_with("it broke the rule")
+      expect "{e}".starts_with(refusal)
       return false
     }
   }
