@@ -54,7 +54,8 @@ An employee is anyone but a supplier. `…` stands for `/projects/:project`.
 | `GET …/revisions`, `GET …/revisions/:number` | employee | Lists them, or shows one's items and differences |
 | `POST …/lines` | buyer | Records a purchase line. Its fees are per unit, for backing out at each status |
 | `GET …/lines?part=` | employee | Lists them |
-| `PUT …/lines/:id/status` | buyer | Moves its `status` forward: unsent, confirmed, shipped, received |
+| `PUT …/lines/:id/status` | buyer | Moves its `status` forward: unsent, confirmed, shipped, received. It records no delivery |
+| `POST …/lines/:id/deliveries` | buyer | Records that a `quantity` of its units has reached a `status`, shipped or received, with an optional `reference` |
 | `POST …/lines/:id/discard` | buyer | Empties an unsent line |
 | `DELETE …/lines/:id/refusals` | buyer | Lets its supplier be asked again |
 | `GET …/changes?status=` | employee | Lists changes, which are draft, sent, accepted, refused, applied or withdrawn |
@@ -65,6 +66,13 @@ An employee is anyone but a supplier. `…` stands for `/projects/:project`.
 | `GET …/waste` | employee | Each revision's `wasted`, which is `fees_paid` plus `stranded_cost`, and its `fees_pending` |
 
 A change's `kind` is an `increase` or a `decrease` (the amendments), a `cancellation` or a `return`. A list has up to 500 `items`, and its `next` is the `after` for the following page. Send an `Idempotency-Key` header to retry a write safely: the retry gets the first reply, or 409 `already_done` if that was over 1 MiB.
+
+Delivered units leave their line for a new one at that status, with the same part, supplier, price and fees. If they're all that it has, the line itself moves forward instead. An order is a line that a buyer added, with all the lines that came from it, and each shows that first line's id as its `order_id`. A delivery has its `id`, `order_id`, `from_line_id`, `line_id` (where the units went), `status`, `quantity` and `reference`, which follows the rules for a station's name. It can't be undone, so it gets 409 for the first of these that applies:
+1. `already_recorded`: the order has a delivery with that reference and status. One with no reference is never a repeat.
+2. `not_confirmed`: the line is unsent.
+3. `goes_backward`: the line is already at that status, or beyond it.
+4. `too_many_units`: the line has fewer units than that.
+5. `too_many_lines`: it needs a new line, and the project is full.
 
 A part name in a revision or a new line gets 400 if it has a hidden character: an invisible one (Unicode's default ignorable code points), a control character, or any space but U+0020. The `field` points at the name, and the `error` gives the first one's code, such as `U+200B`. A name that's already on one of the project's lines, or in its latest list, is still accepted there. Names are never cleaned, and are otherwise compared exactly, so a difference of case, of dash, of alphabet, in the number of spaces or in how an accent is encoded makes another part.
 

@@ -211,6 +211,21 @@ pub fn Locked.lines(self) -> sql.Writable<Lines, sql.Everyone> {
   Lines.rows().where("project_id = {@project.id}")
 }
 
+pub type Deliveries {}
+
+Deliveries is tables.Shared {
+  name = "delivery"
+  fixed = ["project_id"]
+}
+
+pub fn Project.deliveries(self) -> sql.Rows<Deliveries> {
+  Deliveries.rows().where("project_id = {@id}").read_only()
+}
+
+pub fn Locked.deliveries(self) -> sql.Writable<Deliveries, sql.Everyone> {
+  Deliveries.rows().where("project_id = {@project.id}")
+}
+
 pub type Changes {}
 
 Changes is tables.Shared {

@@ -4,6 +4,8 @@ import server/scenarios { Reply, TestClient, as_user }
 import ./changes { ChangeView }
 import ./coverage { Coverage }
 import ./drafting { Proposal }
+import ./lines { LineView }
+import ./planning { Line }
 import ./values { Money }
 
 pub const admin_token: Str = "the admin's token for tests"
@@ -86,6 +88,21 @@ pub fn Cell.order(self, status: Str, quantity: Int, part: Str = "cam") -> Int {
 
 pub fn Cell.advance(self, line: Int, status: Str) -> Reply {
   @buyer.put("{@path}/lines/{line}/status", json.object().put("status", status).finish())
+}
+
+data SentDelivery is Json { status: Text, quantity: Int, reference: Text? }
+
+pub fn Cell.deliver(self, line: Int, status: Str, quantity: Int, reference: Text? = none) -> Reply {
+  body = json.encode(SentDelivery { status, quantity, reference })
+  @buyer.post("{@path}/lines/{line}/deliveries", body)
+}
+
+// Each line, as in "line 2 of order 1: 3 shipped, at first 4".
+pub fn Cell.lines(self) -> List<Text> {
+  json.decode<List<LineView>>(@get("/lines").json_at("items")).map(view => {
+    Line { id, quantity, status, .. } = view.line.value
+    "line {id} of order {view.order_id}: {quantity} {status}, at first {view.first_quantity}"
+  })
 }
 
 // A part's required, committed, uncovered and surplus units.

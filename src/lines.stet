@@ -8,7 +8,7 @@ import server/http { Created }
 import server/row
 import server/row_ids
 import server/verbs { Verbs }
-import ./access { Buyer, Employee, Lines, Project }
+import ./access { Buyer, Employee, Lines, Locked, Project }
 import ./ledger
 import ./part_names { SentName }
 import ./planning { Line, Status }
@@ -63,9 +63,7 @@ fn add_line(buyer: Buyer, edit tx: Tx, project: Int, new: NewLine) -> Created<Li
   part_names.check(edit tx, locked, [new.part], _ => "part")
   supplier = tx.one<Int>("select id from {buyer.suppliers()} where id = {new.supplier_id}")
   supplier_id = error.check_field("supplier_id", supplier, "isn't a supplier")
-  if row.required(tx.one<Int>("select count(*) from {locked.lines()}")) >= max_lines_per_project {
-    fail error.conflict("a project can have {max_lines_per_project} lines", code: "too_many_lines")
-  }
+  check_room(edit tx, locked.project)
 
   added = row.required(tx.execute_one<LineView>("""
     insert into {locked.lines()} (project_id, part, supplier_id, status, first_quantity, quantity,
@@ -76,6 +74,13 @@ fn add_line(buyer: Buyer, edit tx: Tx, project: Int, new: NewLine) -> Created<Li
     """))
   _ = replanning.replan(edit tx, locked, [new.part])
   Created(added)
+}
+
+// Fails unless the project can have another line.
+pub fn check_room(edit tx: Tx, project: Project) {
+  if row.required(tx.one<Int>("select count(*) from {project.lines()}")) >= max_lines_per_project {
+    fail error.conflict("a project can have {max_lines_per_project} lines", code: "too_many_lines")
+  }
 }
 
 data Filter is http.Query { part: Name? = none }
@@ -92,13 +97,12 @@ fn list_lines(
   tx.page<LineView>(with_orders(rows), "id", paging.page())
 }
 
-fn find_line(edit tx: Tx, project: Project, id: Int) -> LineView {
+pub fn find_line(edit tx: Tx, project: Project, id: Int) -> LineView {
   error.found(tx.find<LineView>(with_orders(project.lines()), id))
 }
 
 data NewStatus is Json { status: Status }
 
-// A refusal was about the line as it stood, so the supplier may be asked again at its new status.
 fn advance(buyer: Buyer, edit tx: Tx, project: Int, id: Int, new: NewStatus) -> LineView {
   claim if succeeds {
     any find_line returned found { replanning.follows_each_write(found.part) }
@@ -116,12 +120,17 @@ fn advance(buyer: Buyer, edit tx: Tx, project: Int, id: Int, new: NewStatus) -> 
     fail error.conflict("the line has no units left", code: "line_is_empty")
   }
 
-  tx.must_change("""
-    update {locked.lines()} set status = {new.status}, refused_cut = false, refused_increase = false
-    where id = {id}
-    """)
+  move_forward(edit tx, locked, id, new.status)
   _ = replanning.replan(edit tx, locked, [before.part])
   find_line(edit tx, locked.project, id)
+}
+
+// A refusal was about the line as it stood, so the supplier may be asked again at its new status.
+pub fn move_forward(edit tx: Tx, locked: Locked, id: Int, status: Status) {
+  tx.must_change("""
+    update {locked.lines()} set status = {status}, refused_cut = false, refused_increase = false
+    where id = {id}
+    """)
 }
 
 // Empties an unsent line, such as one with a mistake in it, even if that leaves units uncovered.

@@ -11,6 +11,7 @@ import server/http
 import ./access { Role }
 import ./accounts
 import ./database
+import ./deliveries
 import ./waste
 import ./suppliers
 import ./changes
@@ -20,8 +21,8 @@ import ./revisions
 import ./projects
 
 // Each of these claims that it redrafts the parts that it changes, and nothing else may write a
-// line or a list. So give a new route that claim before you add it here. If it saves a part name,
-// it also needs the claim that it has called `part_names.check`.
+// line or a list. So give a new route that claim before you add it here. If it saves a part name
+// that it was sent, it also needs the claim that it has called `part_names.check`.
 claim never uses access.Locked.items except [revisions.revise]
 
 claim never uses access.Locked.lines except [
@@ -29,6 +30,7 @@ claim never uses access.Locked.lines except [
   lines.advance,
   lines.discard,
   lines.forget_refusals,
+  deliveries.record,
   changes.approve,
   suppliers.accept,
   suppliers.refuse,
@@ -39,6 +41,7 @@ fn add_routes(edit router: http.Router<Text>) {
   projects.add_routes(edit router)
   revisions.add_routes(edit router)
   lines.add_routes(edit router)
+  deliveries.add_routes(edit router)
   coverage.add_routes(edit router)
   changes.add_routes(edit router)
   suppliers.add_routes(edit router)

@@ -706,6 +706,137 @@ test "a line's refusals end when its status changes" {
   })
 }
 
+// ## Deliveries
+
+// Revision 1 needs 10 cylinders, and they're confirmed on line 1.
+fn cylinder_cell() -> Cell {
+  cell = new_cell()
+  _ = cell.revise([("A", "CYL-40", 10)])
+  _ = cell.post_order(Order {
+    part: "CYL-40",
+    supplier_id: cell.supplier.id,
+    status: "confirmed",
+    quantity: 10,
+    unit_price: 300,
+    confirmed_fee: 10,
+    shipped_fee: 60,
+    received_fee: 90,
+  })
+
+  cell
+}
+
+fn conflict_code(reply: Reply) -> Text {
+  expect reply.status() == 409
+  reply.text_at("code")
+}
+
+test "delivered units leave for a new line of the order, which only their supplier sees" {
+  with_server(() => {
+    cell = cylinder_cell()
+    reply = cell.deliver(1, "shipped", 4, "DN-1")
+    expect reply.status() == 201
+    expect reply.body
+      == `{"id":1,"order_id":1,"from_line_id":1,"line_id":2,`
+        + `"status":"shipped","quantity":4,"reference":"DN-1"}`
+    expect cell.lines()
+      == ["line 1 of order 1: 6 confirmed, at first 10", "line 2 of order 1: 4 shipped, at first 4"]
+    expect cell.progress() == (10, 4, 0) and cell.changes("").is_empty()
+
+    seen = cell.supplier.client.get("/supplier/lines")
+    expect seen.int_at("items.0.order_id") == 1 and seen.int_at("items.1.order_id") == 1
+    expect add_account("Rival", "supplier").client.get("/supplier/lines").json_at("items") == "[]"
+  })
+}
+
+test "an order that arrives in installments is cut at each one's own fee" {
+  with_server(() => {
+    cell = cylinder_cell()
+    _ = cell.deliver(1, "shipped", 4, "DN-1")
+    _ = cell.revise([("A", "CYL-40", 7)])
+    sent = cell.approve_next()
+    _ = cell.revise([("A", "CYL-40", 2)])
+    expect cell.open_changes() == [
+      "sent cancellation of 3 on line 1 at 10.00",
+      "draft cancellation of 3 on line 1 at 10.00",
+      "draft goods_return of 2 on line 2 at 60.00",
+    ]
+    expect cell.waste(2) == (0, 0, 30) and cell.waste(3) == (0, 0, 150)
+
+    expect cell.deliver(1, "shipped", 2, "DN-2").int_at("line_id") == 3
+    expect cell.open_changes() == [
+      "sent cancellation of 3 on line 1 at 10.00",
+      "draft cancellation of 1 on line 1 at 10.00",
+      "draft goods_return of 4 on line 2 at 60.00",
+    ]
+    expect cell.waste(2) == (0, 0, 30) and cell.waste(3) == (0, 0, 250)
+
+    expect cell.deliver(1, "shipped", 2, "DN-3").int_at("line_id") == 4
+    expect cell.changes("status=withdrawn").any(change => change.id == sent)
+    expect conflict_code(cell.supplier.answer(sent, "accept")) == "not_open"
+    expect cell.open_changes().sorted() == [
+      "draft cancellation of 2 on line 1 at 10.00",
+      "draft goods_return of 2 on line 3 at 60.00",
+      "draft goods_return of 4 on line 2 at 60.00",
+    ]
+    for _ in 0..3 {
+      expect cell.supplier.answer(cell.approve_next(), "accept").status() == 200
+    }
+
+    expect cell.all_waste() == [(0, 0, 0), (0, 0, 0), (80, 0, 0), (300, 0, 0)]
+
+    part = cell.deliver(4, "received", 1, "DN-3")
+    expect (part.int_at("order_id"), part.int_at("from_line_id"), part.int_at("line_id"))
+      == (1, 4, 5)
+    expect conflict_code(cell.deliver(4, "received", 1, "DN-3")) == "already_recorded"
+    rest = cell.deliver(4, "received", 1)
+    expect rest.status() == 201 and rest.int_at("line_id") == 4
+    expect rest.json_at("reference") == "null"
+    expect cell.lines() == [
+      "line 1 of order 1: 0 confirmed, at first 10",
+      "line 2 of order 1: 0 shipped, at first 4",
+      "line 3 of order 1: 0 shipped, at first 2",
+      "line 4 of order 1: 1 received, at first 2",
+      "line 5 of order 1: 1 received, at first 1",
+    ]
+    expect cell.progress() == (2, 0, 2)
+    expect cell.all_waste() == [(0, 0, 0), (0, 0, 0), (80, 0, 0), (300, 0, 0)]
+  })
+}
+
+test "a refusal stays with the units that are left behind, and ends with the last of them" {
+  with_server(() => {
+    cell = cylinder_cell()
+    _ = cell.revise([("A", "CYL-40", 7)])
+    _ = cell.supplier.answer(cell.approve_next(), "refuse")
+    expect cell.waste(2) == (0, 900, 0)
+
+    _ = cell.deliver(1, "shipped", 2, "DN-1")
+    listed = cell.get("/lines")
+    expect listed.int_at("items.0.quantity") == 8
+      and listed.json_at("items.0.refused_cut") == "true"
+    expect listed.json_at("items.1.refused_cut") == "false"
+    expect cell.open_changes() == ["draft goods_return of 2 on line 2 at 60.00"]
+    expect cell.get("/coverage").int_at("parts.0.stranded") == 1 and cell.waste(2) == (0, 300, 120)
+
+    _ = cell.deliver(1, "shipped", 8)
+    expect cell.open_changes() == ["draft goods_return of 3 on line 1 at 60.00"]
+  })
+}
+
+test "a sent increase stays on the units that are left behind" {
+  with_server(() => {
+    cell = cylinder_cell()
+    _ = cell.revise([("A", "CYL-40", 12)])
+    increase = cell.approve_next()
+    _ = cell.deliver(1, "received", 4)
+    expect cell.open_changes() == ["sent increase of 2 on line 1 at 0.00"]
+    expect cell.supplier.answer(increase, "accept").status() == 200
+    expect cell.lines()[0] == "line 1 of order 1: 8 confirmed, at first 10"
+    expect cell.progress() == (12, 0, 4) and cell.balance("CYL-40") == (12, 12, 0, 0)
+  })
+}
+
 // ## Races and failures
 
 test "when everyone acts at once, needed units aren't lost and no fee is paid twice" {
@@ -938,6 +1069,9 @@ fn set_up_supplier(name: Str) -> Customer {
   for part in parts { _ = cell.order("confirmed", 5, part) }
   _ = cell.revise(parts.map(part => ("A", part[..], 2)))
   for _ in 0..3 { _ = cell.approve_next() }
+  on_its_way = cell.order("unsent", 3, "{name} rail")
+  for status in ["confirmed", "shipped"] { _ = cell.advance(on_its_way, status) }
+  _ = cell.deliver(on_its_way, "received", 1, "{name} note")
   for list in ["/supplier/lines", "/supplier/changes"] {
     next = cell.supplier.client.get("{list}?limit=1").text_at("next")
     _ = cell.supplier.client.get("{list}?after={next}")
@@ -1038,6 +1172,7 @@ test "each write is for one role" {
       ("engineer", "POST", "/projects/1/revisions"),
       ("buyer", "POST", "/projects/1/lines"),
       ("buyer", "PUT", "/projects/1/lines/1/status"),
+      ("buyer", "POST", "/projects/1/lines/1/deliveries"),
       ("buyer", "POST", "/projects/1/lines/1/discard"),
       ("buyer", "DELETE", "/projects/1/lines/1/refusals"),
       ("buyer", "POST", "/projects/1/changes/1/approve"),

@@ -1,0 +1,132 @@
+// A buyer records that some or all of a line's units have been shipped or received.
+import error
+import json { Json }
+import sql { Row }
+import server/db { Tx }
+import server/http { Created }
+import server/row
+import server/row_ids
+import server/verbs { Verbs }
+import ./access { Buyer, Locked, Project }
+import ./lines { LineView }
+import ./planning { Line, Status }
+import ./replanning
+import ./values { Name, Quantity, Units }
+
+pub fn add_routes(edit router: http.Router<Text>) {
+  router.change("POST /projects/:project/lines/:id/deliveries", record)
+}
+
+// The statuses that a delivery can have.
+table Stage | line_status: Status {
+  shipped   | :shipped
+  received  | :received
+}
+
+Stage is Json
+Stage is Row
+
+data NewDelivery is Json { status: Stage, quantity: Quantity, reference: Name? = none }
+
+data Delivery is Row {
+  id: Int,
+  order_id: Int,
+  from_line_id: Int,
+  line_id: Int,  // Where the units went.
+  status: Stage,
+  quantity: Int,
+  reference: Text?,
+}
+
+Delivery is Json { writes_null = true }
+
+// A delivery is never deleted, so a repeated request may always be shown this again.
+Delivery is row_ids.Searchable { skip reference }
+
+fn record(buyer: Buyer, edit tx: Tx, project: Int, id: Int, new: NewDelivery) -> Created<Delivery> {
+  claim if succeeds {
+    any lines.find_line returned found { replanning.follows_each_write(found.part) }
+  }
+
+  // No line is written for a repeat, or for units that can't be delivered.
+  claim before access.Locked.lines(_) {
+    any lines.find_line returned found {
+      is_repeat(order_id: found.order_id, new: new) returned false
+        and left_behind(found.line.value, new) returned _
+    }
+  }
+
+  claim never uses access.Locked.charges
+
+  locked = buyer.lock(edit tx, project)
+  source = lines.find_line(edit tx, locked.project, id)
+  if is_repeat(edit tx, locked.project, source.order_id, new) {
+    fail error.conflict("the order already has that delivery", code: "already_recorded")
+  }
+
+  line_id = if left_behind(source.line.value, new) == 0 {
+    lines.move_forward(edit tx, locked, id, new.status.line_status)
+    id
+  } else {
+    split_off(edit tx, locked, source, new)
+  }
+
+  delivery = row.required(tx.execute_one<Delivery>("""
+    insert into {locked.deliveries()}
+      (project_id, order_id, from_line_id, line_id, status, quantity, reference)
+    values ({project}, {source.order_id}, {id}, {line_id}, {new.status}, {new.quantity},
+      {new.reference})
+    returning *
+    """))
+  _ = replanning.replan(edit tx, locked, [source.part])
+  Created(delivery)
+}
+
+fn is_repeat(edit tx: Tx, project: Project, order_id: Int, new: NewDelivery) -> Bool {
+  reference = new.reference else return false
+  tx.one<Int>("""
+    select id from {project.deliveries()}
+    where order_id = {order_id} and reference = {reference} and status = {new.status}
+    """)
+    is not none
+}
+
+// The units that stay at the line's status. It fails if the rest can't be delivered.
+fn left_behind(line: Line, new: NewDelivery) -> Units {
+  spec is_forward =
+    line.status is :confirmed or (line.status is :shipped and new.status is :received)
+  claim succeeds == (is_forward and new.quantity <= line.quantity)
+  claim if succeeds { result + new.quantity == line.quantity }
+
+  if line.status is :unsent {
+    fail error.conflict("the line hasn't been confirmed", code: "not_confirmed")
+  }
+
+  if Int(new.status.line_status) <= Int(line.status) {
+    fail error.conflict("the line is already {line.status}", code: "goes_backward")
+  }
+
+  if new.quantity > line.quantity {
+    fail error.conflict("the line's quantity is {line.quantity}", code: "too_many_units")
+  }
+
+  line.quantity - new.quantity
+}
+
+// Moves the units to a new line with no refusals, and returns its id. Its part name isn't checked,
+// since the project has that already.
+fn split_off(edit tx: Tx, locked: Locked, source: LineView, new: NewDelivery) -> Int {
+  lines.check_room(edit tx, locked.project)
+  line = source.line.value
+  tx.must_change(
+    "update {locked.lines()} set quantity = quantity - {new.quantity} where id = {line.id}"
+  )
+  row.required(tx.execute_one<Int>("""
+    insert into {locked.lines()} (project_id, part, supplier_id, first_line_id, status,
+      first_quantity, quantity, unit_price, confirmed_fee, shipped_fee, received_fee)
+    values ({locked.project.id}, {source.part}, {source.supplier_id}, {source.order_id},
+      {new.status}, {new.quantity}, {new.quantity}, {line.unit_price}, {line.confirmed_fee},
+      {line.shipped_fee}, {line.received_fee})
+    returning id
+    """))
+}
