@@ -56,6 +56,7 @@ An employee is anyone but a supplier. `…` stands for `/projects/:project`.
 | `GET …/lines?part=` | employee | Lists them |
 | `PUT …/lines/:id/status` | buyer | Moves its `status` forward: unsent, confirmed, shipped, received. It records no delivery |
 | `POST …/lines/:id/deliveries` | buyer | Records that a `quantity` of its units has reached a `status`, shipped or received, with an optional `reference` |
+| `GET …/deliveries?order_id=` | employee | Lists them, oldest first |
 | `POST …/lines/:id/discard` | buyer | Empties an unsent line |
 | `DELETE …/lines/:id/refusals` | buyer | Lets its supplier be asked again |
 | `GET …/changes?status=` | employee | Lists changes, which are draft, sent, accepted, refused, applied or withdrawn |

@@ -97,6 +97,12 @@ pub fn Cell.deliver(self, line: Int, status: Str, quantity: Int, reference: Text
   @buyer.post("{@path}/lines/{line}/deliveries", body)
 }
 
+// The quantity of each delivery that's listed.
+pub fn Cell.delivered(self, query: Str = "") -> List<Int> {
+  listed = json.decode<List<SentDelivery>>(@get("/deliveries?{query}").json_at("items"))
+  listed.map(delivery => delivery.quantity)
+}
+
 // Each line, as in "line 2 of order 1: 3 shipped, at first 4".
 pub fn Cell.lines(self) -> List<Text> {
   json.decode<List<LineView>>(@get("/lines").json_at("items")).map(view => {

@@ -2,19 +2,20 @@
 import error
 import json { Json }
 import sql { Row }
-import server/db { Tx }
+import server/db { Page, Tx }
 import server/http { Created }
 import server/row
 import server/row_ids
 import server/verbs { Verbs }
-import ./access { Buyer, Locked, Project }
+import ./access { Buyer, Employee, Locked, Project }
 import ./lines { LineView }
 import ./planning { Line, Status }
 import ./replanning
-import ./values { Name, Quantity, Units }
+import ./values { Name, Paging, Quantity, Units }
 
 pub fn add_routes(edit router: http.Router<Text>) {
   router.change("POST /projects/:project/lines/:id/deliveries", record)
+  router.query("GET /projects/:project/deliveries", list_deliveries)
 }
 
 // The statuses that a delivery can have.
@@ -129,4 +130,18 @@ fn split_off(edit tx: Tx, locked: Locked, source: LineView, new: NewDelivery) ->
       {line.shipped_fee}, {line.received_fee})
     returning id
     """))
+}
+
+data Filter is http.Query { order_id: Int? = none }
+
+fn list_deliveries(
+  employee: Employee,
+  edit tx: Tx,
+  project: Int,
+  filter: Filter,
+  paging: Paging,
+) -> Page<Delivery> {
+  var rows = employee.open(edit tx, project).deliveries()
+  if filter.order_id is some(order_id) { rows = rows.where("order_id = {order_id}") }
+  tx.page<Delivery>(rows, "id", paging.page())
 }

@@ -799,7 +799,7 @@ test "an order that arrives in installments is cut at each one's own fee" {
       "line 4 of order 1: 1 received, at first 2",
       "line 5 of order 1: 1 received, at first 1",
     ]
-    expect cell.progress() == (2, 0, 2)
+    expect cell.progress() == (2, 0, 2) and cell.delivered("order_id=1") == [4, 2, 2, 1, 1]
     expect cell.all_waste() == [(0, 0, 0), (0, 0, 0), (80, 0, 0), (300, 0, 0)]
   })
 }
@@ -834,6 +834,34 @@ test "a sent increase stays on the units that are left behind" {
     expect cell.supplier.answer(increase, "accept").status() == 200
     expect cell.lines()[0] == "line 1 of order 1: 8 confirmed, at first 10"
     expect cell.progress() == (12, 0, 4) and cell.balance("CYL-40") == (12, 12, 0, 0)
+  })
+}
+
+test "employees list a project's deliveries, oldest first, by order and in pages" {
+  with_server(() => {
+    (cell, other) = (new_cell(), new_cell("Paint cell"))
+    (cams, arms) = (cell.order("confirmed", 9), cell.order("confirmed", 9, "arm"))
+    elsewhere = other.order("confirmed", 9)
+    first = cell.deliver(arms, "shipped", 3, "DN-1")
+    _ = (cell.deliver(cams, "shipped", 4, "DN-1"), other.deliver(elsewhere, "shipped", 5))
+    _ = cell.deliver(first.int_at("line_id"), "received", 2)
+    expect cell.advance(cams, "shipped").status() == 200
+
+    expect cell.delivered() == [3, 4, 2] and cell.delivered("order_id={arms}") == [3, 2]
+    for not_its_order in [elsewhere, first.int_at("line_id"), 99] {
+      expect cell.delivered("order_id={not_its_order}").is_empty()
+    }
+
+    page = cell.get("/deliveries?limit=1")
+    expect page.json_at("items") == "[{first.body}]"
+    expect cell.delivered("after={page.text_at("next")}") == [4, 2]
+
+    for employee in [admin(), cell.engineer, cell.buyer] {
+      expect employee.get("{cell.path}/deliveries").int_at("items.size") == 3
+    }
+
+    expect cell.supplier.client.get("{cell.path}/deliveries").status() == 403
+    expect cell.lead.get("/projects/9/deliveries").status() == 404
   })
 }
 
