@@ -148,9 +148,12 @@ fn with_upgraded_server(scene: fn()) {
   test_db.run(main, database.Migrations.steps[..23], inserts: old_rows, scene)
 }
 
-test "a line that was saved before there were orders is its own" {
+test "a line that was saved before there were orders is its own, and can be delivered" {
   with_upgraded_server(() => {
     expect admin().get("/projects/1/lines").int_at("items.0.order_id") == 7
+    buyer = add_account("Bo", "buyer").client
+    delivery = buyer.post("/projects/1/lines/7/deliveries", `{"status":"shipped","quantity":4}`)
+    expect delivery.int_at("order_id") == 7
   })
 }
 
@@ -865,7 +868,147 @@ test "employees list a project's deliveries, oldest first, by order and in pages
   })
 }
 
+test "a delivery with a bad value is told which" {
+  with_server(() => {
+    cell = cylinder_cell()
+    for (reply, field) in [
+      (cell.deliver(1, "shipped", 0), "quantity"),
+      (cell.deliver(1, "shipped", 100_001), "quantity"),
+      (cell.deliver(1, "confirmed", 1), "status"),
+      (cell.deliver(1, "unsent", 1), "status"),
+    ] {
+      expect reply.status() == 400 and reply.text_at("field") == field
+    }
+
+    for reference in ["", " DN-1", "DN\u{0}1", "x".repeat(101)] {
+      reply = cell.deliver(1, "shipped", 1, copy reference)
+      expect reply.status() == 400 and reply.text_at("field") == "reference"
+    }
+
+    expect new_cell("Paint cell").deliver(1, "shipped", 1).status() == 404
+    expect cell.delivered().is_empty() and cell.progress() == (10, 0, 0)
+
+    for reference in ["DN-1", "dn-1", "DN-\u{200c}1", "é".repeat(100)] {
+      expect cell.deliver(1, "shipped", 1, copy reference).text_at("reference") == reference
+    }
+  })
+}
+
+test "a delivery is refused for the first reason that applies, and saves nothing" {
+  with_server(() => {
+    cell = cylinder_cell()
+    shipped = cell.deliver(1, "shipped", 3, "DN-1").int_at("line_id")
+    received = cell.deliver(1, "received", 1, "DN-2").int_at("line_id")
+    (unsent, emptied) = (cell.order("unsent", 1), cell.order("confirmed", 1, "arm"))
+    arm_cut = cell.changes().first_where(change => change.line_id == emptied) else panic("no draft")
+    _ = (cell.approve(arm_cut.id), cell.supplier.answer(arm_cut.id, "accept"))
+
+    before = listings(cell)
+    for (reply, code) in [
+      (cell.deliver(1, "shipped", 1, "DN-1"), "already_recorded"),
+      (cell.deliver(received, "shipped", 11, "DN-1"), "already_recorded"),
+      (cell.deliver(shipped, "received", 1, "DN-2"), "already_recorded"),
+      (cell.deliver(unsent, "shipped", 1), "not_confirmed"),
+      (cell.deliver(unsent, "received", 11, "DN-2"), "not_confirmed"),
+      (cell.deliver(shipped, "shipped", 1), "goes_backward"),
+      (cell.deliver(received, "shipped", 11, "DN-2"), "goes_backward"),
+      (cell.deliver(received, "received", 1), "goes_backward"),
+      (cell.deliver(1, "shipped", 11), "too_many_units"),
+      (cell.deliver(1, "shipped", 7), "too_many_units"),
+      (cell.deliver(emptied, "shipped", 1), "too_many_units"),
+    ] {
+      expect conflict_code(reply) == code
+    }
+
+    expect listings(cell) == before and cell.delivered() == [3, 1]
+  })
+}
+
+test "a full project can only have a whole line delivered" {
+  with_server(() => {
+    cell = cylinder_cell()
+    expect is_saved([
+      """
+        insert into line (project_id, part, supplier_id, status, first_quantity, quantity,
+          unit_price, confirmed_fee, shipped_fee, received_fee)
+        select 1, 'part ' || n, {cell.supplier.id}, 'unsent', 0, 0, 1, 1, 1, 1
+        from generate_series(2, 9999) n
+        """,
+    ])
+    expect cell.deliver(1, "shipped", 4).int_at("line_id") == 10_000
+    expect conflict_code(cell.deliver(1, "shipped", 7)) == "too_many_units"
+    expect conflict_code(cell.deliver(1, "shipped", 5)) == "too_many_lines"
+    expect conflict_code(cell.post_order(Order { supplier_id: cell.supplier.id }))
+      == "too_many_lines"
+    expect cell.deliver(1, "shipped", 6).int_at("line_id") == 1
+  })
+}
+
+test "a saved name with a hidden character is still delivered" {
+  with_server(() => {
+    part = "CAM-2\u{200b}"
+    cell = saved_cell(part)
+    expect cell.deliver(1, "shipped", 2).status() == 201
+    expect cell.get("/lines").text_at("items.1.part") == part and cell.progress() == (5, 2, 0)
+  })
+}
+
 // ## Races and failures
+
+test "of two deliveries at once, only one gets the last units or the reference" {
+  (units, reference, code) =
+    each((6, none, "too_many_units"), (2, some("DN-1"), "already_recorded"))
+  with_server(() => {
+    cell = cylinder_cell()
+    replies = simulate(only: [], () => {
+      tasks.map_index(2, _ => cell.deliver(1, "shipped", units, reference.map(text => copy text)))
+    }).sorted_by(reply => reply.status())
+
+    expect replies[0].status() == 201 and conflict_code(replies[1]) == code
+    expect cell.delivered() == [units] and cell.progress() == (10, units, 0)
+  })
+}
+
+test "when units ship as their cancellation is accepted, they're shipped or canceled but not both" {
+  with_server(() => {
+    cell = revised_cell("confirmed", 2)
+    _ = cell.approve(1)
+    statuses = simulate(only: [], () => tasks.map_index(2, i => match i {
+      0 => cell.supplier.answer(1, "accept").status()
+      else => cell.deliver(1, "shipped", 3).status()
+    }))
+
+    if statuses == [200, 409] {
+      expect cell.progress() == (2, 0, 0) and cell.waste(2) == (30, 0, 0)
+    } else {
+      expect statuses == [409, 201]
+      expect cell.progress() == (5, 3, 0) and cell.waste(2) == (0, 0, 40)
+    }
+  })
+}
+
+test "whatever fails, a retried delivery is recorded once" {
+  set_time_limit(5m)
+  with_server(() => {
+    var cell = revised_cell("confirmed", 1)
+    cell.buyer = cell.buyer.with_header("idempotency-key", "delivery")
+    simulate(() => _ = cell.deliver(1, "shipped", 2))
+
+    retried = cell.deliver(1, "shipped", 2)
+    expect retried.status() == 201
+      and cell.get("/deliveries").json_at("items") == "[{retried.body}]"
+    expect cell.progress() == (5, 2, 0) and cell.waste(2) == (0, 0, 50)
+  })
+}
+
+test "a retried delivery gets its first reply, though its reference has been used" {
+  with_server(() => {
+    var cell = cylinder_cell()
+    cell.buyer = cell.buyer.with_header("idempotency-key", "delivery")
+    (first, again) = (cell.deliver(1, "shipped", 4, "DN-1"), cell.deliver(1, "shipped", 4, "DN-1"))
+    expect again.status() == 201 and again.body == first.body
+  })
+}
 
 test "when everyone acts at once, needed units aren't lost and no fee is paid twice" {
   with_server(() => {
