@@ -103,9 +103,13 @@ pub fn Cell.delivered(self, query: Str = "") -> List<Int> {
   listed.map(delivery => delivery.quantity)
 }
 
+pub fn Cell.line_views(self) -> List<LineView> {
+  json.decode<List<LineView>>(@get("/lines").json_at("items"))
+}
+
 // Each line, as in "line 2 of order 1: 3 shipped, at first 4".
 pub fn Cell.lines(self) -> List<Text> {
-  json.decode<List<LineView>>(@get("/lines").json_at("items")).map(view => {
+  @line_views().map(view => {
     Line { id, quantity, status, .. } = view.line.value
     "line {id} of order {view.order_id}: {quantity} {status}, at first {view.first_quantity}"
   })

@@ -840,6 +840,59 @@ test "a sent increase stays on the units that are left behind" {
   })
 }
 
+type Setback = drop(Few) | overorder(Few) | send | refuse | accept
+
+// The two projects differ only in the deliveries. Each unit ends with the same fee, so the amounts
+// show how many units each cause is blamed for.
+test "deliveries change no order's units, no fee that's been paid and nobody's blame" (
+  setbacks: [Setback; 5],
+  installments: [(Few, Few, Bool); 3],
+) {
+  set_time_limit(5m)
+  with_server(() => {
+    outcomes = [true, false].map(has_deliveries => {
+      cell = new_cell("Cell {has_deliveries}")
+      var required = 20
+      _ = cell.revise([("A", "cam", required)])
+      var orders: List<Int> = [cell.order("confirmed", 6), cell.order("shipped", 14)]
+      for setback in setbacks {
+        match setback {
+          :drop(units) => {
+            required -= units
+            _ = cell.revise([("A", "cam", required)].filter(item => item.2 > 0))
+          }
+          :overorder(units) => orders.push(cell.order("confirmed", units))
+          :send | :refuse | :accept => if not cell.changes("status=draft").is_empty() {
+            change = cell.approve_next()
+            if setback == :refuse { _ = cell.supplier.answer(change, "refuse") }
+            if setback == :accept { _ = cell.supplier.answer(change, "accept") }
+          }
+        }
+      }
+
+      for (choice, units, is_received) in installments {
+        on_order = cell.line_views()
+          .map(view => view.line.value)
+          .filter(line => line.quantity > 0 and line.status is not :received)
+        if not has_deliveries or on_order.is_empty() { break }
+        line = on_order[choice % on_order.size]
+        status = if is_received or line.status is :shipped { "received" } else { "shipped" }
+        expect cell.deliver(line.id, status, min(units, line.quantity)).status() == 201
+      }
+
+      views = cell.line_views()
+      for view in views { _ = cell.advance(view.line.value.id, "received") }
+      units = orders.map(order => {
+        views.filter(view => view.order_id == order).sum(view => view.line.value.quantity)
+      })
+
+      (units, cell.all_waste())
+    })
+
+    expect outcomes[0] == outcomes[1]
+  })
+}
+
 test "employees list a project's deliveries, oldest first, by order and in pages" {
   with_server(() => {
     (cell, other) = (new_cell(), new_cell("Paint cell"))
@@ -1221,7 +1274,7 @@ test "a long run of revisions, orders and answers agrees with a plain model" {
   set_time_limit(5m)
   seed: u64 = each(1, 2, 3)
   with_server(() => {
-    walked = model.walk(seed, steps: 250)
+    walked = model.walk(seed, steps: 400)
     expect model.kinds_of_step.filter(kind => not walked.kinds.has(kind)) == [] and walked.fees > 0
   })
 }

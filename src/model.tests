@@ -19,6 +19,7 @@ data Blame { revision: Int, time: Int }
 
 data Purchase {
   id: Int,
+  order: Int,  // The id of its order's first line.
   part: Text,
   supplier: Int,  // Its position among the suppliers.
   ordered_at: Int,
@@ -51,11 +52,21 @@ data Change is Json {
   status: Text,
 }
 
+data Delivery is Json {
+  order_id: Int,
+  from_line_id: Int,
+  line_id: Int,
+  status: Text,
+  quantity: Int,
+  reference: Text?,
+}
+
 data Project {
   cell: Cell,
   revisions: Int = 0,
   needs: List<Need> = [],
   purchases: List<Purchase> = [],
+  deliveries: List<Delivery> = [],
   paid: Map<Int, Int> = Map(),  // By revision.
   open: List<Change> = [],      // As the server last listed them.
 }
@@ -71,6 +82,9 @@ pub const kinds_of_step: List<Text> = [
   "move",
   "order",
   "advance",
+  "delivered part",
+  "delivered all",
+  "refused delivery",
   "discard",
   "cleared refusal",
   "sent",
@@ -94,23 +108,26 @@ pub fn walk(seed: u64, steps: Int) -> Walked {
   while taken.size < steps {
     // One project is busier, so that it reaches deeper states.
     edit project = projects[if rng.below(4) == 0 { 1 } else { 0 }]
-    revisions_before = project.revisions
-    step: Text? = match rng.below(32) {
+    (revisions_before, open_before) = (project.revisions, copy project.open)
+    step: Text? = match rng.below(35) {
       0..=3 => project.revise(edit rng)
       4 => project.swap_stations()
       5..=7 => project.order(suppliers, edit rng)
       8 | 9 => project.advance(edit rng)
       10 | 11 => project.discard(edit rng)
       12 | 13 => project.forget_refusals(edit rng)
+      32..=34 => project.deliver(edit rng)
       else => project.move_a_change_on(suppliers, edit rng)
     }
 
-    taken.push(step else continue)
+    kind = step else continue
+    taken.push(kind)
     revision = if project.revisions > revisions_before { project.revisions } else { nobody }
     for part in parts {
       project.settle(part, Blame { revision, time: project.time() })
     }
 
+    if kind.starts_with("delivered") { project.compare_sent(open_before) }
     for edit each_project in projects { each_project.compare() }
     purchases = projects.flat_map(each => each.purchases).sorted_by(each => each.id)
     for at, supplier in suppliers {
@@ -161,7 +178,7 @@ fn Project.send_list(edit self) {
 fn Project.order(edit self, suppliers: [Account], edit rng: random.Rng) -> Text {
   (part, supplier) = (parts[rng.below(parts.size)], rng.below(suppliers.size))
   stage = [0, 0, 0, 1, 1, 1, 2, 3][rng.below(8)]
-  (units, price) = (rng.below(5) + 1, rng.below(3) + 4)
+  (units, price) = (rng.below(8) + 1, rng.below(3) + 4)
   fees = [0, rng.below(4), rng.below(6), rng.below(8)]
   order = Order {
     part,
@@ -177,6 +194,7 @@ fn Project.order(edit self, suppliers: [Account], edit rng: random.Rng) -> Text 
   id = @cell.post_order(order).int_at("id")
   @purchases.push(Purchase {
     id,
+    order: id,
     part,
     supplier,
     ordered_at: @time() + 1,
@@ -205,6 +223,56 @@ fn Project.advance(edit self, edit rng: random.Rng) -> Text? {
   status = statuses[purchase.stage]
   expect @cell.advance(id, status).status() == 200
   "advance"
+}
+
+fn Project.deliver(edit self, edit rng: random.Rng) -> Text? {
+  // Most are of units that can be delivered, and leave some behind to be cut or increased.
+  is_careless = rng.below(5) == 0
+  id = try @choose(edit rng, each => is_careless or (each.stage is 1 | 2 and each.units > 1))
+  source = copy @purchase(id)
+  stage = max(2 + rng.below(2), if is_careless { 0 } else { source.stage + 1 })
+  units = 1 + rng.below(if is_careless { source.units + 2 } else { source.units })
+  reference: Text? = if rng.below(2) == 0 { "DN-{rng.below(2)}" } else { none }
+  status = statuses[stage]
+  reply = @cell.deliver(id, status, units, reference)
+
+  is_repeat = reference is not none and @deliveries.any(each => {
+    (each.order_id, each.reference, each.status[..]) == (source.order, reference, status)
+  })
+
+  for (applies, code) in [
+    (is_repeat, "already_recorded"),
+    (source.stage == 0, "not_confirmed"),
+    (source.stage >= stage, "goes_backward"),
+    (source.units < units, "too_many_units"),
+  ] {
+    if not applies { continue }
+    expect reply.status() == 409 and reply.text_at("code") == code
+    return "refused delivery"
+  }
+
+  is_all = units == source.units
+  line_id = if is_all { id } else { reply.int_at("line_id") }
+  arrived = Purchase { ..source, stage, units, refused_cut: false, refused_increase: false }
+  if is_all {
+    @purchase(id) = arrived
+  } else {
+    @purchase(id).units -= units
+    ordered_at = @time() + 1
+    @purchases.push(Purchase { ..arrived, id: line_id, ordered_at, blamed: [], sent: [] })
+  }
+
+  @deliveries.push(Delivery {
+    order_id: source.order,
+    from_line_id: id,
+    line_id,
+    status,
+    quantity: units,
+    reference,
+  })
+
+  expect json.decode<List<Delivery>>(@cell.get("/deliveries").json_at("items")) == @deliveries
+  if is_all { "delivered all" } else { "delivered part" }
 }
 
 fn Project.discard(edit self, edit rng: random.Rng) -> Text? {
@@ -380,6 +448,29 @@ fn Project.compare_changes(edit self) {
   expect found == expected
 }
 
+// Each change that had been sent is still out if its line has use for it, and no other is.
+fn Project.compare_sent(self, before: [Change]) {
+  var kept = List<Change>()
+  for change in before.filter(each => each.status == "sent") {
+    line = @purchase(change.line_id)
+    is_same_cut = not line.is_stuck()
+      and change.kind == cut_kinds[line.stage]
+      and change.fee_per_unit == dollars(line.fee())
+    wanted = if change.kind == "increase" {
+      line.increase
+    } else if is_same_cut {
+      line.blamed.size
+    } else {
+      0
+    }
+
+    asked = kept.filter(each => each.line_id == line.id).sum(each => each.quantity)
+    if asked + change.quantity <= wanted { kept.push(change) }
+  }
+
+  expect @open_changes().filter(each => each.status == "sent") == kept
+}
+
 fn Project.compare_waste(self) {
   var expected = List<(Money, Money, Money)>()
   for revision in nobody..=@revisions {
@@ -395,14 +486,19 @@ fn Project.compare_waste(self) {
   expect @cell.all_waste() == expected
 }
 
-data Listed is Json { id: Int, quantity: Int }
+data Listed is Json { id: Int }
+data ListedLine is Json { id: Int, order_id: Int, status: Text, quantity: Int }
 
 // A supplier sees all that they were sent, and nothing else.
 fn compare_supplier(supplier: Account, purchases: [Purchase]) {
-  lines = json.decode<List<Listed>>(supplier.client.get("/supplier/lines").json_at("items"))
-  expect lines == purchases
-    .filter(each => each.stage > 0)
-    .map(each => Listed { id: each.id, quantity: each.units })
+  lines = json.decode<List<ListedLine>>(supplier.client.get("/supplier/lines").json_at("items"))
+  expect lines == purchases.filter(each => each.stage > 0).map(each => ListedLine {
+    id: each.id,
+    order_id: each.order,
+    status: statuses[each.stage],
+    quantity: each.units,
+  })
+
   changes = json.decode<List<Listed>>(supplier.client.get("/supplier/changes").json_at("items"))
   expect changes.map(change => change.id) == purchases.flat_map(each => each.sent).sorted()
 }
