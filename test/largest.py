@@ -41,17 +41,21 @@ def run():
         body = {"based_on": based_on, "items": items}
         return timed(engineer, "POST", f"{cell}/revisions", body, status, f"{based_on}-{len(items)}")
 
+    def deliver(line, quantity, status=201):
+        body = {"status": "received", "quantity": quantity, "reference": "x" * 100}
+        return timed(buyer, "POST", f"{cell}/lines/{line}/deliveries", body, status)
+
     def order(number, status=201, send=call):
-        line = {"part": part(number), "supplier_id": supplier_id, "status": "received"}
+        line = {"part": part(number), "supplier_id": supplier_id, "status": "shipped"}
         line |= {"quantity": UNITS, "unit_price": PRICE}
-        line |= {"confirmed_fee": 0, "shipped_fee": 0, "received_fee": PRICE}
+        line |= {"confirmed_fee": 0, "shipped_fee": PRICE, "received_fee": PRICE}
         return send(buyer, "POST", f"{cell}/lines", line, status)
 
     revise(0, parts_list("old", MAX_ITEMS + 1), 400)
     revise(0, parts_list("old", MAX_ITEMS))
     with ThreadPoolExecutor(4) as buyers:
         list(buyers.map(order, range(LINES - 1)))
-    order(LINES - 1, send=timed)
+    last = order(LINES - 1, send=timed)["id"]
     if LINES == MAX_LINES:
         assert order(0, 409)["code"] == "too_many_lines"
 
@@ -81,6 +85,14 @@ def run():
     waste = timed(lead, "GET", f"{cell}/waste")["revisions"][2]
     assert waste["wasted"] == UNITS * PRICE
     assert waste["fees_pending"] == (LINES - 1) * UNITS * PRICE
+
+    if LINES == MAX_LINES:
+        assert deliver(last, 1, 409)["code"] == "too_many_lines"
+        assert deliver(last, UNITS)["line_id"] == last
+    else:
+        assert deliver(last, UNITS - 1)["line_id"] > last
+    assert len(timed(lead, "GET", f"{cell}/deliveries")["items"]) == 1
+    assert timed(lead, "GET", f"{cell}/waste")["revisions"][2] == waste
 
     assert revise(3, parts_list("old", MAX_ITEMS))["changes"] == []
 

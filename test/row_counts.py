@@ -51,8 +51,7 @@ class Cell:
         self.path = f"/projects/{call(self.lead, 'POST', '/projects', {'name': name}, 201)['id']}"
         self.parts, self.revisions = [f"part {n}" for n in range(size)], 0
         self.revise(5)
-        for part in self.parts:
-            self.order(part, "confirmed")
+        self.lines = [self.order(part, "confirmed") for part in self.parts]
 
     def revise(self, quantity, send=call):
         items = [{"station": "A", "part": part, "quantity": quantity} for part in self.parts]
@@ -61,10 +60,14 @@ class Cell:
         reply = send(self.engineer, "POST", f"{self.path}/revisions", body, 201)
         return [change["id"] for change in reply["changes"]]
 
-    def order(self, part, status, send=call):
-        line = {"part": part, "supplier_id": self.supplier_id, "status": status, "quantity": 5}
+    def order(self, part, status, send=call, quantity=5):
+        line = {"part": part, "supplier_id": self.supplier_id, "status": status, "quantity": quantity}
         line |= {"unit_price": 100, "confirmed_fee": 10, "shipped_fee": 20, "received_fee": 30}
         return send(self.buyer, "POST", f"{self.path}/lines", line, 201)["id"]
+
+    def deliver(self, line, status, quantity, reference=None, send=call):
+        body = {"status": status, "quantity": quantity, "reference": reference}
+        return send(self.buyer, "POST", f"{self.path}/lines/{line}/deliveries", body, 201)["line_id"]
 
     def approve(self, change, send=call):
         send(self.buyer, "POST", f"{self.path}/changes/{change}/approve")

@@ -1,0 +1,33 @@
+#!/usr/bin/env python3
+"""Checks that work grows with the number of deliveries, and not with the square of it.
+
+Like new-project.py, it counts the rows that are read while Postgres's statistics mislead it.
+"""
+from row_counts import LINES, Cell, expect_none_too_costly, measured, new_project, sql
+from service import running_server
+
+# The statistics have no deliveries, and each line has one. Most are of the whole line, so that the
+# project keeps its size.
+cell = new_project()
+with running_server():
+    for line in cell.lines[1:]:
+        cell.deliver(line, "shipped", 5, "DN-1")
+shipped = cell.deliver(cell.lines[0], "shipped", 1, "DN-1", measured)
+cell.deliver(shipped, "received", 1, "DN-1", measured)
+assert len(cell.revise(1, measured)) == LINES
+
+for query, count in [("", 500), (f"?order_id={cell.lines[0]}", 2)]:
+    assert len(measured(cell.lead, "GET", f"{cell.path}/deliveries{query}")["items"]) == count
+
+# Half of the deliveries in the statistics are from one line, so any line might seem to have many.
+with running_server():
+    bulk = Cell("bulk", 1)
+    line = bulk.order(bulk.parts[0], "confirmed", quantity=2 * LINES)
+    bulk.revise(2 * LINES + 5)
+    for number in range(LINES):
+        bulk.deliver(line, "shipped", 1, f"DN-{number}")
+    sql("analyze delivery")
+bulk.deliver(line, "shipped", 1, send=measured)
+assert len(bulk.revise(1, measured)) > LINES
+
+expect_none_too_costly()
