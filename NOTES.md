@@ -1,5 +1,8 @@
 # Notes
 
+## Open questions
+- When a delivery of a whole line is undone, should things be just as they were before it? That line has moved forward, and rule 8 keeps it there, so the units go to a new line. The refusals that the delivery ended don't come back. And an earlier shipment onto the old line then gets `units_moved_on`, since its `line_id` no longer has the units.
+
 ## Rules that must always hold
 1. A part that merely moves between stations causes no new purchase.
 2. Surplus is canceled where the fee per unit is lowest, among the lines that can be backed out of.
@@ -13,7 +16,9 @@
 10. Every project that's already saved can still be revised and bought for, under the names that it has.
 11. A delivery never makes or loses a unit. An order's lines always add up to what was first ordered, as altered by the changes that were accepted or applied to them.
 12. A delivery alters no fee that's been paid, and leaves each revision answering for just as many surplus units as before.
-13. No order has two deliveries with the same reference and status.
+13. No order has two deliveries with the same reference and status. One that's been undone is no longer a delivery.
+14. Undoing a delivery never makes or loses a unit, and no delivery is undone twice.
+15. Undoing a delivery alters no fee that's been paid, and leaves each revision answering for just as many surplus units as before.
 
 ## Other rules
 - A project's units of a part are one pool. A line belongs to no station, so coverage is by part. Nothing is reused across projects.
@@ -24,6 +29,9 @@
 - A line is committed at every status, including unsent. It has one status, so delivering some of its units moves those to a new line. Lines are never merged.
 - A line that a delivery made is like any other, and may itself be delivered in part. Where lines tie, it's as old as its delivery, and not as its order.
 - A delivery needs no answer from the supplier, and costs nothing itself. Its part is redrafted at once, with each line at its own status and fee.
+- Undoing a delivery puts its units back at the status that they had, in the same order. They rejoin the line that they left if it's still at that status and wouldn't pass 100,000, even if it's empty, and it keeps its refusals. Otherwise they start a new line, which has no refusals and is the newest where lines tie.
+- An undo needs no answer from the supplier, and costs nothing. Its part is redrafted at once, as after a delivery. The line that the units had reached stays, empty, and still counts toward the project's 10,000.
+- A retry of a delivery that's since been undone gets its first reply, and records nothing.
 - References are compared exactly, as station names are, and may have the same hidden characters. Another order may use the same reference.
 - An `order_id` that isn't the id of one of the project's orders has no deliveries, even if it's the id of a later line of one.
 - A line with no units left keeps its status.
@@ -37,7 +45,7 @@
 - An accepted return leaves the committed units at once. Shipping it back isn't tracked.
 - A revision's waste is the fees paid to back out of its surplus, plus the price of any of that surplus that's stranded. Fees that no supplier has agreed to yet are shown apart.
 - Surplus that has to be kept is valued on the lowest-priced of the lines that can't be backed out of.
-- When surplus moves to other lines, as after a refusal or a delivery, its blame goes with it. Both the lines that lose it and those that gain it are taken in the order that they'd be cut.
+- When surplus moves to other lines, as after a refusal, a delivery or an undo, its blame goes with it. Both the lines that lose it and those that gain it are taken in the order that they'd be cut.
 - A later revision reuses the surplus that would lose the most, whoever caused it, and that stops counting as waste: first what's stranded, then what has the highest fee, and on one line, what became surplus there last. A fee that's been paid always counts.
 - Discarding a line forgives as many surplus units as it had, starting with the first that became surplus once it was ordered, on any of the part's lines. Those wouldn't have been surplus without it.
 - A line's open cuts stand for its surplus units in the order that those became surplus there. Each is charged for its own units, in whatever order they're answered.
