@@ -285,5 +285,14 @@ pub Migrations is db.Schema {
     ),
     db_rules.on_update("delivery_is_final", "delivery", "false"),
     db_rules.on_delete("delivery_is_kept", "delivery", "false"),
+
+    // The status that the units had. It's null in a delivery that an earlier build saved.
+    db.step(
+      "add_delivery_from_status",
+      """
+        alter table delivery add column from_status text
+          check (from_status in ('confirmed', 'shipped') and from_status <> status)
+        """,
+    ),
   ]
 }

@@ -74,9 +74,9 @@ fn record(buyer: Buyer, edit tx: Tx, project: Int, id: Int, new: NewDelivery) ->
 
   delivery = row.required(tx.execute_one<Delivery>("""
     insert into {locked.deliveries()}
-      (project_id, order_id, from_line_id, line_id, status, quantity, reference)
-    values ({project}, {source.order_id}, {id}, {line_id}, {new.status}, {new.quantity},
-      {new.reference})
+      (project_id, order_id, from_line_id, line_id, from_status, status, quantity, reference)
+    values ({project}, {source.order_id}, {id}, {line_id}, {source.line.value.status}, {new.status},
+      {new.quantity}, {new.reference})
     returning *
     """))
   _ = replanning.replan(edit tx, locked, [source.part])

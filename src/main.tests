@@ -840,6 +840,16 @@ test "a sent increase stays on the units that are left behind" {
   })
 }
 
+test "a delivery saves the status that its units had, even if their whole line moves on" {
+  with_server(() => {
+    cell = cylinder_cell()
+    _ = (cell.deliver(1, "shipped", 4), cell.deliver(2, "received", 1))
+    _ = (cell.deliver(1, "received", 6), cell.deliver(2, "received", 3))
+    saved = test_db.rows("select from_status from delivery order by id")
+    expect saved.flat_map(row => row) == ["confirmed", "shipped", "confirmed", "shipped"]
+  })
+}
+
 type Setback = drop(Few) | overorder(Few) | send | refuse | accept
 
 // The two projects differ only in the deliveries. Each unit ends with the same fee, so the amounts
