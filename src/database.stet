@@ -294,5 +294,83 @@ pub Migrations is db.Schema {
           check (from_status in ('confirmed', 'shipped') and from_status <> status)
         """,
     ),
+
+    // Where an undo put the units, which is `from_line_id` if they rejoined it. A row that has this
+    // is no longer a delivery, and is kept to account for its lines' quantities.
+    db.step(
+      "add_delivery_undone_to",
+      """
+        alter table delivery
+          add column undone_to_line_id bigint references line,
+          drop constraint delivery_is_recorded_once;
+        create unique index delivery_is_recorded_once on delivery (order_id, reference, status)
+          where undone_to_line_id is null;
+        create index undo_by_source on delivery (line_id) where undone_to_line_id is not null;
+        create index undo_by_target on delivery (undone_to_line_id)
+          where undone_to_line_id is not null
+        """,
+    ),
+
+    // Together, these keep an order's units in it through an undo as well. What that takes from the
+    // delivery's line is just what the line that they left gets back, or what a new one starts
+    // with.
+    db_rules.always(
+      "quantity_follows_its_history",
+      "line",
+      """
+        quantity = first_quantity + (
+          select coalesce(sum(case when kind = 'increase' then quantity else -quantity end), 0)
+          from line_change where line_id = line.id and status in ('accepted', 'applied')
+        ) - (
+          select coalesce(sum(quantity), 0) from delivery
+          where from_line_id = line.id and line_id <> from_line_id
+            and coalesce(undone_to_line_id, 0) <> from_line_id
+        ) - (
+          select coalesce(sum(quantity), 0)
+          from delivery where line_id = line.id and undone_to_line_id is not null)
+        """,
+    ),
+    db_rules.always(
+      "later_line_has_one_origin",
+      "line",
+      """
+        (select count(*) from delivery where line_id = line.id and line_id <> from_line_id) + (
+          select count(*) from delivery
+          where undone_to_line_id = line.id and undone_to_line_id <> from_line_id
+        ) = case when first_line_id is null then 0 else 1 end
+        """,
+    ),
+    db_rules.on_update(
+      "undo_matches_its_lines",
+      "delivery",
+      """
+        exists (
+          select 1 from line source, line target
+          where source.id = new.line_id and target.id = new.undone_to_line_id
+            and source.status = new.status and target.status = new.from_status
+            and (target.id = new.from_line_id
+              or target.first_line_id = new.order_id and target.first_quantity = new.quantity
+                and target.project_id = source.project_id and target.part = source.part
+                and target.supplier_id = source.supplier_id and target.unit_price = source.unit_price
+                and target.confirmed_fee = source.confirmed_fee
+                and target.shipped_fee = source.shipped_fee
+                and target.received_fee = source.received_fee))
+        """,
+    ),
+    db_rules.on_insert("delivery_starts_not_undone", "delivery", "new.undone_to_line_id is null"),
+    db_rules.on_update(
+      "delivery_is_only_undone_once",
+      "delivery",
+      """
+        old.undone_to_line_id is null and new.id = old.id and new.project_id = old.project_id
+          and new.order_id = old.order_id and new.from_line_id = old.from_line_id
+          and new.line_id = old.line_id and new.from_status = old.from_status
+          and new.status = old.status and new.quantity = old.quantity
+          and coalesce(new.reference, '') = coalesce(old.reference, '')
+        """,
+    ),
+    db_rules.drop("quantity_follows_changes_and_deliveries"),
+    db_rules.drop("later_line_was_delivered"),
+    db_rules.drop("delivery_is_final"),
   ]
 }

@@ -1264,6 +1264,105 @@ test "the database keeps a delivery, and refuses a second with its reference and
   })
 }
 
+// These are the writes that undo delivery 1, of 2 cameras on line 2, onto a new line 9, unless a
+// value is changed.
+data Reversal {
+  left_behind: Int = 0,
+  project: Int = 1,
+  part: Text = "cam",
+  supplier: Int = 5,
+  first_line: Int? = 1,
+  status: Status = :confirmed,
+  units: Int = 2,
+  amounts: [Int; 4] = [100, 10, 20, 30],
+}
+
+fn Reversal.writes(self) -> List<Sql> {
+  [
+    "update line set quantity = {@left_behind} where id = 2",
+    """
+      insert into line (id, project_id, part, supplier_id, first_line_id, status, first_quantity,
+        quantity, unit_price, confirmed_fee, shipped_fee, received_fee)
+      values (9, {@project}, {@part}, {@supplier}, {@first_line}, {@status}, {@units}, {@units},
+        {@amounts[0]}, {@amounts[1]}, {@amounts[2]}, {@amounts[3]})
+      """,
+    "update delivery set undone_to_line_id = 9 where id = 1",
+  ]
+}
+
+test "the database refuses an undo that makes or loses a unit, or changes its terms" {
+  with_server(() => {
+    (cell, _) = (revised_cell("confirmed", 5), new_cell("Paint cell"))
+    _ = cell.deliver(1, "shipped", 2)
+    other_order = cell.order("confirmed", 1)
+    for wrong in [
+      Reversal { left_behind: 1 },
+      Reversal { left_behind: 1, units: 1 },
+      Reversal { units: 3 },
+      Reversal { project: 2 },
+      Reversal { part: "arm" },
+      Reversal { supplier: 9 },
+      Reversal { first_line: none },
+      Reversal { first_line: other_order },
+      Reversal { status: :unsent },
+      Reversal { status: :shipped },
+      Reversal { amounts: [1, 10, 20, 30] },
+      Reversal { amounts: [100, 1, 20, 30] },
+      Reversal { amounts: [100, 10, 1, 30] },
+      Reversal { amounts: [100, 10, 20, 1] },
+    ] {
+      expect not is_saved(wrong.writes())
+    }
+
+    writes = Reversal {}.writes()
+    for part_way in [writes[..1], writes[1..2], writes[..2], writes[1..]] {
+      expect not is_saved(part_way)
+    }
+
+    expect not is_saved(["update line set status = 'received' where id = 2"] + writes)
+    expect is_saved(writes)
+
+    // Line 9 has its units from the undo, so it can't stand for those of another as well.
+    second = cell.deliver(1, "shipped", 2)
+    expect not is_saved([
+      "update line set quantity = 0 where id = {second.int_at("line_id")}",
+      "update delivery set undone_to_line_id = 9 where id = 2",
+    ])
+  })
+}
+
+test "the database lets a delivery be undone once, and changed in no other way" {
+  with_server(() => {
+    (cell, _) = (revised_cell("confirmed", 5), new_cell("Paint cell"))
+    _ = cell.deliver(1, "shipped", 2, "DN-1")
+    take_out: Sql = "update line set quantity = 0 where id = 2"
+    put_back: Sql = "update line set quantity = 5 where id = 1"
+    undo: Sql = "update delivery set undone_to_line_id = 1"
+    expect not is_saved([take_out, undo]) and not is_saved([put_back, undo])
+    expect not is_saved([take_out, put_back])
+
+    terms: List<Sql> = ["id = 7", "project_id = 2", "order_id = 2", "reference = null"]
+    for term in terms { expect not is_saved([take_out, put_back, "{undo}, {term}"]) }
+    expect not is_saved([
+      "update line set quantity = 1 where id = 2",
+      "update line set quantity = 4 where id = 1",
+      "{undo}, quantity = 1",
+    ])
+    expect not is_saved([
+      "update line set quantity = 1 where id = 2",
+      "insert into delivery values (2, 1, 1, 2, 2, 'shipped', 1, null, 'confirmed', 2)",
+    ])
+
+    expect is_saved([take_out, put_back, undo])
+    expect not is_saved([undo])
+    expect not is_saved([
+      "update line set quantity = 2 where id = 2",
+      "update line set quantity = 3 where id = 1",
+      "update delivery set undone_to_line_id = null",
+    ])
+  })
+}
+
 fn is_saved(statements: [Sql], refusal: Str = "it broke the rule") -> Bool {
   with db.Pool = db.new_pool(), Db = test_db.of_scene() {
     db.transaction(
