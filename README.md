@@ -57,6 +57,7 @@ An employee is anyone but a supplier. `…` stands for `/projects/:project`.
 | `PUT …/lines/:id/status` | buyer | Moves its `status` forward: unsent, confirmed, shipped, received. It records no delivery |
 | `POST …/lines/:id/deliveries` | buyer | Records that a `quantity` of its units has reached a `status`, shipped or received, with an optional `reference` |
 | `GET …/deliveries?order_id=` | employee | Lists them, oldest first |
+| `POST …/deliveries/:id/undo` | buyer | Takes back a delivery that was a mistake. It has no body |
 | `POST …/lines/:id/discard` | buyer | Empties an unsent line |
 | `DELETE …/lines/:id/refusals` | buyer | Lets its supplier be asked again |
 | `GET …/changes?status=` | employee | Lists changes, which are draft, sent, accepted, refused, applied or withdrawn |
@@ -68,12 +69,17 @@ An employee is anyone but a supplier. `…` stands for `/projects/:project`.
 
 A change's `kind` is an `increase` or a `decrease` (the amendments), a `cancellation` or a `return`. A list has up to 500 `items`, and its `next` is the `after` for the following page. Send an `Idempotency-Key` header to retry a write safely: the retry gets the first reply, or 409 `already_done` if that was over 1 MiB.
 
-Delivered units leave their line for a new one at that status, with the same part, supplier, price and fees. If they're all that it has, the line itself moves forward instead. An order is a line that a buyer added, with all the lines that came from it, and each shows that first line's id as its `order_id`. A delivery has its `id`, `order_id`, `from_line_id`, `line_id` (where the units went), `status`, `quantity` and `reference`, which follows the rules for a station's name. It can't be undone, so it gets 409 for the first of these that applies:
+Delivered units leave their line for a new one at that status, with the same part, supplier, price and fees. If they're all that it has, the line itself moves forward instead. An order is a line that a buyer added, with all the lines that came from it, and each shows that first line's id as its `order_id`. A delivery has its `id`, `order_id`, `from_line_id`, `line_id` (where the units went), `status`, `quantity` and `reference`, which follows the rules for a station's name. One note that covers two lines of an order needs a different reference for each. A delivery gets 409 for the first of these that applies:
 1. `already_recorded`: the order has a delivery with that reference and status. One with no reference is never a repeat.
 2. `not_confirmed`: the line is unsent.
 3. `goes_backward`: the line is already at that status, or beyond it.
 4. `too_many_units`: the line has fewer units than that.
 5. `too_many_lines`: it needs a new line, and the project is full.
+
+Undoing a delivery puts its units back at the status that they had. They rejoin the line that they left, if it's still at that status and has room. Otherwise they start a new line of the order, as they always do if the whole line was delivered, since a line's status never goes back. The reply has `line_id` (where the units are now), `status` and `quantity`. From then on it isn't a delivery: it leaves the list, its reference may be used again, and undoing it again gets 404. An undo gets 409 for the first of these that applies:
+1. `too_old`: the delivery was saved by a version that had no undo, so the status that its units had isn't known. Such a delivery can never be undone.
+2. `units_moved_on`: the delivery's `line_id` no longer has all of its units at the delivery's status.
+3. `too_many_lines`: it needs a new line, and the project is full.
 
 A part name in a revision or a new line gets 400 if it has a hidden character: an invisible one (Unicode's default ignorable code points), a control character, or any space but U+0020. The `field` points at the name, and the `error` gives the first one's code, such as `U+200B`. A name that's already on one of the project's lines, or in its latest list, is still accepted there. Names are never cleaned, and are otherwise compared exactly, so a difference of case, of dash, of alphabet, in the number of spaces or in how an accent is encoded makes another part.
 

@@ -218,12 +218,13 @@ Deliveries is tables.Shared {
   fixed = ["project_id"]
 }
 
+// One that's been undone is no longer a delivery, so nobody reaches its row.
 pub fn Project.deliveries(self) -> sql.Rows<Deliveries> {
-  Deliveries.rows().where("project_id = {@id}").read_only()
+  Deliveries.rows().where("project_id = {@id} and undone_to_line_id is null").read_only()
 }
 
 pub fn Locked.deliveries(self) -> sql.Writable<Deliveries, sql.Everyone> {
-  Deliveries.rows().where("project_id = {@project.id}")
+  Deliveries.rows().where("project_id = {@project.id} and undone_to_line_id is null")
 }
 
 pub type Changes {}

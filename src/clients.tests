@@ -97,6 +97,10 @@ pub fn Cell.deliver(self, line: Int, status: Str, quantity: Int, reference: Text
   @buyer.post("{@path}/lines/{line}/deliveries", body)
 }
 
+pub fn Cell.undo(self, delivery: Int) -> Reply {
+  @buyer.post("{@path}/deliveries/{delivery}/undo", "")
+}
+
 // The quantity of each delivery that's listed.
 pub fn Cell.delivered(self, query: Str = "") -> List<Int> {
   listed = json.decode<List<SentDelivery>>(@get("/deliveries?{query}").json_at("items"))

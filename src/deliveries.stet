@@ -1,4 +1,5 @@
-// A buyer records that some or all of a line's units have been shipped or received.
+// A buyer records that some or all of a line's units have been shipped or received, and undoes
+// that if it was a mistake.
 import error
 import json { Json }
 import sql { Row }
@@ -11,11 +12,12 @@ import ./access { Buyer, Employee, Locked, Project }
 import ./lines { LineView }
 import ./planning { Line, Status }
 import ./replanning
-import ./values { Name, Paging, Quantity, Units }
+import ./values { Name, Paging, Quantity, Units, max_units }
 
 pub fn add_routes(edit router: http.Router<Text>) {
   router.change("POST /projects/:project/lines/:id/deliveries", record)
   router.query("GET /projects/:project/deliveries", list_deliveries)
+  router.change("POST /projects/:project/deliveries/:id/undo", undo)
 }
 
 // The statuses that a delivery can have.
@@ -41,7 +43,7 @@ data Delivery is Row {
 
 Delivery is Json { writes_null = true }
 
-// A delivery is never deleted, so a repeated request may always be shown this again.
+// A repeated request may always be shown this again, even once the delivery has been undone.
 Delivery is row_ids.Searchable { skip reference }
 
 fn record(buyer: Buyer, edit tx: Tx, project: Int, id: Int, new: NewDelivery) -> Created<Delivery> {
@@ -69,7 +71,7 @@ fn record(buyer: Buyer, edit tx: Tx, project: Int, id: Int, new: NewDelivery) ->
     lines.move_forward(edit tx, locked, id, new.status.line_status)
     id
   } else {
-    split_off(edit tx, locked, source, new)
+    split_off(edit tx, locked, source, new.status.line_status, new.quantity)
   }
 
   delivery = row.required(tx.execute_one<Delivery>("""
@@ -116,20 +118,101 @@ fn left_behind(line: Line, new: NewDelivery) -> Units {
 
 // Moves the units to a new line with no refusals, and returns its id. Its part name isn't checked,
 // since the project has that already.
-fn split_off(edit tx: Tx, locked: Locked, source: LineView, new: NewDelivery) -> Int {
+fn split_off(
+  edit tx: Tx,
+  locked: Locked,
+  source: LineView,
+  status: Status,
+  units: Quantity,
+) -> Int {
   lines.check_room(edit tx, locked.project)
   line = source.line.value
-  tx.must_change(
-    "update {locked.lines()} set quantity = quantity - {new.quantity} where id = {line.id}"
-  )
+  add_units(edit tx, locked, line.id, -units)
   row.required(tx.execute_one<Int>("""
     insert into {locked.lines()} (project_id, part, supplier_id, first_line_id, status,
       first_quantity, quantity, unit_price, confirmed_fee, shipped_fee, received_fee)
     values ({locked.project.id}, {source.part}, {source.supplier_id}, {source.order_id},
-      {new.status}, {new.quantity}, {new.quantity}, {line.unit_price}, {line.confirmed_fee},
-      {line.shipped_fee}, {line.received_fee})
+      {status}, {units}, {units}, {line.unit_price}, {line.confirmed_fee}, {line.shipped_fee},
+      {line.received_fee})
     returning id
     """))
+}
+
+fn add_units(edit tx: Tx, locked: Locked, line_id: Int, units: Int) {
+  tx.must_change("update {locked.lines()} set quantity = quantity + {units} where id = {line_id}")
+}
+
+// Where a delivery took its units from, and to.
+data Movement is Row {
+  id: Int,
+  from_line_id: Int,
+  from_status: Status?,  // None if the delivery is from before this was saved.
+  line_id: Int,
+  status: Stage,
+  quantity: Quantity,
+}
+
+data Undone is Json { line_id: Int, status: Status, quantity: Int }
+
+fn undo(buyer: Buyer, edit tx: Tx, project: Int, id: Int) -> Undone {
+  claim if succeeds {
+    any lines.find_line returned found { replanning.follows_each_write(found.part) }
+  }
+
+  // No line is written unless the delivery's own line still has its units.
+  claim before access.Locked.lines(_) {
+    any status_before(moved, line) returned _ {
+      any lines.find_line(_, _, line_id) returned found {
+        line_id == moved.line_id and found.line.value == line
+      }
+    }
+  }
+
+  claim never uses access.Locked.charges
+
+  locked = buyer.lock(edit tx, project)
+  delivery = error.found(tx.find<Movement>(locked.project.deliveries(), id))
+  holder = lines.find_line(edit tx, locked.project, delivery.line_id)
+  status = status_before(delivery, holder.line.value)
+  origin = lines.find_line(edit tx, locked.project, delivery.from_line_id).line.value
+
+  // A line's status never goes back, so even a whole line's units leave it.
+  line_id = if can_rejoin(origin, status, delivery.quantity) {
+    add_units(edit tx, locked, delivery.line_id, -delivery.quantity)
+    add_units(edit tx, locked, origin.id, delivery.quantity)
+    origin.id
+  } else {
+    split_off(edit tx, locked, holder, status, delivery.quantity)
+  }
+
+  tx.must_change("update {locked.deliveries()} set undone_to_line_id = {line_id} where id = {id}")
+  _ = replanning.replan(edit tx, locked, [holder.part])
+  Undone { line_id, status, quantity: delivery.quantity }
+}
+
+// The status that the units go back to. It fails if they can't be taken from the delivery's line.
+fn status_before(delivery: Movement, holder: Line) -> Status {
+  spec has_units =
+    holder.status == delivery.status.line_status and delivery.quantity <= holder.quantity
+  claim succeeds == (delivery.from_status is not none and has_units)
+  claim if succeeds { delivery.from_status == some(result) }
+
+  status = delivery.from_status
+    else fail error.conflict("the status that its units had wasn't saved", code: "too_old")
+  if holder.status != delivery.status.line_status or holder.quantity < delivery.quantity {
+    fail error.conflict(
+      "line {holder.id} now has {holder.quantity} {holder.status}",
+      code: "units_moved_on",
+    )
+  }
+
+  status
+}
+
+fn can_rejoin(origin: Line, status: Status, units: Quantity) -> Bool {
+  claim result == (origin.status == status and origin.quantity + units <= 100_000)
+
+  origin.status == status and units <= max_units - origin.quantity
 }
 
 data Filter is http.Query { order_id: Int? = none }

@@ -31,6 +31,7 @@ claim never uses access.Locked.lines except [
   lines.discard,
   lines.forget_refusals,
   deliveries.record,
+  deliveries.undo,
   changes.approve,
   suppliers.accept,
   suppliers.refuse,

@@ -1016,6 +1016,114 @@ test "a saved name with a hidden character is still delivered" {
   })
 }
 
+// ## Undoing a delivery
+
+// Where the reply says that the units are now, as in "9 confirmed on line 1".
+fn undone(reply: Reply) -> Text {
+  expect reply.status() == 200
+  "{reply.int_at("quantity")} {reply.text_at("status")} on line {reply.int_at("line_id")}"
+}
+
+test "a mistaken shipment is undone once, and its reference is used again" {
+  with_server(() => {
+    cell = cylinder_cell()
+    _ = cell.revise([("A", "CYL-40", 2)])
+    _ = cell.deliver(1, "shipped", 9, "DN-1")
+    expect cell.waste(2) == (0, 0, 430)
+
+    reply = cell.undo(1)
+    expect reply.status() == 200 and reply.body == `{"line_id":1,"status":"confirmed","quantity":9}`
+    expect cell.lines() == [
+      "line 1 of order 1: 10 confirmed, at first 10",
+      "line 2 of order 1: 0 shipped, at first 9",
+    ]
+    expect cell.progress() == (10, 0, 0) and cell.waste(2) == (0, 0, 80)
+    expect cell.open_changes() == ["draft cancellation of 8 on line 1 at 10.00"]
+    expect cell.delivered().is_empty() and cell.delivered("order_id=1").is_empty()
+    expect cell.undo(1).status() == 404
+
+    again = cell.deliver(1, "shipped", 1, "DN-1")
+    expect again.status() == 201 and again.int_at("line_id") == 3
+    expect cell.lines()[0] == "line 1 of order 1: 9 confirmed, at first 10"
+    expect cell.waste(2) == (0, 0, 80) and cell.delivered() == [1]
+    expect conflict_code(cell.deliver(1, "shipped", 1, "DN-1")) == "already_recorded"
+  })
+}
+
+test "an undo withdraws its units' return, and keeps a cancellation that still fits" {
+  with_server(() => {
+    cell = cylinder_cell()
+    _ = (cell.revise([("A", "CYL-40", 7)]), cell.revise([("A", "CYL-40", 2)]))
+    _ = cell.deliver(1, "shipped", 6)
+    (_, goods_return) = (cell.approve_next(), cell.approve_next())
+    expect cell.open_changes()
+      == ["sent cancellation of 4 on line 1 at 10.00", "sent goods_return of 4 on line 2 at 60.00"]
+
+    expect cell.undo(1).status() == 200
+    expect cell.changes("status=withdrawn").any(change => change.id == goods_return)
+    expect conflict_code(cell.supplier.answer(goods_return, "accept")) == "not_open"
+    expect cell.open_changes()
+      == ["sent cancellation of 4 on line 1 at 10.00", "draft cancellation of 4 on line 1 at 10.00"]
+    expect cell.waste(2) == (0, 0, 30) and cell.waste(3) == (0, 0, 50)
+  })
+}
+
+test "a shipment can't be undone until the receipt of its units has been" {
+  with_server(() => {
+    cell = cylinder_cell()
+    _ = (cell.deliver(1, "shipped", 4), cell.deliver(2, "received", 1))
+    expect conflict_code(cell.undo(1)) == "units_moved_on"
+    expect undone(cell.undo(2)) == "1 shipped on line 2"
+    expect undone(cell.undo(1)) == "4 confirmed on line 1"
+    expect cell.lines()[0] == "line 1 of order 1: 10 confirmed, at first 10"
+  })
+}
+
+test "a shipment can't be undone once one of its units has been returned" {
+  with_server(() => {
+    cell = cylinder_cell()
+    _ = cell.deliver(1, "shipped", 8)
+    _ = cell.revise([("A", "CYL-40", 7)])
+    expect cell.open_changes()[1] == "draft goods_return of 1 on line 2 at 60.00"
+    goods_return = cell.changes()[1].id
+    _ = (cell.approve(goods_return), cell.supplier.answer(goods_return, "accept"))
+
+    expect conflict_code(cell.undo(1)) == "units_moved_on"
+    expect cell.lines()[1] == "line 2 of order 1: 7 shipped, at first 8"
+    expect cell.delivered() == [8] and cell.waste(2) == (60, 0, 20)
+  })
+}
+
+test "a line keeps its refusal when its units rejoin it" {
+  with_server(() => {
+    cell = cylinder_cell()
+    _ = cell.revise([("A", "CYL-40", 7)])
+    _ = cell.supplier.answer(cell.approve_next(), "refuse")
+    _ = cell.deliver(1, "shipped", 2)
+    expect undone(cell.undo(1)) == "2 confirmed on line 1"
+
+    line = cell.line_views()[0].line.value
+    expect line.quantity == 10 and line.refused_cut
+    expect cell.open_changes().is_empty() and cell.waste(2) == (0, 900, 0)
+  })
+}
+
+test "undoing a whole line's delivery puts its units on a new line, since no status goes back" {
+  with_server(() => {
+    cell = cylinder_cell()
+    _ = cell.revise([("A", "CYL-40", 2)])
+    _ = cell.supplier.answer(cell.approve_next(), "refuse")
+    _ = cell.deliver(1, "shipped", 10)
+    expect undone(cell.undo(1)) == "10 confirmed on line 2"
+    expect cell.lines() == [
+      "line 1 of order 1: 0 shipped, at first 10",
+      "line 2 of order 1: 10 confirmed, at first 10",
+    ]
+    expect cell.open_changes() == ["draft cancellation of 8 on line 2 at 10.00"]
+    expect cell.waste(2) == (0, 0, 80) and cell.delivered().is_empty()
+  })
+}
+
 // ## Races and failures
 
 test "of two deliveries at once, only one gets the last units or the reference" {
@@ -1405,6 +1513,7 @@ fn set_up_supplier(name: Str) -> Customer {
   on_its_way = cell.order("unsent", 3, "{name} rail")
   for status in ["confirmed", "shipped"] { _ = cell.advance(on_its_way, status) }
   _ = cell.deliver(on_its_way, "received", 1, "{name} note")
+  _ = cell.undo(cell.deliver(on_its_way, "received", 1, "{name} slip").int_at("id"))
   for list in ["/supplier/lines", "/supplier/changes"] {
     next = cell.supplier.client.get("{list}?limit=1").text_at("next")
     _ = cell.supplier.client.get("{list}?after={next}")
@@ -1506,6 +1615,7 @@ test "each write is for one role" {
       ("buyer", "POST", "/projects/1/lines"),
       ("buyer", "PUT", "/projects/1/lines/1/status"),
       ("buyer", "POST", "/projects/1/lines/1/deliveries"),
+      ("buyer", "POST", "/projects/1/deliveries/1/undo"),
       ("buyer", "POST", "/projects/1/lines/1/discard"),
       ("buyer", "DELETE", "/projects/1/lines/1/refusals"),
       ("buyer", "POST", "/projects/1/changes/1/approve"),
