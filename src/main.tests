@@ -987,17 +987,23 @@ test "a delivery is refused for the first reason that applies, and saves nothing
   })
 }
 
+// Like `cylinder_cell`, with room for just one more line.
+fn nearly_full_cell() -> Cell {
+  cell = cylinder_cell()
+  expect is_saved([
+    """
+      insert into line (project_id, part, supplier_id, status, first_quantity, quantity,
+        unit_price, confirmed_fee, shipped_fee, received_fee)
+      select 1, 'part ' || n, {cell.supplier.id}, 'unsent', 0, 0, 1, 1, 1, 1
+      from generate_series(2, 9999) n
+      """,
+  ])
+  cell
+}
+
 test "a full project can only have a whole line delivered" {
   with_server(() => {
-    cell = cylinder_cell()
-    expect is_saved([
-      """
-        insert into line (project_id, part, supplier_id, status, first_quantity, quantity,
-          unit_price, confirmed_fee, shipped_fee, received_fee)
-        select 1, 'part ' || n, {cell.supplier.id}, 'unsent', 0, 0, 1, 1, 1, 1
-        from generate_series(2, 9999) n
-        """,
-    ])
+    cell = nearly_full_cell()
     expect cell.deliver(1, "shipped", 4).int_at("line_id") == 10_000
     expect conflict_code(cell.deliver(1, "shipped", 7)) == "too_many_units"
     expect conflict_code(cell.deliver(1, "shipped", 5)) == "too_many_lines"
@@ -1124,6 +1130,96 @@ test "undoing a whole line's delivery puts its units on a new line, since no sta
   })
 }
 
+test "units start a new line if the one that they left has moved on" {
+  with_server(() => {
+    cell = cylinder_cell()
+    _ = (cell.deliver(1, "received", 4), cell.advance(1, "shipped"))
+    expect undone(cell.undo(1)) == "4 confirmed on line 3"
+    expect cell.lines() == [
+      "line 1 of order 1: 6 shipped, at first 10",
+      "line 2 of order 1: 0 received, at first 4",
+      "line 3 of order 1: 4 confirmed, at first 4",
+    ]
+  })
+}
+
+test "units rejoin a line that was canceled in full, and its fee stays paid" {
+  with_server(() => {
+    cell = cylinder_cell()
+    _ = (cell.deliver(1, "shipped", 4), cell.revise([("A", "CYL-40", 4)]))
+    _ = cell.supplier.answer(cell.approve_next(), "accept")
+    expect undone(cell.undo(1)) == "4 confirmed on line 1"
+    expect cell.progress() == (4, 0, 0) and cell.waste(2) == (60, 0, 0)
+  })
+}
+
+test "units rejoin a line only if it wouldn't pass 100,000" {
+  (increase, line) = each((1, 1), (2, 3))
+  with_server(() => {
+    cell = new_cell()
+    _ = cell.order("confirmed", 99_999)
+    _ = cell.deliver(1, "shipped", 5)
+    _ = cell.revise([("A", "cam", 99_999), ("B", "cam", increase)])
+    _ = cell.supplier.answer(cell.approve_next(), "accept")
+    expect undone(cell.undo(1)) == "5 confirmed on line {line}"
+    expect cell.progress() == (99_999 + increase, 0, 0)
+  })
+}
+
+test "a full project can only undo a delivery whose units rejoin their line" {
+  with_server(() => {
+    cell = nearly_full_cell()
+    _ = (cell.deliver(1, "shipped", 10), cell.deliver(1, "received", 4))
+    expect conflict_code(cell.undo(1)) == "units_moved_on"
+    expect undone(cell.undo(2)) == "4 shipped on line 1"
+    expect conflict_code(cell.undo(1)) == "too_many_lines"
+    expect cell.delivered() == [10] and cell.progress() == (10, 10, 0)
+  })
+}
+
+test "an undo is refused once its line has moved on, and saves nothing" {
+  with_server(() => {
+    cell = cylinder_cell()
+    _ = (cell.deliver(1, "shipped", 4), cell.advance(2, "received"))
+    _ = (cell.deliver(1, "shipped", 3), cell.deliver(3, "received", 3))
+
+    // The units of delivery 2 are shipped once more, but aren't on its line.
+    expect undone(cell.undo(3)) == "3 shipped on line 4"
+    before = listings(cell)
+    for delivery in [1, 2] {
+      expect conflict_code(cell.undo(delivery)) == "units_moved_on"
+    }
+
+    expect listings(cell) == before and cell.delivered() == [4, 3]
+  })
+}
+
+test "a delivery that was saved before there were undos is too old, wherever its units are" {
+  old_rows: List<Sql> = [
+    "insert into account (name, role) values ('Acme', 'supplier')",
+    "insert into project (name) values ('Old cell')",
+    """
+      with split as (
+        insert into line (project_id, part, supplier_id, first_line_id, status, first_quantity,
+          quantity, unit_price, confirmed_fee, shipped_fee, received_fee)
+        values (1, 'cam', 2, null, 'confirmed', 10, 6, 400, 20, 60, 100),
+          (1, 'cam', 2, 1, 'shipped', 4, 4, 400, 20, 60, 100))
+      insert into delivery (project_id, order_id, from_line_id, line_id, status, quantity, reference)
+      values (1, 1, 1, 2, 'shipped', 4, 'DN-1')
+      """,
+  ]
+  test_db.run(main, database.Migrations.steps[..32], inserts: old_rows, () => {
+    cell = Cell { ..new_cell(), path: "/projects/1" }
+    expect conflict_code(cell.undo(1)) == "too_old"
+    expect conflict_code(cell.deliver(1, "shipped", 1, "DN-1")) == "already_recorded"
+
+    _ = cell.deliver(2, "received", 1)
+    expect conflict_code(cell.undo(1)) == "too_old"
+    expect undone(cell.undo(2)) == "1 shipped on line 2"
+    expect cell.delivered() == [4] and cell.progress() == (10, 4, 0)
+  })
+}
+
 // ## Races and failures
 
 test "of two deliveries at once, only one gets the last units or the reference" {
@@ -1178,6 +1274,68 @@ test "a retried delivery gets its first reply, though its reference has been use
     cell.buyer = cell.buyer.with_header("idempotency-key", "delivery")
     (first, again) = (cell.deliver(1, "shipped", 4, "DN-1"), cell.deliver(1, "shipped", 4, "DN-1"))
     expect again.status() == 201 and again.body == first.body
+  })
+}
+
+test "only its project's buyer undoes a delivery, and of two at once only one does" {
+  with_server(() => {
+    (cell, other) = (cylinder_cell(), new_cell("Paint cell"))
+    _ = cell.deliver(1, "received", 4)
+    for person in [cell.engineer, cell.supplier.client] {
+      expect person.post("{cell.path}/deliveries/1/undo", "").status() == 403
+    }
+
+    expect other.undo(1).status() == 404
+    replies = simulate(only: [], () => tasks.map_index(2, _ => cell.undo(1)))
+      .sorted_by(reply => reply.status())
+    expect undone(replies[0]) == "4 confirmed on line 1" and replies[1].status() == 404
+    expect cell.lines()[0] == "line 1 of order 1: 10 confirmed, at first 10"
+    expect cell.progress() == (10, 0, 0)
+  })
+}
+
+test "when a shipment is undone as its return is accepted, just one of them happens" {
+  with_server(() => {
+    cell = revised_cell("confirmed", 2)
+    _ = cell.deliver(1, "shipped", 5)
+    goods_return = cell.approve_next()
+    statuses = simulate(only: [], () => tasks.map_index(2, i => match i {
+      0 => cell.supplier.answer(goods_return, "accept").status()
+      else => cell.undo(1).status()
+    }))
+
+    if statuses == [200, 409] {
+      expect cell.progress() == (2, 2, 0) and cell.waste(2) == (60, 0, 0)
+    } else {
+      expect statuses == [409, 200]
+      expect cell.progress() == (5, 0, 0) and cell.waste(2) == (0, 0, 30)
+    }
+  })
+}
+
+test "whatever fails, a retried undo is done once" {
+  set_time_limit(5m)
+  with_server(() => {
+    var cell = revised_cell("confirmed", 1)
+    _ = cell.deliver(1, "shipped", 2)
+    cell.buyer = cell.buyer.with_header("idempotency-key", "undo")
+    simulate(() => _ = cell.undo(1))
+
+    expect undone(cell.undo(1)) == "2 confirmed on line 1"
+    expect cell.progress() == (5, 0, 0) and cell.waste(2) == (0, 0, 40)
+  })
+}
+
+test "a late retry doesn't bring back a delivery that's been undone" {
+  with_server(() => {
+    cell = cylinder_cell()
+    retrying = Cell { ..cell, buyer: cell.buyer.with_header("idempotency-key", "delivery") }
+    first = retrying.deliver(1, "shipped", 4, "DN-1")
+    expect cell.undo(1).status() == 200
+
+    again = retrying.deliver(1, "shipped", 4, "DN-1")
+    expect again.status() == 201 and again.body == first.body
+    expect cell.delivered().is_empty() and cell.progress() == (10, 0, 0)
   })
 }
 
