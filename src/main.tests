@@ -852,16 +852,19 @@ test "a delivery saves the status that its units had, even if their whole line m
 
 type Setback = drop(Few) | overorder(Few) | send | refuse | accept
 
-// The two projects differ only in the deliveries. Each unit ends with the same fee, so the amounts
-// show how many units each cause is blamed for.
-test "deliveries change no order's units, no fee that's been paid and nobody's blame" (
+type History = no_deliveries | delivered | partly_undone
+
+// The projects differ only in the deliveries and undos. Each unit ends with the same fee, so the
+// amounts show how many units each cause is blamed for.
+test "deliveries and undos change no order's units, no fee that's been paid and nobody's blame" (
   setbacks: [Setback; 5],
   installments: [(Few, Few, Bool); 3],
+  undos: [Few; 3],
 ) {
   set_time_limit(5m)
   with_server(() => {
-    outcomes = [true, false].map(has_deliveries => {
-      cell = new_cell("Cell {has_deliveries}")
+    outcomes = History.all.map(history => {
+      cell = new_cell("Cell {history}")
       var required = 20
       _ = cell.revise([("A", "cam", required)])
       var orders: List<Int> = [cell.order("confirmed", 6), cell.order("shipped", 14)]
@@ -884,10 +887,17 @@ test "deliveries change no order's units, no fee that's been paid and nobody's b
         on_order = cell.line_views()
           .map(view => view.line.value)
           .filter(line => line.quantity > 0 and line.status is not :received)
-        if not has_deliveries or on_order.is_empty() { break }
+        if history is :no_deliveries or on_order.is_empty() { break }
         line = on_order[choice % on_order.size]
         status = if is_received or line.status is :shipped { "received" } else { "shipped" }
         expect cell.deliver(line.id, status, min(units, line.quantity)).status() == 201
+      }
+
+      for choice in undos {
+        listed = cell.get("/deliveries")
+        if history is not :partly_undone or listed.int_at("items.size") == 0 { break }
+        reply = cell.undo(listed.int_at("items.{choice % listed.int_at("items.size")}.id"))
+        expect reply.status() == 200 or conflict_code(reply) == "units_moved_on"
       }
 
       views = cell.line_views()
@@ -899,7 +909,7 @@ test "deliveries change no order's units, no fee that's been paid and nobody's b
       (units, cell.all_waste())
     })
 
-    expect outcomes[0] == outcomes[1]
+    expect outcomes[0] == outcomes[1] and outcomes[0] == outcomes[2]
   })
 }
 

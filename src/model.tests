@@ -53,6 +53,7 @@ data Change is Json {
 }
 
 data Delivery is Json {
+  id: Int,
   order_id: Int,
   from_line_id: Int,
   line_id: Int,
@@ -67,8 +68,9 @@ data Project {
   needs: List<Need> = [],
   purchases: List<Purchase> = [],
   deliveries: List<Delivery> = [],
-  paid: Map<Int, Int> = Map(),  // By revision.
-  open: List<Change> = [],      // As the server last listed them.
+  stage_before: Map<Int, Int> = Map(),  // By delivery.
+  paid: Map<Int, Int> = Map(),          // By revision.
+  open: List<Change> = [],              // As the server last listed them.
 }
 
 fn Project.time(self) -> Int { @purchases.size + @revisions }
@@ -85,6 +87,9 @@ pub const kinds_of_step: List<Text> = [
   "delivered part",
   "delivered all",
   "refused delivery",
+  "undone onto its line",
+  "undone onto a new line",
+  "refused undo",
   "discard",
   "cleared refusal",
   "sent",
@@ -109,7 +114,7 @@ pub fn walk(seed: u64, steps: Int) -> Walked {
     // One project is busier, so that it reaches deeper states.
     edit project = projects[if rng.below(4) == 0 { 1 } else { 0 }]
     (revisions_before, open_before) = (project.revisions, copy project.open)
-    step: Text? = match rng.below(35) {
+    step: Text? = match rng.below(37) {
       0..=3 => project.revise(edit rng)
       4 => project.swap_stations()
       5..=7 => project.order(suppliers, edit rng)
@@ -117,6 +122,7 @@ pub fn walk(seed: u64, steps: Int) -> Walked {
       10 | 11 => project.discard(edit rng)
       12 | 13 => project.forget_refusals(edit rng)
       32..=34 => project.deliver(edit rng)
+      35 | 36 => project.undo(edit rng)
       else => project.move_a_change_on(suppliers, edit rng)
     }
 
@@ -127,7 +133,11 @@ pub fn walk(seed: u64, steps: Int) -> Walked {
       project.settle(part, Blame { revision, time: project.time() })
     }
 
-    if kind.starts_with("delivered") { project.compare_sent(open_before) }
+    if kind.starts_with("delivered") or kind.starts_with("undone") {
+      project.compare_deliveries()
+      project.compare_sent(open_before)
+    }
+
     for edit each_project in projects { each_project.compare() }
     purchases = projects.flat_map(each => each.purchases).sorted_by(each => each.id)
     for at, supplier in suppliers {
@@ -262,7 +272,9 @@ fn Project.deliver(edit self, edit rng: random.Rng) -> Text? {
     @purchases.push(Purchase { ..arrived, id: line_id, ordered_at, blamed: [], sent: [] })
   }
 
+  @stage_before[reply.int_at("id")] = source.stage
   @deliveries.push(Delivery {
+    id: reply.int_at("id"),
     order_id: source.order,
     from_line_id: id,
     line_id,
@@ -271,8 +283,43 @@ fn Project.deliver(edit self, edit rng: random.Rng) -> Text? {
     reference,
   })
 
-  expect json.decode<List<Delivery>>(@cell.get("/deliveries").json_at("items")) == @deliveries
   if is_all { "delivered all" } else { "delivered part" }
+}
+
+fn Project.undo(edit self, edit rng: random.Rng) -> Text? {
+  delivery = copy try rng.choice(@deliveries)
+  (holder, units) = (copy @purchase(delivery.line_id), delivery.quantity)
+  reply = @cell.undo(delivery.id)
+  if statuses[holder.stage] != delivery.status or holder.units < units {
+    expect reply.status() == 409 and reply.text_at("code") == "units_moved_on"
+    return "refused undo"
+  }
+
+  stage = @stage_before.get(delivery.id) else panic("it's kept with each delivery")
+  expect reply.text_at("status") == statuses[stage] and reply.int_at("quantity") == units
+  @deliveries.retain(each => each.id != delivery.id)
+  @purchase(holder.id).units -= units
+
+  // No line here comes near 100,000 units, so there's always room.
+  if @purchase(delivery.from_line_id).stage == stage {
+    expect reply.int_at("line_id") == delivery.from_line_id
+    @purchase(delivery.from_line_id).units += units
+    return "undone onto its line"
+  }
+
+  @purchases.push(Purchase {
+    id: reply.int_at("line_id"),
+    order: holder.order,
+    part: holder.part,
+    supplier: holder.supplier,
+    ordered_at: @time() + 1,
+    stage,
+    units,
+    price: holder.price,
+    fees: holder.fees,
+  })
+
+  "undone onto a new line"
 }
 
 fn Project.discard(edit self, edit rng: random.Rng) -> Text? {
@@ -446,6 +493,10 @@ fn Project.compare_changes(edit self) {
   })
 
   expect found == expected
+}
+
+fn Project.compare_deliveries(self) {
+  expect json.decode<List<Delivery>>(@cell.get("/deliveries").json_at("items")) == @deliveries
 }
 
 // Each change that had been sent is still out if its line has use for it, and no other is.
