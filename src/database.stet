@@ -305,11 +305,15 @@ pub Migrations is db.Schema {
           drop constraint delivery_is_recorded_once;
         create unique index delivery_is_recorded_once on delivery (order_id, reference, status)
           where undone_to_line_id is null;
-        create index undo_by_source on delivery (line_id) where undone_to_line_id is not null;
-        create index undo_by_target on delivery (undone_to_line_id)
-          where undone_to_line_id is not null
+        create index delivery_by_target on delivery (line_id);
+        create index undo_by_new_line on delivery (undone_to_line_id)
+          where undone_to_line_id <> from_line_id
         """,
     ),
+
+    // Until it has looked, Postgres takes that column to be seldom null, and reads every project's
+    // deliveries to list a page of one's.
+    db.step("analyze_delivery", "analyze delivery"),
 
     // Together, these keep an order's units in it through an undo as well. What that takes from the
     // delivery's line is just what the line that they left gets back, or what a new one starts

@@ -1,5 +1,5 @@
 #!/usr/bin/env python3
-"""Checks that work grows with the number of deliveries, and not with the square of it.
+"""Checks that work grows with the number of deliveries and undos, and not with the square of it.
 
 Like new-project.py, it counts the rows that are read while Postgres's statistics mislead it.
 """
@@ -10,24 +10,32 @@ from service import running_server
 # project keeps its size.
 cell = new_project()
 with running_server():
-    for line in cell.lines[1:]:
-        cell.deliver(line, "shipped", 5, "DN-1")
+    whole = [cell.deliver(line, "shipped", 5, "DN-1") for line in cell.lines[1:]]
 shipped = cell.deliver(cell.lines[0], "shipped", 1, "DN-1", measured)
-cell.deliver(shipped, "received", 1, "DN-1", measured)
+cell.deliver(shipped["line_id"], "received", 1, "DN-1", measured)
 assert len(cell.revise(1, measured)) == LINES
 
 for query, count in [("", 500), (f"?order_id={cell.lines[0]}", 2)]:
     assert len(measured(cell.lead, "GET", f"{cell.path}/deliveries{query}")["items"]) == count
+
+assert cell.undo(whole[0], measured) not in cell.lines
 
 # Half of the deliveries in the statistics are from one line, so any line might seem to have many.
 with running_server():
     bulk = Cell("bulk", 1)
     line = bulk.order(bulk.parts[0], "confirmed", quantity=2 * LINES)
     bulk.revise(2 * LINES + 5)
-    for number in range(LINES):
-        bulk.deliver(line, "shipped", 1, f"DN-{number}")
+    installments = [bulk.deliver(line, "shipped", 1, f"DN-{number}") for number in range(LINES)]
     sql("analyze delivery")
 bulk.deliver(line, "shipped", 1, send=measured)
 assert len(bulk.revise(1, measured)) > LINES
+
+# The statistics have no undos either, and a third of that line's deliveries get one.
+with running_server():
+    bulk.revise(2 * LINES)
+    for delivery in installments[1 : LINES // 3]:
+        bulk.undo(delivery)
+assert len(bulk.revise(1, measured)) > LINES // 2
+assert bulk.undo(installments[0], measured) == line
 
 expect_none_too_costly()

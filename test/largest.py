@@ -45,6 +45,9 @@ def run():
         body = {"status": "received", "quantity": quantity, "reference": "x" * 100}
         return timed(buyer, "POST", f"{cell}/lines/{line}/deliveries", body, status)
 
+    def undo(delivery, status=200):
+        return timed(buyer, "POST", f"{cell}/deliveries/{delivery['id']}/undo", status=status)
+
     def order(number, status=201, send=call):
         line = {"part": part(number), "supplier_id": supplier_id, "status": "shipped"}
         line |= {"quantity": UNITS, "unit_price": PRICE}
@@ -88,8 +91,11 @@ def run():
 
     if LINES == MAX_LINES:
         assert deliver(last, 1, 409)["code"] == "too_many_lines"
-        assert deliver(last, UNITS)["line_id"] == last
+        whole = deliver(last, UNITS)
+        assert whole["line_id"] == last and undo(whole, 409)["code"] == "too_many_lines"
     else:
+        assert undo(deliver(last, UNITS - 1))["line_id"] == last
+        last = undo(deliver(last, UNITS))["line_id"]
         assert deliver(last, UNITS - 1)["line_id"] > last
     assert len(timed(lead, "GET", f"{cell}/deliveries")["items"]) == 1
     assert timed(lead, "GET", f"{cell}/waste")["revisions"][2] == waste

@@ -67,7 +67,10 @@ class Cell:
 
     def deliver(self, line, status, quantity, reference=None, send=call):
         body = {"status": status, "quantity": quantity, "reference": reference}
-        return send(self.buyer, "POST", f"{self.path}/lines/{line}/deliveries", body, 201)["line_id"]
+        return send(self.buyer, "POST", f"{self.path}/lines/{line}/deliveries", body, 201)
+
+    def undo(self, delivery, send=call):
+        return send(self.buyer, "POST", f"{self.path}/deliveries/{delivery['id']}/undo")["line_id"]
 
     def approve(self, change, send=call):
         send(self.buyer, "POST", f"{self.path}/changes/{change}/approve")
