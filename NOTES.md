@@ -29,7 +29,7 @@
 - A line is committed at every status, including unsent. It has one status, so delivering some of its units moves those to a new line. Lines are never merged.
 - A line that a delivery made is like any other, and may itself be delivered in part. Where lines tie, it's as old as its delivery, and not as its order.
 - A delivery needs no answer from the supplier, and costs nothing itself. Its part is redrafted at once, with each line at its own status and fee.
-- Undoing a delivery puts its units back at the status that they had, in the same order. They rejoin the line that they left if it's still at that status and wouldn't pass 100,000, even if it's empty, and it keeps its refusals. Otherwise they start a new line, which has no refusals and is the newest where lines tie.
+- A line has room for an undo's units if it wouldn't pass 100,000. They rejoin it even if it's empty, and it keeps its refusals. A line that an undo starts has no refusals, and is the newest where lines tie.
 - An undo needs no answer from the supplier, and costs nothing. Its part is redrafted at once, as after a delivery. The line that the units had reached stays, empty, and still counts toward the project's 10,000.
 - A retry of a delivery that's since been undone gets its first reply, and records nothing.
 - References are compared exactly, as station names are, and may have the same hidden characters. Another order may use the same reference.

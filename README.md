@@ -12,6 +12,8 @@ Build it with `stet build`. It needs Postgres 14 or later, and creates its own t
 
 That uses the database in `DATABASE_URL`, or starts one for development if that isn't set. It listens on `HOST` and `PORT`, which are 127.0.0.1 and 8080 by default.
 
+Don't go back to a version that has no undo once a delivery has been undone. It would list that delivery again, and refuse its reference.
+
 ## An example
 Once it says that it's ready, add one account in each role:
 
@@ -97,17 +99,19 @@ The numbers are those of the rules in NOTES.md.
 
 **Proved of the routes:**
 - Comparing two lists finds every part whose total differs, with the right totals. A revision that succeeds has compared its list with the one that it's based on, and called for those parts to be redrafted, with itself as the cause. It never takes the lists for writing after that.
-- Adding, advancing, delivering or discarding a line, clearing its refusals, and approving, accepting or refusing a change each call for its part to be redrafted after it takes the lines for writing.
+- Adding, advancing, delivering or discarding a line, clearing its refusals, undoing a delivery, and approving, accepting or refusing a change each call for its part to be redrafted after it takes the lines for writing.
 - A revision takes the lists for writing, and a line that a buyer adds the lines, only after its part names have been checked. That check passes a name in which it found a hidden character only if looking up the project's parts returned that very name (9).
 - A delivery takes the lines for writing only after the search for a repeat has found none (13), and only if its line is confirmed or shipped, would move forward and has the units. That check refuses nothing else. It never takes the fees that have been paid for writing (12).
+- An undo takes the lines for writing only if the delivery's earlier status was saved, and its `line_id` was found at the delivery's status with enough units. That check refuses nothing else. The test of whether units may rejoin a line passes just when it's at their earlier status and wouldn't pass 100,000. An undo never takes the fees that have been paid for writing (15).
 - No other route can take the lines or the lists for writing, so a new one is refused until it's listed in src/main.stet.
 
 The proofs stop at SQL. They don't know what a statement reads or writes, and so don't show that the right rows go into those functions, or that the answers are saved.
 
 **Checked by the database on every write:**
-- A line's quantity changes only by its changes and its deliveries. Once it's been sent, the only changes that count are those that its own supplier accepted (3).
-- The units that a delivery takes from a line are just those that a new line of its order starts with, on the same terms, and a line joins an order in no other way (11).
-- No order has two deliveries with the same reference and status (13). A delivery is never edited or deleted.
+- A line's quantity changes only by its changes, its deliveries and their undos. Once it's been sent, the only changes that count are those that its own supplier accepted (3).
+- The units that a delivery takes from a line are just those that a new line of its order starts with, on the same terms (11).
+- The units that an undo takes from a line are just those that the line they left gets back, or that a new line of the order starts with, on the same terms and at the status that was saved for them (14). A line joins an order only by one delivery or one undo.
+- No order has two deliveries with the same reference and status (13). A delivery is never deleted, and its only edit is to be undone, once (14).
 - A line's status never goes back. Its project, part, supplier, order, first quantity, price and fees never change (8), and nor do a change's line, kind, quantity and fee.
 - Each unit of an accepted cancellation or return is charged once (6). A charge is never edited, and no line, change or charge is deleted.
 
@@ -118,8 +122,9 @@ The proofs stop at SQL. They don't know what a statement reads or writes, and so
 - Which characters are hidden (every code point is compared with a separate list), that a refusal names the first, and that other names are accepted, including those that a project has saved (9, 10).
 - The moves that are shown, which of two lines at one price is increased, and which open changes are kept.
 - Which of a line's surplus units a cut is charged for, which line gets the blame that leaves another, whose blame is forgiven when some also moves or a line is discarded, and each revision's amounts of waste.
-- That a delivery leaves each revision answering for as many surplus units as before (12), which code a refused one gets, and that the supplier's refusals stay behind.
+- That a delivery or an undo leaves each revision answering for as many surplus units as before (12, 15), which code a refused one gets, and that the supplier's refusals stay on their line.
+- That a delivery saves the status that its units had, that an undo puts them on the right line, and that it then leaves the list and frees its reference.
 - That a request to a new project reads a number of rows in proportion to its lines, even while Postgres's statistics are old. test/new-project.py and test/deliveries.py count them, and need `psql`.
 - Who may see and do what (7). Some tests play a scene twice, to see that a supplier's replies don't give away an unsent line, a draft, or a rival's price or answer. In those, no line or change of theirs comes after a hidden one, since its id would show a gap (see NOTES.md).
 
-Random runs over two projects, two parts and two suppliers are compared with a plain model after every step: each part's coverage, each line's open changes, each revision's waste, and what each supplier sees. After a delivery, so are the project's deliveries and which changes are still sent. `slow/most-lines.sh tmp/main` tries a project of the largest size.
+Random runs over two projects, two parts and two suppliers are compared with a plain model after every step: each part's coverage, each line's open changes, each revision's waste, and what each supplier sees. After a delivery or an undo, so are the project's deliveries and which changes are still sent. `slow/most-lines.sh tmp/main` tries a project of the largest size.
