@@ -90,22 +90,23 @@ A revision can have 10,000 items in 4 MiB, and a project 10,000 lines. A quantit
 ## What's checked
 The numbers are those of the rules in NOTES.md.
 
-**Proved of one part,** given its required total, its lines, their open changes and their shares of blame:
-- Committed plus uncovered units equal required units plus surplus, and a part is never both short and in surplus (4). `to_buy` is just the shortage that no line can be amended for, and `stranded` just the surplus that no line can be cut for. `shipped` and `received` are just the units on its lines at each status.
-- A plan adds nothing while the total is covered, whichever stations need it (1). It cuts nothing that's needed (5). If any line can take a shortage, the plan adds exactly that, to one such line with the lowest price.
-- A plan places all of the surplus, and cuts as much of it as can be backed out of. It puts none on a line until each one that can be backed out of for a lower fee, at its own status, is used up, with ties as NOTES.md says (2). It cuts no line whose supplier has refused, or whose fee is more than its price.
-- Redrafting keeps or withdraws each open change. Those that are then open add up to just what the plan says, and each cut has the kind and the fee of its line's status.
-- When blame is worked out again, the shares on each line add up to its surplus. Whatever changed the surplus is blamed for just what it grew by. Nobody else's blame grows, and nobody's shrinks unless the surplus did. A line keeps the units that it has held longest, and taking a cut's units out leaves the others as they were (6).
+**Proved of the calculations for one part:**
+- Committed plus uncovered units equal required units plus surplus, and a part is never both short and in surplus (4). `to_buy` is just the shortage that no line can be increased for, and `stranded` just the surplus that can't be backed out of. `shipped` and `received` are just the units at each status.
+- Nothing is added while the part's total is covered, whichever stations need it (1). Nothing that's needed is cut (5). If any line can take the whole shortage, just that much is added, to one such line with the lowest price.
+- As much of the surplus is cut as can be backed out of. The line with the lowest fee at its own status is used up first, with ties as NOTES.md says (2). A line isn't cut if its supplier has refused, or if its fee is more than its price.
+- After redrafting, a line's open changes add up to just that cut or increase. Each cut has the kind and the fee of its line's status.
+- Each surplus unit is blamed on one revision, or on overordering. Whatever adds to the surplus is blamed for just the units that it adds. No other blame grows, and none shrinks unless the surplus does. A line keeps the blame that it has held longest, and taking out a cut's units leaves the blame for the rest as it was (6).
 
-**Proved of the routes:**
-- Comparing two lists finds every part whose total differs, with the right totals. A revision that succeeds has compared its list with the one that it's based on, and called for those parts to be redrafted, with itself as the cause. It never takes the lists for writing after that.
-- Adding, advancing, delivering or discarding a line, clearing its refusals, undoing a delivery, and approving, accepting or refusing a change each call for its part to be redrafted after it takes the lines for writing.
-- A revision takes the lists for writing, and a line that a buyer adds the lines, only after its part names have been checked. That check passes a name in which it found a hidden character only if looking up the project's parts returned that very name (9).
-- A delivery takes the lines for writing only after the search for a repeat has found none (13), and only if its line is confirmed or shipped, would move forward and has the units. That check refuses nothing else. It never takes the fees that have been paid for writing (12).
-- An undo takes the lines for writing only if the delivery's earlier status was saved, and its `line_id` was found at the delivery's status with enough units. That check refuses nothing else. The test of whether units may rejoin a line passes just when it's at their earlier status and wouldn't pass 100,000. An undo never takes the fees that have been paid for writing (15).
-- No other route can take the lines or the lists for writing, so a new one is refused until it's listed in src/main.stet.
+**Proved of the steps that a request takes:**
+- A revision is compared with the list that it's based on. That finds every part whose total differs, with the right totals. It asks for those parts to be redrafted, with itself as the cause, and saves no items after that.
+- Every request that changes a line then asks for its part to be redrafted. That's adding, advancing, delivering or discarding a line, clearing its refusals, undoing a delivery, and approving, accepting or refusing a change.
+- A revision's items, or a buyer's new line, are saved only after their part names are checked. A name in which a hidden character is found passes only if it's also found among the project's parts (9).
+- A delivery changes lines only if no repeat was found (13), and its line is confirmed or shipped, would move forward and has the units. The check of the line refuses nothing else.
+- An undo changes lines only if the delivery's earlier status was saved, and its `line_id` is still at the delivery's status with enough units. That check refuses nothing else.
+- Neither a delivery nor an undo writes to the record of fees paid (12, 15).
+- A new route that writes lines or a list's items is refused until it's listed in src/main.stet. One that only adds a revision isn't, though that would empty the list.
 
-The proofs stop at SQL. They don't know what a statement reads or writes, and so don't show that the right rows go into those functions, or that the answers are saved.
+The proofs don't join those two lists. That redrafting uses the calculations, gives them the right total, lines and cause, and saves their answers is only tested. So is what each SQL statement reads and writes, apart from the database's own checks.
 
 **Checked by the database on every write:**
 - A line's quantity changes only by its changes, its deliveries and their undos. Once it's been sent, the only changes that count are those that its own supplier accepted (3).
@@ -123,7 +124,7 @@ The proofs stop at SQL. They don't know what a statement reads or writes, and so
 - The moves that are shown, which of two lines at one price is increased, and which open changes are kept.
 - Which of a line's surplus units a cut is charged for, which line gets the blame that leaves another, whose blame is forgiven when some also moves or a line is discarded, and each revision's amounts of waste.
 - That a delivery or an undo leaves each revision answering for as many surplus units as before (12, 15), which code a refused one gets, and that the supplier's refusals stay on their line.
-- That a delivery saves the status that its units had, that an undo puts them on the right line, and that it then leaves the list and frees its reference.
+- That a delivery saves the status that its units had, that an undo puts them back on their line just when it's at that status and has room, and that it then leaves the list and frees its reference.
 - That a request to a new project reads a number of rows in proportion to its lines, even while Postgres's statistics are old. test/new-project.py and test/deliveries.py count them, and need `psql`.
 - Who may see and do what (7). Some tests play a scene twice, to see that a supplier's replies don't give away an unsent line, a draft, or a rival's price or answer. In those, no line or change of theirs comes after a hidden one, since its id would show a gap (see NOTES.md).
 
