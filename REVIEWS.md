@@ -18,3 +18,24 @@ Each was seen. All but the last follow a written rule, but could hurt a user. Un
 4. **Text that looks the same counts as different.** Shipping 4 with `DN-1`, and again with `DN-1` and U+200B, records 8 shipped. And moving 5 confirmed units to a part name that ends in U+2800, a blank that isn't refused, drafts a cancellation of 5 and says to buy 5.
 5. **Entering an undone delivery again under its old `Idempotency-Key` gets 201, and records nothing.** A client that makes its keys from the note's number would think that it was saved.
 6. **The waste report has a limit that README.md doesn't give.** With 10,000 parts, a line of 100 for each, and 80 revisions that each need one fewer of every part, with no cut approved, `GET …/waste` gets 507 each time. It worked after 79, and revisions took about 20 s by then. That's far beyond a real cell, so it isn't counted as a bug.
+
+## 2027-01-09, second review, at a5a116d
+**No bug found.**
+
+Tried on the built server, with Postgres, where the first review hadn't looked:
+- Odd bodies and queries: repeated or unknown fields, U+0000, broken UTF-8, fractions of a cent, bodies cut short, and one list's `next` given to another. The bad ones were refused. README.md's example runs as written.
+- 23 scenes by hand in which two rules meet, such as a refusal, an overorder or an undo under several revisions. Each followed NOTES.md.
+- Four writers and three readers for 25 s, with the server's database connections ended about once a second. Retries lost and doubled no delivery, and every waste report added up. A write that waited 30 s for its project's lock got 503, and saved nothing.
+- A dump and a restore, after which the replies were the same, and the database still refused a wrong quantity.
+- An upgrade of 100 random projects from the first finished build (6d2c169), with that build still serving for a while. Paid and pending fees went on agreeing with the changes.
+- 400 revisions of about 2,500 items (0.12 s at worst), one part at 10,000 stations, and a refusal that moves the blame for 3,000 orders (0.4 s). With 10,000 lines and long Cyrillic names, a revision took at most 3.3 s, and 24 readers at once all got their reports.
+
+### For the owner to decide
+Each was seen, and could hurt a user, though an owner could have wanted it. They start from the same project and line A as above.
+
+1. **A line that's entered by mistake as confirmed can't be taken back, and the real order may be canceled in its place.** Enter A a second time. The service drafts a cancellation of all 10 on the real A, since it's the older, and keeps the copy, which no supplier is making. Discarding a confirmed line gets 409 `already_sent`, and no route corrects a quantity, a price or a fee.
+2. **A supplier who accepts only part of a change is recorded as accepting all of it.** Revise to 4, approve the cancellation of 6, and accept it with `{"quantity": 2, "fee_per_unit": 99}`. That gets 200, and 6 are canceled for 60.00. Approve, discard and undo also ignore a `quantity`, and act on all of the units. The reply shows it, but the routes that take a body refuse an unknown field with 400.
+3. **An `Idempotency-Key` lasts a day, which README.md doesn't say.** Ship 4 of A under a key, with no reference, and retry once the key is 25 hours old (its row was aged by hand). That gets 201, and 8 are shipped.
+4. **An order that's entered late clears the revision that dropped it.** Revise to 4, and only then enter A, which was placed under revision 1. The 60.00 for canceling 6 goes to `overordered`, and revision 2 shows no waste. A line can't say when it was ordered.
+5. **One small refusal strands a whole line, without its supplier being asked.** Revise to 9, have the cancellation of 1 refused, go back to 10, and then drop the part. Nothing is drafted, and 3,000.00 shows as wasted until a buyer clears the refusal, where canceling would cost 100.00.
+6. **Changing a leaked `ADMIN_TOKEN` doesn't shut out whoever had it.** A token that was issued for account 1 went on issuing other accounts' tokens after the change, until it was itself replaced. No route lists the accounts, so an admin that they added wouldn't be seen either.
