@@ -1230,6 +1230,57 @@ test "a delivery that was saved before there were undos is too old, wherever its
   })
 }
 
+// ## Writes that take no body
+
+const stray_quantity: Str = `{"quantity": 2}`
+
+fn expect_unknown_field(reply: Reply, field: Str) {
+  expect reply.status() == 400
+  expect reply.text_at("code") == "unknown_name" and reply.text_at("field") == field
+}
+
+test "a supplier who answers part of a change isn't recorded as answering all of it" {
+  with_server(() => {
+    cell = cylinder_cell()
+    _ = cell.revise([("A", "CYL-40", 4)])
+    (path, supplier) = ("/supplier/changes/{cell.approve_next()}", cell.supplier.client)
+    for answer in ["accept", "refuse"] {
+      expect_unknown_field(supplier.post("{path}/{answer}", stray_quantity), "quantity")
+    }
+
+    for body in ["[]", "junk"] { expect supplier.post("{path}/accept", body).status() == 400 }
+    expect cell.lines() == ["line 1 of order 1: 10 confirmed, at first 10"]
+    expect cell.open_changes() == ["sent cancellation of 6 on line 1 at 10.00"]
+
+    expect supplier.post("{path}/accept", `{}`).status() == 200
+    expect cell.lines() == ["line 1 of order 1: 4 confirmed, at first 10"]
+    expect cell.waste(2) == (60, 0, 0)
+  })
+}
+
+test "a buyer's or an admin's write that takes no body refuses a field, and changes nothing" {
+  with_server(() => {
+    cell = cylinder_cell()
+    _ = (cell.deliver(1, "shipped", 4), cell.revise([("A", "CYL-40", 7)]))
+    _ = cell.supplier.answer(cell.approve_next(), "refuse")
+    (draft, unsent) = (cell.changes()[0].id, cell.order("unsent", 3, "arm"))
+    for (person, method, path, status) in [
+      (cell.buyer, "POST", "{cell.path}/changes/{draft}/approve", 200),
+      (cell.buyer, "POST", "{cell.path}/lines/{unsent}/discard", 200),
+      (cell.buyer, "POST", "{cell.path}/deliveries/1/undo", 200),
+      (cell.buyer, "DELETE", "{cell.path}/lines/1/refusals", 200),
+      (admin(), "POST", "/accounts/{cell.supplier.id}/token", 201),
+    ] {
+      before = listings(cell)
+      expect_unknown_field(person.call(method, path, stray_quantity), "quantity")
+      expect cell.engineer.call(method, path, stray_quantity).status() == 403
+      expect listings(cell) == before
+      expect cell.supplier.client.get("/supplier/lines").status() == 200
+      expect person.call(method, path, "").status() == status
+    }
+  })
+}
+
 // ## Races and failures
 
 test "of two deliveries at once, only one gets the last units or the reference" {
