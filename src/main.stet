@@ -37,6 +37,16 @@ claim never uses access.Locked.lines except [
   suppliers.refuse,
 ]
 
+// The library only refuses an unknown field in a body that the handler takes, so each write has to
+// take one, as `new` or `_body`. A table can only be written after one of these three calls.
+spec fn has_read_body() -> Bool {
+  any http.has_read(_, name, _) returned _ { name == "new" or name == "_body" }
+}
+
+claim before access.lock(_, _) inside http.run_route { has_read_body() }
+claim before access.accounts_for_admin(_) inside http.run_route { has_read_body() }
+claim before access.projects_for_lead(_) inside http.run_route { has_read_body() }
+
 fn add_routes(edit router: http.Router<Text>) {
   accounts.add_routes(edit router)
   projects.add_routes(edit router)

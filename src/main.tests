@@ -4,7 +4,7 @@ import sql
 import tasks
 import server/access_test { Customer }
 import server/db { Schema }
-import server/scenarios { Reply, anonymous }
+import server/scenarios { Reply, TestClient, anonymous }
 import server/test_db
 import server/two_worlds
 import ./clients { Cell, Order, add_account, admin, admin_token, new_cell, revised_cell }
@@ -1816,33 +1816,59 @@ test "a supplier can't tell what a rival charges, or how it answered" {
   })
 }
 
+// The role, the method and the path of each.
+const write_routes: [(Str, Str, Str)] = [
+  ("admin", "POST", "/accounts"),
+  ("admin", "POST", "/accounts/99/token"),
+  ("lead", "POST", "/projects"),
+  ("engineer", "POST", "/projects/1/revisions"),
+  ("buyer", "POST", "/projects/1/lines"),
+  ("buyer", "PUT", "/projects/1/lines/1/status"),
+  ("buyer", "POST", "/projects/1/lines/1/deliveries"),
+  ("buyer", "POST", "/projects/1/deliveries/1/undo"),
+  ("buyer", "POST", "/projects/1/lines/1/discard"),
+  ("buyer", "DELETE", "/projects/1/lines/1/refusals"),
+  ("buyer", "POST", "/projects/1/changes/1/approve"),
+  ("supplier", "POST", "/supplier/changes/1/accept"),
+  ("supplier", "POST", "/supplier/changes/1/refuse"),
+]
+
+fn people_by_role(cell: Cell) -> List<(Text, TestClient)> {
+  [
+    ("admin", admin()),
+    ("lead", cell.lead),
+    ("engineer", cell.engineer),
+    ("buyer", cell.buyer),
+    ("supplier", cell.supplier.client),
+  ]
+}
+
 test "each write is for one role" {
   with_server(() => {
-    cell = new_cell()
-    people = [
-      ("admin", admin()),
-      ("lead", cell.lead),
-      ("engineer", cell.engineer),
-      ("buyer", cell.buyer),
-      ("supplier", cell.supplier.client),
-    ]
-    for (role, method, path) in [
-      ("admin", "POST", "/accounts"),
-      ("admin", "POST", "/accounts/99/token"),
-      ("lead", "POST", "/projects"),
-      ("engineer", "POST", "/projects/1/revisions"),
-      ("buyer", "POST", "/projects/1/lines"),
-      ("buyer", "PUT", "/projects/1/lines/1/status"),
-      ("buyer", "POST", "/projects/1/lines/1/deliveries"),
-      ("buyer", "POST", "/projects/1/deliveries/1/undo"),
-      ("buyer", "POST", "/projects/1/lines/1/discard"),
-      ("buyer", "DELETE", "/projects/1/lines/1/refusals"),
-      ("buyer", "POST", "/projects/1/changes/1/approve"),
-      ("supplier", "POST", "/supplier/changes/1/accept"),
-      ("supplier", "POST", "/supplier/changes/1/refuse"),
-    ] {
+    people = people_by_role(new_cell())
+    for (role, method, path) in write_routes {
       for (own_role, person) in people {
         expect (person.call(method, path, "").status() == 403) == (own_role != role)
+      }
+    }
+  })
+}
+
+// Most of these paths name a row that doesn't exist, so this also shows that 400 comes before 404.
+test "each write refuses a bad body in the same words, once its caller has been let in" {
+  with_server(() => {
+    cell = new_cell()
+    people = people_by_role(cell)
+    for body in [`{"colour": 2}`, `{"colour": null}`, "[]", "null", "2", " ", "colour=2", `{} {}`] {
+      usual = cell.lead.post("/projects", body)
+      expect usual.status() == 400
+      for (role, method, path) in write_routes {
+        expect anonymous().call(method, path, body).status() == 401
+        for (own_role, person) in people {
+          reply = person.call(method, path, body)
+          expect reply.status() == if own_role == role { 400 } else { 403 }
+          if own_role == role { expect reply.body == usual.body }
+        }
       }
     }
   })
