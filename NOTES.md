@@ -19,8 +19,10 @@
 13. No order has two deliveries with the same reference and status. One that's been undone is no longer a delivery.
 14. Undoing a delivery never makes or loses a unit, and no delivery is undone twice.
 15. Undoing a delivery alters no fee that's been paid, and leaves each revision answering for just as many surplus units as before.
+16. No write succeeds while ignoring a field of its body.
 
 ## Other rules
+- A body that doesn't fit gets its 400 after a 401 or a 403, and before any row is looked for. One that's only spaces isn't empty.
 - A project's units of a part are one pool. A line belongs to no station, so coverage is by part. Nothing is reused across projects.
 - A revision's moves pair the stations that need fewer of a part with those that need more, in order of name, whether or not those units have been ordered yet.
 - Part and station names are compared exactly, including case. A name with a space at either end is refused, and so is a list in which a station has a part twice.

@@ -59,17 +59,19 @@ An employee is anyone but a supplier. `…` stands for `/projects/:project`.
 | `PUT …/lines/:id/status` | buyer | Moves its `status` forward: unsent, confirmed, shipped, received. It records no delivery |
 | `POST …/lines/:id/deliveries` | buyer | Records that a `quantity` of its units has reached a `status`, shipped or received, with an optional `reference` |
 | `GET …/deliveries?order_id=` | employee | Lists them, oldest first |
-| `POST …/deliveries/:id/undo` | buyer | Takes back a delivery that was a mistake. It has no body |
+| `POST …/deliveries/:id/undo` | buyer | Takes back a delivery that was a mistake |
 | `POST …/lines/:id/discard` | buyer | Empties an unsent line |
 | `DELETE …/lines/:id/refusals` | buyer | Lets its supplier be asked again |
 | `GET …/changes?status=` | employee | Lists changes, which are draft, sent, accepted, refused, applied or withdrawn |
 | `POST …/changes/:id/approve` | buyer | Sends a draft to its supplier, or applies it if the line is unsent |
 | `GET /supplier/lines`, `GET /supplier/changes?status=` | supplier | Lists what they've been sent |
-| `POST /supplier/changes/:id/accept`, `POST /supplier/changes/:id/refuse` | supplier | Answers a change |
+| `POST /supplier/changes/:id/accept`, `POST /supplier/changes/:id/refuse` | supplier | Answers the whole of a change |
 | `GET …/coverage?only_uncovered=true` | employee | Each part's required, committed, uncovered and surplus units. `to_buy` needs a new line, and `stranded` can't be backed out of. `shipped` and `received` are the committed units that are now at each status |
 | `GET …/waste` | employee | Each revision's `wasted`, which is `fees_paid` plus `stranded_cost`, and its `fees_pending` |
 
 A change's `kind` is an `increase` or a `decrease` (the amendments), a `cancellation` or a `return`. A list has up to 500 `items`, and its `next` is the `after` for the following page. Send an `Idempotency-Key` header to retry a write safely: the retry gets the first reply, or 409 `already_done` if that was over 1 MiB.
+
+A body with an unknown field gets 400 `unknown_name`. Issuing a token, undoing, discarding, clearing refusals, approving, accepting and refusing have no fields, so each takes no body, an empty one or `{}`. Any other gets 400, and saves nothing.
 
 Delivered units leave their line for a new one at that status, with the same part, supplier, price and fees. If they're all that it has, the line itself moves forward instead. An order is a line that a buyer added, with all the lines that came from it, and each shows that first line's id as its `order_id`. A delivery has its `id`, `order_id`, `from_line_id`, `line_id` (where the units went), `status`, `quantity` and `reference`, which follows the rules for a station's name. One note that covers two lines of an order needs a different reference for each. A delivery gets 409 for the first of these that applies:
 1. `already_recorded`: the order has a delivery with that reference and status. One with no reference is never a repeat.
@@ -104,6 +106,7 @@ The numbers are those of the rules in NOTES.md.
 - A delivery changes lines only if no repeat was found (13), and its line is confirmed or shipped, would move forward and has the units. The check of the line refuses nothing else.
 - An undo changes lines only if the delivery's earlier status was saved, and its `line_id` is still at the delivery's status with enough units. That check refuses nothing else.
 - Neither a delivery nor an undo writes to the record of fees paid (12, 15).
+- No route, including a new one, can write a table before it has read its body (16). The proof knows a body by its parameter's name. That reading one refuses an unknown field is only tested.
 - A new route that writes lines or a list's items is refused until it's listed in src/main.stet. One that only adds a revision isn't, though that would empty the list.
 
 The proofs don't join those two lists. That redrafting uses the calculations, gives them the right total, lines and cause, and saves their answers is only tested. So is what each SQL statement reads and writes, apart from the database's own checks.

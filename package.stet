@@ -8,3 +8,6 @@ limits src/main.stet
   // One file says which rows a statement can reach. Plain SQL can reach any (stet doc POSTGRES).
   only src/access may use server/tables
   nobody may use db.unchecked
+
+  // Only `NoBody` reads a request by hand, since a typed body can't be empty.
+  only src/values may use http.Request.any_sent

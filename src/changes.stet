@@ -13,7 +13,7 @@ import ./drafting { Proposal }
 import ./ledger
 import ./planning { Line }
 import ./replanning
-import ./values { Paging }
+import ./values { NoBody, Paging }
 
 pub fn add_routes(edit router: http.Router<Text>) {
   router.query("GET /projects/:project/changes", list_changes)
@@ -80,7 +80,7 @@ fn list_changes(
 }
 
 // Sends a draft to its supplier. If they haven't been sent the line either, it's changed at once.
-fn approve(buyer: Buyer, edit tx: Tx, project: Int, id: Int) -> ChangeView {
+fn approve(buyer: Buyer, edit tx: Tx, project: Int, id: Int, _body: NoBody) -> ChangeView {
   claim if succeeds { replanning.follows_each_write(result.part) }
 
   locked = buyer.lock(edit tx, project)

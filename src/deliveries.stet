@@ -12,7 +12,7 @@ import ./access { Buyer, Employee, Locked, Project }
 import ./lines { LineView }
 import ./planning { Line, Status }
 import ./replanning
-import ./values { Name, Paging, Quantity, Units, max_units }
+import ./values { Name, NoBody, Paging, Quantity, Units, max_units }
 
 pub fn add_routes(edit router: http.Router<Text>) {
   router.change("POST /projects/:project/lines/:id/deliveries", record)
@@ -154,7 +154,7 @@ data Movement is Row {
 
 data Undone is Json { line_id: Int, status: Status, quantity: Int }
 
-fn undo(buyer: Buyer, edit tx: Tx, project: Int, id: Int) -> Undone {
+fn undo(buyer: Buyer, edit tx: Tx, project: Int, id: Int, _body: NoBody) -> Undone {
   claim if succeeds {
     any lines.find_line returned found { replanning.follows_each_write(found.part) }
   }

@@ -13,7 +13,7 @@ import ./ledger
 import ./part_names { SentName }
 import ./planning { Line, Status }
 import ./replanning
-import ./values { Name, Paging, Price, Quantity }
+import ./values { Name, NoBody, Paging, Price, Quantity }
 
 pub fn add_routes(edit router: http.Router<Text>) {
   router.change("POST /projects/:project/lines", add_line)
@@ -134,7 +134,7 @@ pub fn move_forward(edit tx: Tx, locked: Locked, id: Int, status: Status) {
 }
 
 // Empties an unsent line, such as one with a mistake in it, even if that leaves units uncovered.
-fn discard(buyer: Buyer, edit tx: Tx, project: Int, id: Int) -> LineView {
+fn discard(buyer: Buyer, edit tx: Tx, project: Int, id: Int, _body: NoBody) -> LineView {
   claim if succeeds {
     any find_line returned found { replanning.follows_each_write(found.part) }
   }
@@ -160,7 +160,7 @@ fn discard(buyer: Buyer, edit tx: Tx, project: Int, id: Int) -> LineView {
 }
 
 // Lets a supplier be asked again, as when they've changed their mind.
-fn forget_refusals(buyer: Buyer, edit tx: Tx, project: Int, id: Int) -> LineView {
+fn forget_refusals(buyer: Buyer, edit tx: Tx, project: Int, id: Int, _body: NoBody) -> LineView {
   claim if succeeds {
     any find_line returned found { replanning.follows_each_write(found.part) }
   }

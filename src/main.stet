@@ -38,9 +38,9 @@ claim never uses access.Locked.lines except [
 ]
 
 // The library only refuses an unknown field in a body that the handler takes, so each write has to
-// take one, as `new` or `_body`. A table can only be written after one of these three calls.
+// take one, named `new` or `body`. A table can only be written after one of these three calls.
 spec fn has_read_body() -> Bool {
-  any http.has_read(_, name, _) returned _ { name == "new" or name == "_body" }
+  any http.has_read(_, name, _) returned _ { name == "new" or name == "body" }
 }
 
 claim before access.lock(_, _) inside http.run_route { has_read_body() }

@@ -10,7 +10,7 @@ import ./changes { ChangeStatus, ChangeView }
 import ./lines
 import ./planning { Status }
 import ./replanning
-import ./values { Paging, Price }
+import ./values { NoBody, Paging, Price }
 
 pub fn add_routes(edit router: http.Router<Text>) {
   router.read("GET /supplier/lines", list_lines)
@@ -37,7 +37,7 @@ fn list_changes(supplier: Supplier, filter: changes.Filter, paging: Paging) -> P
   db.page<ChangeView>(filter.narrow(rows), "id", paging.page())
 }
 
-fn accept(supplier: Supplier, edit tx: Tx, id: Int) -> ChangeView {
+fn accept(supplier: Supplier, edit tx: Tx, id: Int, _body: NoBody) -> ChangeView {
   claim if succeeds { replanning.follows_each_write(result.part) }
 
   locked = supplier.lock_for_change(edit tx, id)
@@ -47,7 +47,7 @@ fn accept(supplier: Supplier, edit tx: Tx, id: Int) -> ChangeView {
 }
 
 // The line isn't asked for the same kind of change again, so the plan moves on to the next one.
-fn refuse(supplier: Supplier, edit tx: Tx, id: Int) -> ChangeView {
+fn refuse(supplier: Supplier, edit tx: Tx, id: Int, _body: NoBody) -> ChangeView {
   claim if succeeds { replanning.follows_each_write(result.part) }
 
   locked = supplier.lock_for_change(edit tx, id)

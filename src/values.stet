@@ -1,5 +1,7 @@
 // The names and numbers that callers send, each with its limits.
+import json { Json }
 import unicode
+import server/http
 import server/owned
 
 // Names are compared exactly. A stray space would turn one part into two, so it's refused.
@@ -27,3 +29,18 @@ pub type Price = Money where 0 <= it <= 10_000_000
 
 // Reads a list's `after` and `limit` from the query string.
 pub type Paging = owned.Wanted<500>
+
+// The body of a write that has no fields. It may be left out, and is otherwise read like any other,
+// so that only `{}` fits.
+pub data NoBody {}
+
+pub NoBody is http.Input {
+  source = :body
+  fn read(request: http.Request, name: Str) -> NoBody {
+    sent = request.any_sent()
+    if not sent.body().is_empty() { _ = sent.read<NoFields>(name) }
+    NoBody {}
+  }
+}
+
+data NoFields is Json {}
