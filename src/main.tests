@@ -1095,6 +1095,61 @@ test "a shipment can't be undone until the receipt of its units has been" {
   })
 }
 
+// Revision 2 needs 2 cylinders, and delivery 1 has shipped 9 of them as line 2.
+fn overshipped_cell() -> Cell {
+  cell = cylinder_cell()
+  _ = (cell.revise([("A", "CYL-40", 2)]), cell.deliver(1, "shipped", 9, "DN-1"))
+  cell
+}
+
+fn expect_shipment_is_undone(cell: Cell) {
+  expect undone(cell.undo(1)) == "9 confirmed on line 1"
+  quantities = cell.line_views().map(view => view.line.value.quantity)
+  expect quantities[0] == 10 and quantities.sum() == 10
+  expect cell.open_changes() == ["draft cancellation of 8 on line 1 at 10.00"]
+  expect cell.waste(2) == (0, 0, 80) and cell.delivered().is_empty()
+  expect cell.deliver(1, "shipped", 1, "DN-1").status() == 201
+}
+
+test "a shipment that was received in full is undone once that is, however often" {
+  times = each(1, 3)
+  with_server(() => {
+    cell = overshipped_cell()
+    recorded = cell.get("/deliveries").body
+    for line in 2..2 + times {
+      receipt = cell.deliver(line, "received", 9).int_at("id")
+      expect undone(cell.undo(receipt)) == "9 shipped on line {line + 1}"
+    }
+
+    expect cell.get("/deliveries").body == recorded
+    expect_shipment_is_undone(cell)
+  })
+}
+
+test "a shipment is undone once all of its units are shipped again, on two lines" {
+  with_server(() => {
+    cell = overshipped_cell()
+    _ = (cell.deliver(2, "received", 4), cell.deliver(2, "received", 5))
+    expect undone(cell.undo(3)) == "5 shipped on line 4"
+    expect conflict_code(cell.undo(1)) == "units_moved_on"
+    expect undone(cell.undo(2)) == "4 shipped on line 5"
+    expect_shipment_is_undone(cell)
+  })
+}
+
+test "another shipment's units don't stand in for one that's been received" {
+  with_server(() => {
+    cell = cylinder_cell()
+    _ = (cell.deliver(1, "shipped", 4), cell.deliver(1, "shipped", 4))
+    _ = cell.deliver(2, "received", 4)
+    _ = cell.deliver(cell.undo(3).int_at("line_id"), "received", 1)
+    expect conflict_code(cell.undo(1)) == "units_moved_on" and cell.progress() == (10, 7, 1)
+    expect undone(cell.undo(2)) == "4 confirmed on line 1"
+    expect cell.lines()[0] == "line 1 of order 1: 6 confirmed, at first 10"
+    expect cell.progress() == (10, 3, 1)
+  })
+}
+
 test "a shipment can't be undone once one of its units has been returned" {
   with_server(() => {
     cell = cylinder_cell()
