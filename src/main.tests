@@ -1259,6 +1259,49 @@ test "an undo is refused once its line has moved on, and saves nothing" {
   })
 }
 
+// The order and the status of each of the project's units.
+fn all_units(cell: Cell) -> List<(Int, Text)> {
+  cell.line_views()
+    .flat_map(view => {
+      line = view.line.value
+      List.filled(line.quantity, (view.order_id, "{line.status}"))
+    })
+    .sorted()
+}
+
+// It's of the whole line if it has no `units`.
+data Installment { line: Few, units: Few?, skips_shipping: Bool }
+
+// Returns the delivery's id, unless everything has been received.
+fn deliver_some(cell: Cell, drawn: Installment) -> Int? {
+  on_order = cell.line_views()
+    .map(view => view.line.value)
+    .filter(line => line.quantity > 0 and line.status is not :received)
+  if on_order.is_empty() { return none }
+  line = on_order[drawn.line % on_order.size]
+  status = if drawn.skips_shipping or line.status is :shipped { "received" } else { "shipped" }
+  cell.deliver(line.id, status, min(drawn.units else line.quantity, line.quantity)).int_at("id")
+}
+
+test "undoing deliveries, newest first, always works and puts each unit back as it was" (
+  installments: [Installment; 7],
+) {
+  set_time_limit(5m)
+  with_server(() => {
+    cell = new_cell()
+    _ = (cell.order("confirmed", 7), cell.order("shipped", 3))
+    var history = List<(Int, List<(Int, Text)>)>()
+    for drawn in installments {
+      before = all_units(cell)
+      history.push((deliver_some(cell, drawn) else break, before))
+    }
+
+    for (delivery, before) in history.reversed() {
+      expect cell.undo(delivery).status() == 200 and all_units(cell) == before
+    }
+  })
+}
+
 test "a delivery that was saved before there were undos is too old, wherever its units are" {
   old_rows: List<Sql> = [
     "insert into account (name, role) values ('Acme', 'supplier')",
@@ -1767,6 +1810,15 @@ test "a long run of revisions, orders and answers agrees with a plain model" {
   with_server(() => {
     walked = model.walk(seed, steps: 400)
     expect model.kinds_of_step.filter(kind => not walked.kinds.has(kind)) == [] and walked.fees > 0
+  })
+}
+
+test "a run that's mostly deliveries and undos agrees with the plain model" {
+  set_time_limit(5m)
+  seed: u64 = each(1, 2)
+  with_server(() => {
+    walked = model.walk(seed, steps: 300, is_mostly_deliveries: true)
+    expect model.rare_kinds_of_step.filter(kind => not walked.kinds.has(kind)) == []
   })
 }
 

@@ -26,7 +26,8 @@ data Purchase {
   stage: Int,
   units: Int,
   price: Int,
-  fees: [Int; 4],  // One for each status.
+  fees: [Int; 4],         // One for each status.
+  shipment: Int? = none,  // The delivery that shipped its units.
   refused_cut: Bool = false,
   refused_increase: Bool = false,
   blamed: List<Blame> = [],  // One for each surplus unit.
@@ -106,7 +107,10 @@ pub const kinds_of_step: List<Text> = [
 // The kind of each step that was taken, and the fees that were paid.
 pub data Walked { kinds: List<Text>, fees: Int }
 
-pub fn walk(seed: u64, steps: Int) -> Walked {
+// Only a walk that's mostly deliveries and undos is expected to take these.
+pub const rare_kinds_of_step: List<Text> = ["undone from another line", "undone from several lines"]
+
+pub fn walk(seed: u64, steps: Int, is_mostly_deliveries: Bool = false) -> Walked {
   var rng = random.new(seed), taken = List<Text>()
   var projects = [Project { cell: new_cell() }, Project { cell: new_cell("Paint cell") }]
   suppliers = projects.map(project => project.cell.supplier)
@@ -114,7 +118,8 @@ pub fn walk(seed: u64, steps: Int) -> Walked {
     // One project is busier, so that it reaches deeper states.
     edit project = projects[if rng.below(4) == 0 { 1 } else { 0 }]
     (revisions_before, open_before) = (project.revisions, copy project.open)
-    step: Text? = match rng.below(37) {
+    is_delivery_or_undo = is_mostly_deliveries and rng.below(4) > 0
+    step: Text? = match if is_delivery_or_undo { 33 + rng.below(4) } else { rng.below(37) } {
       0..=3 => project.revise(edit rng)
       4 => project.swap_stations()
       5..=7 => project.order(suppliers, edit rng)
@@ -263,7 +268,16 @@ fn Project.deliver(edit self, edit rng: random.Rng) -> Text? {
 
   is_all = units == source.units
   line_id = if is_all { id } else { reply.int_at("line_id") }
-  arrived = Purchase { ..source, stage, units, refused_cut: false, refused_increase: false }
+  shipment = if status == "shipped" { some(reply.int_at("id")) } else { source.shipment }
+  arrived = Purchase {
+    ..source,
+    stage,
+    units,
+    shipment,
+    refused_cut: false,
+    refused_increase: false,
+  }
+
   if is_all {
     @purchase(id) = arrived
   } else {
@@ -288,9 +302,20 @@ fn Project.deliver(edit self, edit rng: random.Rng) -> Text? {
 
 fn Project.undo(edit self, edit rng: random.Rng) -> Text? {
   delivery = copy try rng.choice(@deliveries)
-  (holder, units) = (copy @purchase(delivery.line_id), delivery.quantity)
+  (reached, units) = (copy @purchase(delivery.line_id), delivery.quantity)
+  is_shipment = delivery.status == "shipped"
+  holders = @purchases.filter(each => {
+    is_its_own = if is_shipment {
+      each.shipment == some(delivery.id)
+    } else {
+      each.id == reached.id
+    }
+
+    is_its_own and statuses[each.stage] == delivery.status and each.units > 0
+  })
+
   reply = @cell.undo(delivery.id)
-  if statuses[holder.stage] != delivery.status or holder.units < units {
+  if holders.sum(each => each.units) < units {
     expect reply.status() == 409 and reply.text_at("code") == "units_moved_on"
     return "refused undo"
   }
@@ -298,28 +323,31 @@ fn Project.undo(edit self, edit rng: random.Rng) -> Text? {
   stage = @stage_before.get(delivery.id) else panic("it's kept with each delivery")
   expect reply.text_at("status") == statuses[stage] and reply.int_at("quantity") == units
   @deliveries.retain(each => each.id != delivery.id)
-  @purchase(holder.id).units -= units
+  for each in holders { @purchase(each.id).units = 0 }
 
   // No line here comes near 100,000 units, so there's always room.
-  if @purchase(delivery.from_line_id).stage == stage {
+  rejoins = @purchase(delivery.from_line_id).stage == stage
+  if rejoins {
     expect reply.int_at("line_id") == delivery.from_line_id
     @purchase(delivery.from_line_id).units += units
-    return "undone onto its line"
+  } else {
+    @purchases.push(Purchase {
+      id: reply.int_at("line_id"),
+      order: reached.order,
+      part: reached.part,
+      supplier: reached.supplier,
+      ordered_at: @time() + 1,
+      stage,
+      units,
+      price: reached.price,
+      fees: reached.fees,
+      shipment: if is_shipment { none } else { reached.shipment },
+    })
   }
 
-  @purchases.push(Purchase {
-    id: reply.int_at("line_id"),
-    order: holder.order,
-    part: holder.part,
-    supplier: holder.supplier,
-    ordered_at: @time() + 1,
-    stage,
-    units,
-    price: holder.price,
-    fees: holder.fees,
-  })
-
-  "undone onto a new line"
+  if holders.size > 1 { return "undone from several lines" }
+  if holders[0].id != reached.id { return "undone from another line" }
+  if rejoins { "undone onto its line" } else { "undone onto a new line" }
 }
 
 fn Project.discard(edit self, edit rng: random.Rng) -> Text? {
