@@ -376,5 +376,80 @@ pub Migrations is db.Schema {
     db_rules.drop("quantity_follows_changes_and_deliveries"),
     db_rules.drop("later_line_was_delivered"),
     db_rules.drop("delivery_is_final"),
+
+    // Strays are a shipment's units that its undo took from another line than its `line_id`, where
+    // undoing a receipt had put them. That empties the line for good.
+    db.step(
+      "create_stray",
+      """
+        alter table delivery
+          add column stray_units bigint not null default 0,
+          add constraint strays_were_shipped check (stray_units = 0
+            or stray_units <= quantity and status = 'shipped' and undone_to_line_id is not null);
+        create table stray (
+          line_id bigint primary key references line,
+          project_id bigint not null references project,
+          delivery_id bigint not null references delivery,
+          quantity bigint not null check (quantity >= 1));
+        create index stray_by_delivery on stray (delivery_id)
+        """,
+    ),
+
+    // Together, these keep an order's units in it when an undo takes them from several lines.
+    db_rules.always(
+      "quantity_follows_its_units",
+      "line",
+      """
+        quantity = first_quantity + (
+          select coalesce(sum(case when kind = 'increase' then quantity else -quantity end), 0)
+          from line_change where line_id = line.id and status in ('accepted', 'applied')
+        ) - (
+          select coalesce(sum(quantity), 0) from delivery
+          where from_line_id = line.id and line_id <> from_line_id
+            and coalesce(undone_to_line_id, 0) <> from_line_id
+        ) - (
+          select coalesce(sum(quantity - stray_units), 0)
+          from delivery where line_id = line.id and undone_to_line_id is not null
+        ) - (select coalesce(sum(quantity), 0) from stray where line_id = line.id)
+        """,
+    ),
+    db_rules.always(
+      "strays_add_up",
+      "delivery",
+      "stray_units = (select coalesce(sum(quantity), 0) from stray where delivery_id = delivery.id)",
+    ),
+    db_rules.on_insert(
+      "stray_matches_its_line",
+      "stray",
+      """
+        exists (
+          select 1 from delivery, line
+          where delivery.id = new.delivery_id and line.id = new.line_id
+            and line.project_id = new.project_id and line.first_line_id = delivery.order_id
+            and line.status = delivery.status)
+        """,
+    ),
+    db_rules.on_update("stray_is_final", "stray", "false"),
+    db_rules.on_delete("stray_is_kept", "stray", "false"),
+    db_rules.on_update(
+      "undo_matches_its_units",
+      "delivery",
+      """
+        exists (
+          select 1 from line source, line target
+          where source.id = new.line_id and target.id = new.undone_to_line_id
+            and (source.status = new.status or new.stray_units = new.quantity)
+            and target.status = new.from_status
+            and (target.id = new.from_line_id
+              or target.first_line_id = new.order_id and target.first_quantity = new.quantity
+                and target.project_id = source.project_id and target.part = source.part
+                and target.supplier_id = source.supplier_id and target.unit_price = source.unit_price
+                and target.confirmed_fee = source.confirmed_fee
+                and target.shipped_fee = source.shipped_fee
+                and target.received_fee = source.received_fee))
+        """,
+    ),
+    db_rules.drop("quantity_follows_its_history"),
+    db_rules.drop("undo_matches_its_lines"),
   ]
 }

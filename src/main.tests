@@ -1788,6 +1788,40 @@ test "the database lets a delivery be undone once, and changed in no other way" 
   })
 }
 
+// These are the writes that undo delivery 1, of 2 cameras, by taking them from another line.
+fn undo_from(line: Int, taken: Int = 2, project: Int = 1) -> List<Sql> {
+  [
+    "update line set quantity = quantity - {taken} where id = {line}",
+    "insert into stray values ({line}, {project}, 1, {taken})",
+    "update line set quantity = 5 where id = 1",
+    "update delivery set undone_to_line_id = 1, stray_units = 2 where id = 1",
+  ]
+}
+
+test "the database lets an undo take just its units from other shipped lines of its order" {
+  with_server(() => {
+    (cell, _) = (revised_cell("confirmed", 5), new_cell("Paint cell"))
+    _ = (cell.deliver(1, "shipped", 2), cell.deliver(2, "received", 2), cell.undo(2))
+    _ = cell.deliver(cell.order("confirmed", 9), "shipped", 2)
+    expect cell.lines()[2] == "line 3 of order 1: 2 shipped, at first 2"
+    expect cell.lines()[4] == "line 5 of order 4: 2 shipped, at first 2"
+
+    writes = undo_from(3)
+    for wrong in [undo_from(3, taken: 1), undo_from(3, project: 2), undo_from(5)] {
+      expect not is_saved(wrong)
+    }
+
+    for left_out in 0..writes.size {
+      expect not is_saved(writes[..left_out] + writes[left_out + 1..])
+    }
+
+    expect not is_saved(["update line set status = 'received' where id = 3"] + writes)
+    expect is_saved(writes)
+    expect not is_saved(["update stray set project_id = 2"])
+    expect not is_saved(["delete from stray", writes[1]])
+  })
+}
+
 fn is_saved(statements: [Sql], refusal: Str = "it broke the rule") -> Bool {
   with db.Pool = db.new_pool(), Db = test_db.of_scene() {
     db.transaction(
