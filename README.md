@@ -82,7 +82,7 @@ Delivered units leave their line for a new one at that status, with the same par
 
 Undoing a delivery puts its units back at the status that they had. They rejoin the line that they left, if it's still at that status and has room. Otherwise they start a new line of the order, as they always do if the whole line was delivered, since a line's status never goes back. The reply has `line_id` (where the units are now), `status` and `quantity`. From then on it isn't a delivery: it leaves the list, its reference may be used again, and undoing it again gets 404. An undo gets 409 for the first of these that applies:
 1. `too_old`: the delivery was saved by a version that had no undo, so the status that its units had isn't known. Such a delivery can never be undone.
-2. `units_moved_on`: the delivery's `line_id` no longer has all of its units at the delivery's status.
+2. `units_moved_on`: its own units are no longer all at the delivery's status. Units that undoing a receipt puts on a new line still belong to the shipment that brought them, though the list shows its `line_id` as it was recorded. Another shipment's units never stand in.
 3. `too_many_lines`: it needs a new line, and the project is full.
 
 A part name in a revision or a new line gets 400 if it has a hidden character: an invisible one (Unicode's default ignorable code points), a control character, or any space but U+0020. The `field` points at the name, and the `error` gives the first one's code, such as `U+200B`. A name that's already on one of the project's lines, or in its latest list, is still accepted there. Names are never cleaned, and are otherwise compared exactly, so a difference of case, of dash, of alphabet, in the number of spaces or in how an accent is encoded makes another part.
@@ -104,7 +104,7 @@ The numbers are those of the rules in NOTES.md.
 - Every request that changes a line then asks for its part to be redrafted. That's adding, advancing, delivering or discarding a line, clearing its refusals, undoing a delivery, and approving, accepting or refusing a change.
 - A revision's items, or a buyer's new line, are saved only after their part names are checked. A name in which a hidden character is found passes only if it's also found among the project's parts (9).
 - A delivery changes lines only if no repeat was found (13), and its line is confirmed or shipped, would move forward and has the units. The check of the line refuses nothing else.
-- An undo changes lines only if the delivery's earlier status was saved, and its `line_id` is still at the delivery's status with enough units. That check refuses nothing else.
+- An undo changes lines only if the delivery's earlier status was saved, and the lines that were found to hold its units are all at the delivery's status, with just its quantity between them. That check refuses nothing else. Finding those lines is only tested.
 - Neither a delivery nor an undo writes to the record of fees paid (12, 15).
 - No route, including a new one, can write a table before it has read its body (16). The proof knows a body by its parameter's name. That reading one refuses an unknown field is only tested.
 - A new route that writes lines or a list's items is refused until it's listed in src/main.stet. One that only adds a revision isn't, though that would empty the list.
@@ -114,7 +114,7 @@ The proofs don't join those two lists. That redrafting uses the calculations, gi
 **Checked by the database on every write:**
 - A line's quantity changes only by its changes, its deliveries and their undos. Once it's been sent, the only changes that count are those that its own supplier accepted (3).
 - The units that a delivery takes from a line are just those that a new line of its order starts with, on the same terms (11).
-- The units that an undo takes from a line are just those that the line they left gets back, or that a new line of the order starts with, on the same terms and at the status that was saved for them (14). A line joins an order only by one delivery or one undo.
+- The units that an undo takes from its order's lines are just those that the line they left gets back, or that a new line of the order starts with, on the same terms and at the status that was saved for them (14). A line joins an order only by one delivery or one undo.
 - No order has two deliveries with the same reference and status (13). A delivery is never deleted, and its only edit is to be undone, once (14).
 - A line's status never goes back. Its project, part, supplier, order, first quantity, price and fees never change (8), and nor do a change's line, kind, quantity and fee.
 - Each unit of an accepted cancellation or return is charged once (6). A charge is never edited, and no line, change or charge is deleted.
@@ -127,6 +127,7 @@ The proofs don't join those two lists. That redrafting uses the calculations, gi
 - The moves that are shown, which of two lines at one price is increased, and which open changes are kept.
 - Which of a line's surplus units a cut is charged for, which line gets the blame that leaves another, whose blame is forgiven when some also moves or a line is discarded, and each revision's amounts of waste.
 - That a delivery or an undo leaves each revision answering for as many surplus units as before (12, 15), which code a refused one gets, and that the supplier's refusals stay on their line.
+- That undoing deliveries, newest first, always works and puts each unit back as it was (17), and which units belong to a shipment.
 - That a delivery saves the status that its units had, that an undo puts them back on their line just when it's at that status and has room, and that it then leaves the list and frees its reference.
 - That a request to a new project reads a number of rows in proportion to its lines, even while Postgres's statistics are old. test/new-project.py and test/deliveries.py count them, and need `psql`.
 - Who may see and do what (7). Some tests play a scene twice, to see that a supplier's replies don't give away an unsent line, a draft, or a rival's price or answer. In those, no line or change of theirs comes after a hidden one, since its id would show a gap (see NOTES.md).

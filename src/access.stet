@@ -218,13 +218,29 @@ Deliveries is tables.Shared {
   fixed = ["project_id"]
 }
 
-// One that's been undone is no longer a delivery, so nobody reaches its row.
+// One that's been undone is no longer a delivery, so these leave out its row.
 pub fn Project.deliveries(self) -> sql.Rows<Deliveries> {
   Deliveries.rows().where("project_id = {@id} and undone_to_line_id is null").read_only()
 }
 
 pub fn Locked.deliveries(self) -> sql.Writable<Deliveries, sql.Everyone> {
   Deliveries.rows().where("project_id = {@project.id} and undone_to_line_id is null")
+}
+
+// The receipts of units that had been shipped, even those that have been undone.
+pub fn Project.receipts_ever(self) -> sql.Rows<Deliveries> {
+  Deliveries.rows().where("project_id = {@id} and from_status = 'shipped'").read_only()
+}
+
+pub type Strays {}
+
+Strays is tables.Shared {
+  name = "stray"
+  fixed = ["project_id"]
+}
+
+pub fn Locked.strays(self) -> sql.Writable<Strays, sql.Everyone> {
+  Strays.rows().where("project_id = {@project.id}")
 }
 
 pub type Changes {}

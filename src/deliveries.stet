@@ -71,7 +71,8 @@ fn record(buyer: Buyer, edit tx: Tx, project: Int, id: Int, new: NewDelivery) ->
     lines.move_forward(edit tx, locked, id, new.status.line_status)
     id
   } else {
-    split_off(edit tx, locked, source, new.status.line_status, new.quantity)
+    add_units(edit tx, locked, id, -new.quantity)
+    start_line(edit tx, locked, source, new.status.line_status, new.quantity)
   }
 
   delivery = row.required(tx.execute_one<Delivery>("""
@@ -116,9 +117,9 @@ fn left_behind(line: Line, new: NewDelivery) -> Units {
   line.quantity - new.quantity
 }
 
-// Moves the units to a new line with no refusals, and returns its id. Its part name isn't checked,
-// since the project has that already.
-fn split_off(
+// Adds a line with no refusals to the source's order, and returns its id. Its part name isn't
+// checked, since the project has that already.
+fn start_line(
   edit tx: Tx,
   locked: Locked,
   source: LineView,
@@ -127,7 +128,6 @@ fn split_off(
 ) -> Int {
   lines.check_room(edit tx, locked.project)
   line = source.line.value
-  add_units(edit tx, locked, line.id, -units)
   row.required(tx.execute_one<Int>("""
     insert into {locked.lines()} (project_id, part, supplier_id, first_line_id, status,
       first_quantity, quantity, unit_price, confirmed_fee, shipped_fee, received_fee)
@@ -145,12 +145,16 @@ fn add_units(edit tx: Tx, locked: Locked, line_id: Int, units: Int) {
 // Where a delivery took its units from, and to.
 data Movement is Row {
   id: Int,
+  order_id: Int,
   from_line_id: Int,
   from_status: Status?,  // None if the delivery is from before this was saved.
   line_id: Int,
   status: Stage,
   quantity: Quantity,
 }
+
+// Units that an undo takes from another line than the delivery's own.
+data Stray is Row { project_id: Int, delivery_id: Int, line_id: Int, quantity: Int }
 
 data Undone is Json { line_id: Int, status: Status, quantity: Int }
 
@@ -159,12 +163,10 @@ fn undo(buyer: Buyer, edit tx: Tx, project: Int, id: Int, _body: NoBody) -> Undo
     any lines.find_line returned found { replanning.follows_each_write(found.part) }
   }
 
-  // No line is written unless the delivery's own line still has its units.
+  // No line is written unless the delivery's own units are all still at its status.
   claim before access.Locked.lines(_) {
-    any status_before(moved, line) returned _ {
-      any lines.find_line(_, _, line_id) returned found {
-        line_id == moved.line_id and found.line.value == line
-      }
+    any status_before(moved, checked) returned _ {
+      any find_holders(_, _, asked) returned found { asked == moved and found == checked }
     }
   }
 
@@ -172,38 +174,70 @@ fn undo(buyer: Buyer, edit tx: Tx, project: Int, id: Int, _body: NoBody) -> Undo
 
   locked = buyer.lock(edit tx, project)
   delivery = error.found(tx.find<Movement>(locked.project.deliveries(), id))
-  holder = lines.find_line(edit tx, locked.project, delivery.line_id)
-  status = status_before(delivery, holder.line.value)
-  origin = lines.find_line(edit tx, locked.project, delivery.from_line_id).line.value
+  holders = find_holders(edit tx, locked.project, delivery)
+  status = status_before(delivery, holders)
+  origin = lines.find_line(edit tx, locked.project, delivery.from_line_id)
 
   // A line's status never goes back, so even a whole line's units leave it.
-  line_id = if can_rejoin(origin, status, delivery.quantity) {
-    add_units(edit tx, locked, delivery.line_id, -delivery.quantity)
-    add_units(edit tx, locked, origin.id, delivery.quantity)
-    origin.id
+  tx.execute(
+    "update {locked.lines()} set quantity = 0 where id = any({holders.map(line => line.id)})"
+  )
+  line_id = if can_rejoin(origin.line.value, status, delivery.quantity) {
+    add_units(edit tx, locked, delivery.from_line_id, delivery.quantity)
+    delivery.from_line_id
   } else {
-    split_off(edit tx, locked, holder, status, delivery.quantity)
+    start_line(edit tx, locked, origin, status, delivery.quantity)
   }
 
-  tx.must_change("update {locked.deliveries()} set undone_to_line_id = {line_id} where id = {id}")
-  _ = replanning.replan(edit tx, locked, [holder.part])
+  strays = holders.filter(line => line.id != delivery.line_id).map(line => {
+    Stray { project_id: project, delivery_id: id, line_id: line.id, quantity: line.quantity }
+  })
+
+  _ = tx.insert_all(locked.strays(), strays)
+  tx.must_change("""
+    update {locked.deliveries()}
+    set undone_to_line_id = {line_id}, stray_units = {strays.sum(stray => stray.quantity)}
+    where id = {id}
+    """)
+  _ = replanning.replan(edit tx, locked, [origin.part])
   Undone { line_id, status, quantity: delivery.quantity }
 }
 
-// The status that the units go back to. It fails if they can't be taken from the delivery's line.
-fn status_before(delivery: Movement, holder: Line) -> Status {
-  spec has_units =
-    holder.status == delivery.status.line_status and delivery.quantity <= holder.quantity
+data UndoneReceipt is Row { from_line_id: Int, undone_to_line_id: Int }
+
+// The lines that have any of the delivery's units, apart from those that a later delivery took.
+// Units only join a delivered line by coming back to it, so these lines have no others.
+fn find_holders(edit tx: Tx, project: Project, delivery: Movement) -> List<Line> {
+  var ids = Set.of([delivery.line_id])
+  if delivery.status is :shipped {
+    // Oldest first, so that each line has been found before any receipt from it is looked at.
+    for receipt in tx.all<UndoneReceipt>("""
+      select from_line_id, undone_to_line_id from {project.receipts_ever()}
+      where order_id = {delivery.order_id} and id > {delivery.id} and undone_to_line_id is not null
+      order by id
+      """) {
+      if ids.has(receipt.from_line_id) { ids.add(receipt.undone_to_line_id) }
+    }
+  }
+
+  tx.all<Line>(
+    "select * from {project.lines_by_id()} where id = any({ids.keys()}) and quantity > 0"
+  )
+}
+
+// The status that the units go back to. It fails unless they're all at the delivery's status.
+fn status_before(delivery: Movement, holders: [Line]) -> Status {
+  spec has_units = holders.sum(line => line.quantity) == delivery.quantity
+    and every line in holders { line.status == delivery.status.line_status }
   claim succeeds == (delivery.from_status is not none and has_units)
   claim if succeeds { delivery.from_status == some(result) }
 
   status = delivery.from_status
     else fail error.conflict("the status that its units had wasn't saved", code: "too_old")
-  if holder.status != delivery.status.line_status or holder.quantity < delivery.quantity {
-    fail error.conflict(
-      "line {holder.id} now has {holder.quantity} {holder.status}",
-      code: "units_moved_on",
-    )
+  reached = delivery.status.line_status
+  if holders.any(line => line.status != reached)
+      or holders.sum(line => line.quantity) != delivery.quantity {
+    fail error.conflict("its units are no longer all {reached}", code: "units_moved_on")
   }
 
   status

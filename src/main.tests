@@ -1150,6 +1150,26 @@ test "another shipment's units don't stand in for one that's been received" {
   })
 }
 
+test "units that had left a line before it shipped aren't that shipment's" {
+  with_server(() => {
+    cell = cylinder_cell()
+    _ = (cell.deliver(1, each("shipped", "received"), 4), cell.deliver(1, "shipped", 6))
+    expect undone(cell.undo(1)) == "4 confirmed on line 3"
+    _ = cell.advance(3, "shipped")
+    expect undone(cell.undo(2)) == "6 confirmed on line 4" and cell.progress() == (10, 4, 0)
+  })
+}
+
+test "a receipt's undo takes none of the units that left its line before it" {
+  with_server(() => {
+    cell = overshipped_cell()
+    _ = (cell.deliver(2, "received", 4), cell.deliver(2, "received", 5))
+    expect undone(cell.undo(2)) == "4 shipped on line 4"
+    _ = cell.advance(4, "received")
+    expect undone(cell.undo(3)) == "5 shipped on line 5" and cell.progress() == (10, 5, 4)
+  })
+}
+
 test "a shipment can't be undone once one of its units has been returned" {
   with_server(() => {
     cell = cylinder_cell()
@@ -1248,8 +1268,9 @@ test "an undo is refused once its line has moved on, and saves nothing" {
     _ = (cell.deliver(1, "shipped", 4), cell.advance(2, "received"))
     _ = (cell.deliver(1, "shipped", 3), cell.deliver(3, "received", 3))
 
-    // The units of delivery 2 are shipped once more, but aren't on its line.
+    // The units of delivery 2 are shipped once more, until their new line moves on as well.
     expect undone(cell.undo(3)) == "3 shipped on line 4"
+    _ = cell.advance(4, "received")
     before = listings(cell)
     for delivery in [1, 2] {
       expect conflict_code(cell.undo(delivery)) == "units_moved_on"
@@ -1325,6 +1346,36 @@ test "a delivery that was saved before there were undos is too old, wherever its
     expect conflict_code(cell.undo(1)) == "too_old"
     expect undone(cell.undo(2)) == "1 shipped on line 2"
     expect cell.delivered() == [4] and cell.progress() == (10, 4, 0)
+  })
+}
+
+test "a shipment whose receipt was undone by the last build can be undone" {
+  terms: Sql = "400, 20, 60, 100"
+  add_line: Sql = """
+    insert into line (project_id, part, supplier_id, first_line_id, status, first_quantity,
+      quantity, unit_price, confirmed_fee, shipped_fee, received_fee)
+    """
+  record: Sql = """
+    insert into delivery (project_id, order_id, from_line_id, line_id, from_status, status, quantity)
+    """
+  old_rows: List<Sql> = [
+    "insert into account (name, role) values ('Acme', 'supplier')",
+    "insert into project (name) values ('Old cell')",
+    "{add_line} values (1, 'cam', 2, null, 'shipped', 4, 4, {terms})",
+    "{record} values (1, 1, 1, 1, 'confirmed', 'shipped', 4)",
+    """
+      with moved as (update line set status = 'received')
+      {record} values (1, 1, 1, 1, 'shipped', 'received', 4)
+      """,
+    """
+      with emptied as (update line set quantity = 0),
+        started as ({add_line} values (1, 'cam', 2, 1, 'shipped', 4, 4, {terms}))
+      update delivery set undone_to_line_id = 2 where id = 2
+      """,
+  ]
+  test_db.run(main, database.Migrations.steps[..43], inserts: old_rows, () => {
+    cell = Cell { ..new_cell(), path: "/projects/1" }
+    expect undone(cell.undo(1)) == "4 confirmed on line 3" and cell.progress() == (4, 0, 0)
   })
 }
 

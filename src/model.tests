@@ -118,8 +118,7 @@ pub fn walk(seed: u64, steps: Int, is_mostly_deliveries: Bool = false) -> Walked
     // One project is busier, so that it reaches deeper states.
     edit project = projects[if rng.below(4) == 0 { 1 } else { 0 }]
     (revisions_before, open_before) = (project.revisions, copy project.open)
-    is_delivery_or_undo = is_mostly_deliveries and rng.below(4) > 0
-    step: Text? = match if is_delivery_or_undo { 33 + rng.below(4) } else { rng.below(37) } {
+    step: Text? = match rng.below(if is_mostly_deliveries { 90 } else { 37 }) {
       0..=3 => project.revise(edit rng)
       4 => project.swap_stations()
       5..=7 => project.order(suppliers, edit rng)
@@ -127,7 +126,9 @@ pub fn walk(seed: u64, steps: Int, is_mostly_deliveries: Bool = false) -> Walked
       10 | 11 => project.discard(edit rng)
       12 | 13 => project.forget_refusals(edit rng)
       32..=34 => project.deliver(edit rng)
-      35 | 36 => project.undo(edit rng)
+      35 | 36 => project.undo(copy project.deliveries, edit rng)
+      37..=59 => project.deliver_newest(edit rng)
+      60..=89 => project.undo(copy project.deliveries.last_items(2), edit rng)
       else => project.move_a_change_on(suppliers, edit rng)
     }
 
@@ -248,7 +249,23 @@ fn Project.deliver(edit self, edit rng: random.Rng) -> Text? {
   stage = max(2 + rng.below(2), if is_careless { 0 } else { source.stage + 1 })
   units = 1 + rng.below(if is_careless { source.units + 2 } else { source.units })
   reference: Text? = if rng.below(2) == 0 { "DN-{rng.below(2)}" } else { none }
-  status = statuses[stage]
+  @send_delivery(source, stage, units, reference)
+}
+
+// Moves half or all of the newest line that can be delivered on by one status.
+fn Project.deliver_newest(edit self, edit rng: random.Rng) -> Text? {
+  source = copy try @purchases.last_where(each => each.stage is 1 | 2 and each.units > 0)
+  @send_delivery(source, source.stage + 1, source.units.ceil_div(1 + rng.below(2)), none)
+}
+
+fn Project.send_delivery(
+  edit self,
+  source: Purchase,
+  stage: Int,
+  units: Int,
+  reference: Text?,
+) -> Text {
+  (id, status) = (source.id, statuses[stage])
   reply = @cell.deliver(id, status, units, reference)
 
   is_repeat = reference is not none and @deliveries.any(each => {
@@ -300,8 +317,8 @@ fn Project.deliver(edit self, edit rng: random.Rng) -> Text? {
   if is_all { "delivered all" } else { "delivered part" }
 }
 
-fn Project.undo(edit self, edit rng: random.Rng) -> Text? {
-  delivery = copy try rng.choice(@deliveries)
+fn Project.undo(edit self, among: [Delivery], edit rng: random.Rng) -> Text? {
+  delivery = try rng.choice(among)
   (reached, units) = (copy @purchase(delivery.line_id), delivery.quantity)
   is_shipment = delivery.status == "shipped"
   holders = @purchases.filter(each => {

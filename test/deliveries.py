@@ -38,4 +38,14 @@ with running_server():
 assert len(bulk.revise(1, measured)) > LINES // 2
 assert bulk.undo(installments[0], measured) == line
 
+# A shipment is received a unit at a time, and undoing that leaves each unit on a line of its own.
+with running_server():
+    scattered = Cell("scattered", 1)
+    line = scattered.order(scattered.parts[0], "confirmed", quantity=LINES)
+    shipment = scattered.deliver(line, "shipped", LINES // 2)
+    receipts = [scattered.deliver(shipment["line_id"], "received", 1) for _ in range(LINES // 2)]
+    for receipt in receipts:
+        scattered.undo(receipt)
+assert scattered.undo(shipment, measured) == line
+
 expect_none_too_costly()
