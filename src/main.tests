@@ -1215,6 +1215,39 @@ test "undoing a whole line's delivery puts its units on a new line, since no sta
   })
 }
 
+// The supplier has refused what revision 2 called for, and then all of line 1 was shipped.
+fn refused_and_shipped_cell(required: Int) -> Cell {
+  cell = cylinder_cell()
+  _ = cell.revise([("A", "CYL-40", required)])
+  _ = (cell.supplier.answer(cell.approve_next(), "refuse"), cell.deliver(1, "shipped", 10))
+  cell
+}
+
+test "a refused cancellation isn't drafted again when a whole line's delivery is undone" {
+  with_server(() => {
+    cell = refused_and_shipped_cell(7)
+    expect undone(cell.undo(1)) == "10 confirmed on line 2"
+    expect cell.lines()[0] == "line 1 of order 1: 0 shipped, at first 10"
+    line = cell.line_views()[1].line.value
+    expect line.refused_cut and not line.refused_increase
+    expect cell.open_changes().is_empty() and cell.waste(2) == (0, 900, 0)
+
+    _ = cell.forget_refusals(2)
+    expect cell.open_changes() == ["draft cancellation of 3 on line 2 at 10.00"]
+    expect cell.waste(2) == (0, 0, 30)
+  })
+}
+
+test "a refused increase isn't drafted again when a whole line's delivery is undone" {
+  with_server(() => {
+    cell = refused_and_shipped_cell(12)
+    expect undone(cell.undo(1)) == "10 confirmed on line 2"
+    line = cell.line_views()[1].line.value
+    expect line.refused_increase and not line.refused_cut
+    expect cell.open_changes().is_empty() and cell.get("/coverage").int_at("parts.0.to_buy") == 2
+  })
+}
+
 test "units start a new line if the one that they left has moved on" {
   with_server(() => {
     cell = cylinder_cell()
