@@ -1313,12 +1313,13 @@ test "an undo is refused once its line has moved on, and saves nothing" {
   })
 }
 
-// The order and the status of each of the project's units.
+// The order, the status and the refusals of each of the project's units.
 fn all_units(cell: Cell) -> List<(Int, Text)> {
   cell.line_views()
     .flat_map(view => {
       line = view.line.value
-      List.filled(line.quantity, (view.order_id, "{line.status}"))
+      state = "{line.status}, cut {line.refused_cut}, increase {line.refused_increase}"
+      List.filled(line.quantity, (view.order_id, state))
     })
     .sorted()
 }
@@ -1337,13 +1338,26 @@ fn deliver_some(cell: Cell, drawn: Installment) -> Int? {
   cell.deliver(line.id, status, min(drawn.units else line.quantity, line.quantity)).int_at("id")
 }
 
+type LineCount = Int where 0 <= it <= 2
+
 test "undoing deliveries, newest first, always works and puts each unit back as it was" (
+  refused_increase: Bool,
+  refused_cuts: LineCount,
   installments: [Installment; 7],
 ) {
   set_time_limit(5m)
   with_server(() => {
     cell = new_cell()
     _ = (cell.order("confirmed", 7), cell.order("shipped", 3))
+    if refused_increase {
+      _ = cell.revise([("A", "cam", 12)])
+      _ = cell.supplier.answer(cell.approve_next(), "refuse")
+    }
+
+    _ = cell.revise([("A", "cam", 2)])
+    for _ in 0..refused_cuts { _ = cell.supplier.answer(cell.approve_next(), "refuse") }
+
+    waste = cell.all_waste()
     var history = List<(Int, List<(Int, Text)>)>()
     for drawn in installments {
       before = all_units(cell)
@@ -1353,6 +1367,8 @@ test "undoing deliveries, newest first, always works and puts each unit back as 
     for (delivery, before) in history.reversed() {
       expect cell.undo(delivery).status() == 200 and all_units(cell) == before
     }
+
+    expect cell.all_waste() == waste
   })
 }
 

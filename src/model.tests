@@ -69,9 +69,9 @@ data Project {
   needs: List<Need> = [],
   purchases: List<Purchase> = [],
   deliveries: List<Delivery> = [],
-  stage_before: Map<Int, Int> = Map(),  // By delivery.
-  paid: Map<Int, Int> = Map(),          // By revision.
-  open: List<Change> = [],              // As the server last listed them.
+  line_before: Map<Int, Purchase> = Map(),  // By delivery.
+  paid: Map<Int, Int> = Map(),              // By revision.
+  open: List<Change> = [],                  // As the server last listed them.
 }
 
 fn Project.time(self) -> Int { @purchases.size + @revisions }
@@ -303,7 +303,7 @@ fn Project.send_delivery(
     @purchases.push(Purchase { ..arrived, id: line_id, ordered_at, blamed: [], sent: [] })
   }
 
-  @stage_before[reply.int_at("id")] = source.stage
+  @line_before[reply.int_at("id")] = source
   @deliveries.push(Delivery {
     id: reply.int_at("id"),
     order_id: source.order,
@@ -337,7 +337,8 @@ fn Project.undo(edit self, among: [Delivery], edit rng: random.Rng) -> Text? {
     return "refused undo"
   }
 
-  stage = @stage_before.get(delivery.id) else panic("it's kept with each delivery")
+  before = copy @line_before.get(delivery.id) else panic("it's kept with each delivery")
+  stage = before.stage
   expect reply.text_at("status") == statuses[stage] and reply.int_at("quantity") == units
   @deliveries.retain(each => each.id != delivery.id)
   for each in holders { @purchase(each.id).units = 0 }
@@ -358,7 +359,9 @@ fn Project.undo(edit self, among: [Delivery], edit rng: random.Rng) -> Text? {
       units,
       price: reached.price,
       fees: reached.fees,
-      shipment: if is_shipment { none } else { reached.shipment },
+      shipment: before.shipment,
+      refused_cut: before.refused_cut,
+      refused_increase: before.refused_increase,
     })
   }
 
