@@ -1,7 +1,7 @@
 # Notes
 
 ## Open questions
-- When a delivery of a whole line is undone, should things be just as they were before it? That line has moved forward, and rule 8 keeps it there, so the units go to a new line. The refusals that the delivery ended don't come back.
+None.
 
 ## Rules that must always hold
 1. A part that merely moves between stations causes no new purchase.
@@ -20,7 +20,7 @@
 14. Undoing a delivery never makes or loses a unit, and no delivery is undone twice.
 15. Undoing a delivery alters no fee that's been paid, and leaves each revision answering for just as many surplus units as before.
 16. No write succeeds while ignoring a field of its body.
-17. If nothing else has happened to a project, and it has room for the lines, undoing its new deliveries, newest first, always works. Each order then has as many units at each status as before them.
+17. If nothing else has happened to a project, and it has room for the lines, undoing its new deliveries, newest first, always works. Each order then has as many units at each status as before them, with the same refusals.
 
 ## Other rules
 - A body that doesn't fit gets its 400 after a 401 or a 403, and before any row is looked for. One that's only spaces isn't empty.
@@ -32,8 +32,8 @@
 - A line is committed at every status, including unsent. It has one status, so delivering some of its units moves those to a new line. Lines are never merged.
 - A line that a delivery made is like any other, and may itself be delivered in part. Where lines tie, it's as old as its delivery, and not as its order.
 - A delivery needs no answer from the supplier, and costs nothing itself. Its part is redrafted at once, with each line at its own status and fee.
-- A line has room for an undo's units if it wouldn't pass 100,000. They rejoin it even if it's empty, and it keeps its refusals. A line that an undo starts has no refusals, and is the newest where lines tie.
-- An undo needs no answer from the supplier, and costs nothing. Its part is redrafted at once, as after a delivery. The lines that the units were on stay, empty, and still count toward the project's 10,000.
+- A line has room for an undo's units if it wouldn't pass 100,000. They rejoin it even if it's empty. A line that an undo starts is the newest where lines tie, and gets its refusals even if a buyer has since cleared them on the line that its units left.
+- An undo needs no answer from the supplier, and costs nothing. Its part is redrafted at once, as after a delivery, and a change that was withdrawn stays withdrawn. The lines that the units were on stay, empty, and still count toward the project's 10,000.
 - A retry of a delivery that's since been undone gets its first reply, and records nothing.
 - References are compared exactly, as station names are, and may have the same hidden characters. Another order may use the same reference.
 - An `order_id` that isn't the id of one of the project's orders has no deliveries, even if it's the id of a later line of one.

@@ -80,7 +80,7 @@ Delivered units leave their line for a new one at that status, with the same par
 4. `too_many_units`: the line has fewer units than that.
 5. `too_many_lines`: it needs a new line, and the project is full.
 
-Undoing a delivery puts its units back at the status that they had. They rejoin the line that they left, if it's still at that status and has room. Otherwise they start a new line of the order, as they always do if the whole line was delivered, since a line's status never goes back. The reply has `line_id` (where the units are now), `status` and `quantity`. From then on it isn't a delivery: it leaves the list, its reference may be used again, and undoing it again gets 404. An undo gets 409 for the first of these that applies:
+Undoing a delivery puts its units back at the status that they had. They rejoin the line that they left, if it's still at that status and has room. Otherwise they start a new line of the order, as they always do if the whole line was delivered, since a line's status never goes back. A line that they rejoin keeps its refusals as they are, and a new one has those that their line had just before the delivery. A delivery that was saved by a version that didn't keep refusals brings none back. The reply has `line_id` (where the units are now), `status` and `quantity`. From then on it isn't a delivery: it leaves the list, its reference may be used again, and undoing it again gets 404. An undo gets 409 for the first of these that applies:
 1. `too_old`: the delivery was saved by a version that had no undo, so the status that its units had isn't known. Such a delivery can never be undone.
 2. `units_moved_on`: its own units are no longer all at the delivery's status. Units that undoing a receipt puts on a new line still belong to the shipment that brought them, though the list shows its `line_id` as it was recorded. Another shipment's units never stand in.
 3. `too_many_lines`: it needs a new line, and the project is full.
@@ -127,8 +127,8 @@ The proofs don't join those two lists. That redrafting uses the calculations, gi
 - The moves that are shown, which of two lines at one price is increased, and which open changes are kept.
 - Which of a line's surplus units a cut is charged for, which line gets the blame that leaves another, whose blame is forgiven when some also moves or a line is discarded, and each revision's amounts of waste.
 - That a delivery or an undo leaves each revision answering for as many surplus units as before (12, 15), which code a refused one gets, and that the supplier's refusals stay on their line.
-- That undoing deliveries, newest first, always works and puts each unit back as it was (17), and which units belong to a shipment.
-- That a delivery saves the status that its units had, that an undo puts them back on their line just when it's at that status and has room, and that it then leaves the list and frees its reference.
+- That undoing deliveries, newest first, always works and puts each unit back at its status, with its refusals (17), and which units belong to a shipment.
+- That a delivery saves the status and the refusals that its units had, that an undo puts them back on their line just when it's at that status and has room, and that it then leaves the list and frees its reference.
 - That a request to a new project reads a number of rows in proportion to its lines, even while Postgres's statistics are old. test/new-project.py and test/deliveries.py count them, and need `psql`.
 - Who may see and do what (7). Some tests play a scene twice, to see that a supplier's replies don't give away an unsent line, a draft, or a rival's price or answer. In those, no line or change of theirs comes after a hidden one, since its id would show a gap (see NOTES.md).
 

@@ -451,5 +451,23 @@ pub Migrations is db.Schema {
     ),
     db_rules.drop("quantity_follows_its_history"),
     db_rules.drop("undo_matches_its_lines"),
+
+    // The refusals that the units' line had. A delivery that an earlier build saved has none.
+    db.step(
+      "add_delivery_from_refusals",
+      """
+        alter table delivery
+          add column from_refused_cut boolean not null default false,
+          add column from_refused_increase boolean not null default false
+        """,
+    ),
+    db_rules.on_update(
+      "delivery_keeps_its_refusals",
+      "delivery",
+      """
+        new.from_refused_cut = old.from_refused_cut
+          and new.from_refused_increase = old.from_refused_increase
+        """,
+    ),
   ]
 }

@@ -75,11 +75,12 @@ fn record(buyer: Buyer, edit tx: Tx, project: Int, id: Int, new: NewDelivery) ->
     start_line(edit tx, locked, source, new.status.line_status, new.quantity)
   }
 
+  before = source.line.value
   delivery = row.required(tx.execute_one<Delivery>("""
-    insert into {locked.deliveries()}
-      (project_id, order_id, from_line_id, line_id, from_status, status, quantity, reference)
-    values ({project}, {source.order_id}, {id}, {line_id}, {source.line.value.status}, {new.status},
-      {new.quantity}, {new.reference})
+    insert into {locked.deliveries()} (project_id, order_id, from_line_id, line_id, from_status,
+      from_refused_cut, from_refused_increase, status, quantity, reference)
+    values ({project}, {source.order_id}, {id}, {line_id}, {before.status}, {before.refused_cut},
+      {before.refused_increase}, {new.status}, {new.quantity}, {new.reference})
     returning *
     """))
   _ = replanning.replan(edit tx, locked, [source.part])
@@ -117,23 +118,26 @@ fn left_behind(line: Line, new: NewDelivery) -> Units {
   line.quantity - new.quantity
 }
 
-// Adds a line with no refusals to the source's order, and returns its id. Its part name isn't
-// checked, since the project has that already.
+// Adds a line to the source's order, on its terms, and returns its id. Its part name isn't checked,
+// since the project has that already.
 fn start_line(
   edit tx: Tx,
   locked: Locked,
   source: LineView,
   status: Status,
   units: Quantity,
+  refused_cut: Bool = false,
+  refused_increase: Bool = false,
 ) -> Int {
   lines.check_room(edit tx, locked.project)
   line = source.line.value
   row.required(tx.execute_one<Int>("""
     insert into {locked.lines()} (project_id, part, supplier_id, first_line_id, status,
-      first_quantity, quantity, unit_price, confirmed_fee, shipped_fee, received_fee)
+      first_quantity, quantity, unit_price, confirmed_fee, shipped_fee, received_fee, refused_cut,
+      refused_increase)
     values ({locked.project.id}, {source.part}, {source.supplier_id}, {source.order_id},
       {status}, {units}, {units}, {line.unit_price}, {line.confirmed_fee}, {line.shipped_fee},
-      {line.received_fee})
+      {line.received_fee}, {refused_cut}, {refused_increase})
     returning id
     """))
 }
@@ -148,6 +152,8 @@ data Movement is Row {
   order_id: Int,
   from_line_id: Int,
   from_status: Status?,  // None if the delivery is from before this was saved.
+  from_refused_cut: Bool,
+  from_refused_increase: Bool,
   line_id: Int,
   status: Stage,
   quantity: Quantity,
@@ -186,7 +192,15 @@ fn undo(buyer: Buyer, edit tx: Tx, project: Int, id: Int, _body: NoBody) -> Undo
     add_units(edit tx, locked, delivery.from_line_id, delivery.quantity)
     delivery.from_line_id
   } else {
-    start_line(edit tx, locked, origin, status, delivery.quantity)
+    start_line(
+      edit tx,
+      locked,
+      origin,
+      status,
+      delivery.quantity,
+      delivery.from_refused_cut,
+      delivery.from_refused_increase,
+    )
   }
 
   strays = holders.filter(line => line.id != delivery.line_id).map(line => {

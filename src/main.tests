@@ -1203,7 +1203,6 @@ test "undoing a whole line's delivery puts its units on a new line, since no sta
   with_server(() => {
     cell = cylinder_cell()
     _ = cell.revise([("A", "CYL-40", 2)])
-    _ = cell.supplier.answer(cell.approve_next(), "refuse")
     _ = cell.deliver(1, "shipped", 10)
     expect undone(cell.undo(1)) == "10 confirmed on line 2"
     expect cell.lines() == [
@@ -1245,6 +1244,21 @@ test "a refused increase isn't drafted again when a whole line's delivery is und
     line = cell.line_views()[1].line.value
     expect line.refused_increase and not line.refused_cut
     expect cell.open_changes().is_empty() and cell.get("/coverage").int_at("parts.0.to_buy") == 2
+  })
+}
+
+test "units that rejoin a line leave its refusals as they are, and a new line has the old ones" {
+  with_server(() => {
+    cell = cylinder_cell()
+    _ = cell.revise([("A", "CYL-40", 7)])
+    _ = cell.supplier.answer(cell.approve_next(), "refuse")
+    _ = (cell.deliver(1, "shipped", 2), cell.deliver(1, "shipped", 3), cell.forget_refusals(1))
+    expect undone(cell.undo(2)) == "3 confirmed on line 1"
+    expect not cell.line_views()[0].line.value.refused_cut
+
+    _ = cell.advance(1, "shipped")
+    expect undone(cell.undo(1)) == "2 confirmed on line 4"
+    expect cell.line_views()[3].line.value.refused_cut
   })
 }
 
@@ -1425,6 +1439,10 @@ test "a shipment whose receipt was undone by the last build can be undone" {
   test_db.run(main, database.Migrations.steps[..43], inserts: old_rows, () => {
     cell = Cell { ..new_cell(), path: "/projects/1" }
     expect undone(cell.undo(1)) == "4 confirmed on line 3" and cell.progress() == (4, 0, 0)
+
+    // That build didn't save refusals.
+    line = cell.line_views()[2].line.value
+    expect not line.refused_cut and not line.refused_increase
   })
 }
 
@@ -1866,7 +1884,14 @@ test "the database lets a delivery be undone once, and changed in no other way" 
     expect not is_saved([take_out, undo]) and not is_saved([put_back, undo])
     expect not is_saved([take_out, put_back])
 
-    terms: List<Sql> = ["id = 7", "project_id = 2", "order_id = 2", "reference = null"]
+    terms: List<Sql> = [
+      "id = 7",
+      "project_id = 2",
+      "order_id = 2",
+      "reference = null",
+      "from_refused_cut = true",
+      "from_refused_increase = true",
+    ]
     for term in terms { expect not is_saved([take_out, put_back, "{undo}, {term}"]) }
     expect not is_saved([
       "update line set quantity = 1 where id = 2",
