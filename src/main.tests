@@ -967,6 +967,20 @@ test "a delivery with a bad value is told which" {
   })
 }
 
+test "a pasted reference doesn't record the same delivery twice" {
+  with_server(() => {
+    cell = cylinder_cell()
+    expect cell.deliver(1, "shipped", 4, "DN-1").status() == 201
+    expect_refusal(cell.deliver(1, "shipped", 4, "DN-1\u{200b}"), "reference", "U+200B")
+    expect_refusal(cell.deliver(1, "shipped", 4, "DN\u{a0}1"), "reference", "U+00A0")
+    expect cell.progress() == (10, 4, 0)
+
+    for reference in ["DN 1", "Накладная 7"] {
+      expect cell.deliver(1, "shipped", 1, copy reference).status() == 201
+    }
+  })
+}
+
 test "a delivery is refused for the first reason that applies, and saves nothing" {
   with_server(() => {
     cell = cylinder_cell()
