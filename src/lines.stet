@@ -9,8 +9,9 @@ import server/row
 import server/row_ids
 import server/verbs { Verbs }
 import ./access { Buyer, Employee, Lines, Locked, Project }
+import ./hidden { SentName }
 import ./ledger
-import ./part_names { SentName }
+import ./part_names
 import ./planning { Line, Status }
 import ./replanning
 import ./values { Name, NoBody, Paging, Price, Quantity }

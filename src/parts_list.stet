@@ -1,7 +1,7 @@
 // Compares two parts lists, and finds the units that one station frees and another can use.
 import json { Json }
 import sql { Row }
-import ./part_names { SentName }
+import ./hidden { SentName }
 import ./values { Name, Quantity }
 
 pub data Item { station: Name, part: Name, quantity: Quantity }
