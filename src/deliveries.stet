@@ -9,6 +9,7 @@ import server/row
 import server/row_ids
 import server/verbs { Verbs }
 import ./access { Buyer, Employee, Locked, Project }
+import ./hidden
 import ./lines { LineView }
 import ./planning { Line, Status }
 import ./replanning
@@ -57,6 +58,11 @@ fn record(buyer: Buyer, edit tx: Tx, project: Int, id: Int, new: NewDelivery) ->
       is_repeat(order_id: found.order_id, new: new) returned false
         and left_behind(found.line.value, new) returned _
     }
+  }
+
+  // No delivery is saved with a reference that only looks like another.
+  claim before access.Locked.deliveries(_) {
+    if new.reference is some(reference) { hidden.first_hidden(reference) is none }
   }
 
   claim never uses access.Locked.charges

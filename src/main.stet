@@ -37,6 +37,9 @@ claim never uses access.Locked.lines except [
   suppliers.refuse,
 ]
 
+// The first claims that a reference has no hidden character, and the second can't change one.
+claim never uses access.Locked.deliveries except [deliveries.record, deliveries.undo]
+
 // The library only refuses an unknown field in a body that the handler takes, so each write has to
 // take one, named `new` or `body`. A table can only be written after one of these three calls.
 spec fn has_read_body() -> Bool {

@@ -981,6 +981,31 @@ test "a pasted reference doesn't record the same delivery twice" {
   })
 }
 
+test "a reference is refused for its first hidden character, before any conflict" (
+  edges: [Edge; 2],
+  is_at_ends: Bool,
+  has_too_many: Bool,
+) {
+  set_time_limit(5m)
+  (one, two) = (edges[0].char(), edges[1].char())
+  reference = if is_at_ends { "{one}DN-1{two}" } else { "D{one}N{two}-1" }
+  with_server(() => {
+    cell = cylinder_cell()
+    reply = cell.deliver(1, "shipped", if has_too_many { 11 } else { 4 }, copy reference)
+    if reference.char_list().first_where(c => model.is_hidden(Int(c))) is some(c) {
+      expect_refusal(reply, "reference", "U+{Int(c).hex(4).upper_ascii()}")
+    } else if reference.trim() != reference {
+      expect reply.status() == 400 and reply.text_at("field") == "reference"
+    } else if has_too_many {
+      expect conflict_code(reply) == "too_many_units"
+    } else {
+      expect reply.text_at("reference") == reference
+    }
+
+    expect cell.delivered().is_empty() == (reply.status() != 201)
+  })
+}
+
 test "a delivery is refused for the first reason that applies, and saves nothing" {
   with_server(() => {
     cell = cylinder_cell()
