@@ -21,6 +21,7 @@ None.
 15. Undoing a delivery alters no fee that's been paid, and leaves each revision answering for just as many surplus units as before.
 16. No write succeeds while ignoring a field of its body.
 17. If nothing else has happened to a project, and it has room for the lines, undoing its new deliveries, newest first, always works. Each order then has as many units at each status as before them, with the same refusals.
+18. No delivery gains a reference that has a hidden character.
 
 ## Other rules
 - A body that doesn't fit gets its 400 after a 401 or a 403, and before any row is looked for. One that's only spaces isn't empty.
@@ -35,7 +36,7 @@ None.
 - A line has room for an undo's units if it wouldn't pass 100,000. They rejoin it even if it's empty. A line that an undo starts is the newest where lines tie, and gets its refusals even if a buyer has since cleared them on the line that its units left.
 - An undo needs no answer from the supplier, and costs nothing. Its part is redrafted at once, as after a delivery, and a change that was withdrawn stays withdrawn. The lines that the units were on stay, empty, and still count toward the project's 10,000.
 - A retry of a delivery that's since been undone gets its first reply, and records nothing.
-- References are compared exactly, as station names are, and may have the same hidden characters. Another order may use the same reference.
+- A reference's hidden characters are looked for before the project or the line is, so the 400 comes before a 404. Another order may use the same reference.
 - An `order_id` that isn't the id of one of the project's orders has no deliveries, even if it's the id of a later line of one.
 - A line with no units left keeps its status.
 - All amounts are in one currency, with two decimal places.

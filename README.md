@@ -73,7 +73,7 @@ A change's `kind` is an `increase` or a `decrease` (the amendments), a `cancella
 
 A body with an unknown field gets 400 `unknown_name`. Issuing a token, undoing, discarding, clearing refusals, approving, accepting and refusing have no fields, so each takes no body, an empty one or `{}`. Any other gets 400, and saves nothing.
 
-Delivered units leave their line for a new one at that status, with the same part, supplier, price and fees. If they're all that it has, the line itself moves forward instead. An order is a line that a buyer added, with all the lines that came from it, and each shows that first line's id as its `order_id`. A delivery has its `id`, `order_id`, `from_line_id`, `line_id` (where the units went), `status`, `quantity` and `reference`, which follows the rules for a station's name. One note that covers two lines of an order needs a different reference for each. A delivery gets 409 for the first of these that applies:
+Delivered units leave their line for a new one at that status, with the same part, supplier, price and fees. If they're all that it has, the line itself moves forward instead. An order is a line that a buyer added, with all the lines that came from it, and each shows that first line's id as its `order_id`. A delivery has its `id`, `order_id`, `from_line_id`, `line_id` (where the units went), `status`, `quantity` and `reference`, which is 1 to 100 characters, with no space at either end. One note that covers two lines of an order needs a different reference for each. A delivery gets 409 for the first of these that applies:
 1. `already_recorded`: the order has a delivery with that reference and status. One with no reference is never a repeat.
 2. `not_confirmed`: the line is unsent.
 3. `goes_backward`: the line is already at that status, or beyond it.
@@ -86,6 +86,8 @@ Undoing a delivery puts its units back at the status that they had. They rejoin 
 3. `too_many_lines`: it needs a new line, and the project is full.
 
 A part name in a revision or a new line gets 400 if it has a hidden character: an invisible one (Unicode's default ignorable code points), a control character, or any space but U+0020. The `field` points at the name, and the `error` gives the first one's code, such as `U+200B`. A name that's already on one of the project's lines, or in its latest list, is still accepted there. Names are never cleaned, and are otherwise compared exactly, so a difference of case, of dash, of alphabet, in the number of spaces or in how an accent is encoded makes another part.
+
+A new delivery's `reference` gets the same 400, before any 409, even if a saved delivery has it. Saved deliveries keep their references. References are otherwise compared exactly too, so `DN-1` and `dn-1`, or two that differ in any of those other ways, are two deliveries.
 
 A revision can have 10,000 items in 4 MiB, and a project 10,000 lines. A quantity is at most 100,000, and a price or a fee at most 10,000,000.00.
 
@@ -103,11 +105,12 @@ The numbers are those of the rules in NOTES.md.
 - A revision is compared with the list that it's based on. That finds every part whose total differs, with the right totals. It asks for those parts to be redrafted, with itself as the cause, and saves no items after that.
 - Every request that changes a line then asks for its part to be redrafted. That's adding, advancing, delivering or discarding a line, clearing its refusals, undoing a delivery, and approving, accepting or refusing a change.
 - A revision's items, or a buyer's new line, are saved only after their part names are checked. A name in which a hidden character is found passes only if it's also found among the project's parts (9).
+- A delivery is saved only if no hidden character is found in its reference (18).
 - A delivery changes lines only if no repeat was found (13), and its line is confirmed or shipped, would move forward and has the units. The check of the line refuses nothing else.
 - An undo changes lines only if the delivery's earlier status was saved, and the lines that were found to hold its units are all at the delivery's status, with just its quantity between them. That check refuses nothing else. Finding those lines is only tested.
 - Neither a delivery nor an undo writes to the record of fees paid (12, 15).
 - No route, including a new one, can write a table before it has read its body (16). The proof knows a body by its parameter's name. That reading one refuses an unknown field is only tested.
-- A new route that writes lines or a list's items is refused until it's listed in src/main.stet. One that only adds a revision isn't, though that would empty the list.
+- A new route that writes lines, deliveries or a list's items is refused until it's listed in src/main.stet. One that only adds a revision isn't, though that would empty the list.
 
 The proofs don't join those two lists. That redrafting uses the calculations, gives them the right total, lines and cause, and saves their answers is only tested. So is what each SQL statement reads and writes, apart from the database's own checks.
 
@@ -123,7 +126,7 @@ The proofs don't join those two lists. That redrafting uses the calculations, gi
 
 **Only tested:**
 - Totaling the stations, reading and saving rows, and that a project's writes take turns. The tests include races and crashes.
-- Which characters are hidden (every code point is compared with a separate list), that a refusal names the first, and that other names are accepted, including those that a project has saved (9, 10).
+- Which characters are hidden (every code point is compared with a separate list), that a refusal names the first, and that other names and references are accepted, including the names that a project has saved (9, 10, 18).
 - The moves that are shown, which of two lines at one price is increased, and which open changes are kept.
 - Which of a line's surplus units a cut is charged for, which line gets the blame that leaves another, whose blame is forgiven when some also moves or a line is discarded, and each revision's amounts of waste.
 - That a delivery or an undo leaves each revision answering for as many surplus units as before (12, 15), which code a refused one gets, and that the supplier's refusals stay on their line.

@@ -9,11 +9,11 @@ import server/row
 import server/row_ids
 import server/verbs { Verbs }
 import ./access { Buyer, Employee, Locked, Project }
-import ./hidden
+import ./hidden { SentName }
 import ./lines { LineView }
 import ./planning { Line, Status }
 import ./replanning
-import ./values { Name, NoBody, Paging, Quantity, Units, max_units }
+import ./values { NoBody, Paging, Quantity, Units, max_units }
 
 pub fn add_routes(edit router: http.Router<Text>) {
   router.change("POST /projects/:project/lines/:id/deliveries", record)
@@ -30,7 +30,7 @@ table Stage | line_status: Status {
 Stage is Json
 Stage is Row
 
-data NewDelivery is Json { status: Stage, quantity: Quantity, reference: Name? = none }
+data NewDelivery is Json { status: Stage, quantity: Quantity, reference: SentName? = none }
 
 data Delivery is Row {
   id: Int,
@@ -66,6 +66,10 @@ fn record(buyer: Buyer, edit tx: Tx, project: Int, id: Int, new: NewDelivery) ->
   }
 
   claim never uses access.Locked.charges
+
+  if new.reference is some(reference) and hidden.first_hidden(reference) is some(c) {
+    fail hidden.refusal(c, "reference")
+  }
 
   locked = buyer.lock(edit tx, project)
   source = lines.find_line(edit tx, locked.project, id)

@@ -961,7 +961,7 @@ test "a delivery with a bad value is told which" {
     expect new_cell("Paint cell").deliver(1, "shipped", 1).status() == 404
     expect cell.delivered().is_empty() and cell.progress() == (10, 0, 0)
 
-    for reference in ["DN-1", "dn-1", "DN-\u{200c}1", "é".repeat(100)] {
+    for reference in ["DN-1", "dn-1", "DN\u{2013}1", "é".repeat(100)] {
       expect cell.deliver(1, "shipped", 1, copy reference).text_at("reference") == reference
     }
   })
@@ -1003,6 +1003,19 @@ test "a reference is refused for its first hidden character, before any conflict
     }
 
     expect cell.delivered().is_empty() == (reply.status() != 201)
+  })
+}
+
+test "a saved reference with a hidden character is still listed and undone, but not used again" {
+  with_server(() => {
+    (cell, reference) = (cylinder_cell(), "DN-1\u{200b}")
+    expect is_saved([
+      "update line set status = 'shipped'",
+      "insert into delivery values (7, 1, 1, 1, 1, 'shipped', 10, {reference}, 'confirmed')",
+    ])
+    expect cell.get("/deliveries").text_at("items.0.reference") == reference
+    expect_refusal(cell.deliver(1, "shipped", 10, copy reference), "reference", "U+200B")
+    expect undone(cell.undo(7)) == "10 confirmed on line 2"
   })
 }
 

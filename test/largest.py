@@ -89,6 +89,9 @@ def run():
     assert waste["wasted"] == UNITS * PRICE
     assert waste["fees_pending"] == (LINES - 1) * UNITS * PRICE
 
+    pasted = {"status": "received", "quantity": 1, "reference": "\u200b".rjust(60_000, "x")}
+    assert "U+200B" in timed(buyer, "POST", f"{cell}/lines/{last}/deliveries", pasted, 400)["error"]
+
     if LINES == MAX_LINES:
         assert deliver(last, 1, 409)["code"] == "too_many_lines"
         whole = deliver(last, UNITS)
