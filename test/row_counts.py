@@ -79,13 +79,16 @@ class Cell:
         send(self.supplier, "POST", f"/supplier/changes/{change}/{answer}")
 
 
-def new_project():
-    """Returns a project of LINES lines that Postgres's statistics don't know of."""
+def needs_psql():
     if not shutil.which("psql"):
         with open(os.environ["SKIP_FILE"], "w") as reason:
             reason.write("it needs psql")
         sys.exit()
 
+
+def new_project():
+    """Returns a project of LINES lines that Postgres's statistics don't know of."""
+    needs_psql()
     with running_server():
         tables = sql("select relname from pg_stat_user_tables").split()
         for table in tables:
