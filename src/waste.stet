@@ -5,7 +5,7 @@ import sql { Row }
 import server/db { Tx }
 import server/http
 import server/verbs { Verbs }
-import ./access { Employee }
+import ./access { Employee, Project }
 import ./planning { Line }
 import ./values { Money, Price }
 
@@ -25,9 +25,8 @@ fn Waste.add_fee(edit self, fee: Money) {
   @wasted += fee
 }
 
-fn Waste.add_surplus(edit self, line: Line, units: Int) {
-  loss = line.loss_per_unit() * units
-  if line.can_back_out() {
+fn Waste.add_surplus(edit self, loss: Money, can_back_out: Bool) {
+  if can_back_out {
     @fees_pending += loss
   } else {
     @stranded_cost += loss
@@ -41,7 +40,24 @@ data RevisionWaste is Json { revision: Int, waste: format.Flat<Waste> }
 data Report is Json { revisions: List<RevisionWaste>, overordered: Waste }
 
 data Paid is Row { revision: Int?, fees: Money }
-data Surplus is Row { line: Line, revision: Int?, units: Int }
+data Surplus is Row { revision: Int?, can_back_out: Bool, loss: Money }
+
+// There's a row for each line and each revision that added to its surplus, which may be more than
+// fit in memory, so Postgres adds them up. The `offset 0` makes it go a line at a time, whatever
+// its statistics say.
+fn total_surplus(edit tx: Tx, project: Project) -> List<Surplus> {
+  lines = tx.all<Line>("select * from {project.lines()}")
+  ids = lines.map(line => line.id)
+  can_back_out = lines.map(line => line.can_back_out())
+  losses = lines.map(line => line.loss_per_unit())
+  tx.all<Surplus>("""
+    select revision, can_back_out, sum(units * loss_per_unit) as loss
+    from unnest({ids}::bigint[], {can_back_out}::boolean[], {losses}::numeric[])
+        as terms (id, can_back_out, loss_per_unit),
+      lateral (select revision, units from {project.surplus()} where line_id = terms.id offset 0) share
+    group by revision, can_back_out
+    """)
+}
 
 fn show_waste(employee: Employee, edit tx: Tx, project: Int) -> Report {
   opened = employee.open(edit tx, project)
@@ -54,10 +70,8 @@ fn show_waste(employee: Employee, edit tx: Tx, project: Int) -> Report {
     totals.get_or_insert(paid.revision, Waste {}).add_fee(paid.fees)
   }
 
-  for found in tx.all<Surplus>(
-    "select * from {opened.surplus()} join {opened.lines_by_id()} on line.id = line_id"
-  ) {
-    totals.get_or_insert(found.revision, Waste {}).add_surplus(found.line, found.units)
+  for found in total_surplus(edit tx, opened) {
+    totals.get_or_insert(found.revision, Waste {}).add_surplus(found.loss, found.can_back_out)
   }
 
   numbers = tx.all<Int>("select number from {opened.revisions()} order by number")
