@@ -270,14 +270,14 @@ Surplus is tables.Shared {
   fixed = ["project_id"]
 }
 
-// A long history has many of these rows, so a statement finds them by their lines. The `+ 0` is as
-// in `lines_by_id`.
+// A long history has many of these rows, so every statement finds them by their lines. The `+ 0` is
+// as in `lines_by_id`.
 pub fn Project.surplus(self) -> sql.Rows<Surplus> {
   Surplus.rows().where("project_id + 0 = {@id}").read_only()
 }
 
 pub fn Locked.surplus(self) -> sql.Writable<Surplus, sql.Everyone> {
-  Surplus.rows().where("project_id = {@project.id}")
+  Surplus.rows().where("project_id + 0 = {@project.id}")
 }
 
 pub type Charges {}

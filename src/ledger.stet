@@ -10,22 +10,52 @@ import ./values { Quantity }
 data LineShare is Row { project_id: Int, line_id: Int, place: Int, share: Share }
 data Charge is Row { project_id: Int, change_id: Int, revision: Int?, units: Quantity }
 
+// A line has a share for each revision that added to its surplus. So after a long history, those of
+// a whole project don't fit in memory.
+const parts_per_batch = 500
+
 // `plans` has the new steps of each part that changed. New surplus is blamed on `revision`.
 pub fn update(edit tx: Tx, locked: Locked, plans: [List<Step>], revision: Int?) {
-  var held = take_shares(edit tx, locked, plans.flat_map(steps => steps.map(step => step.line.id)))
-  var rows = List<LineShare>()
+  for batch in plans.chunks(parts_per_batch) { update_batch(edit tx, locked, batch, revision) }
+}
+
+// A line's shares only change at their end, so the rows before that are left alone.
+fn update_batch(edit tx: Tx, locked: Locked, plans: [List<Step>], revision: Int?) {
+  var saved = load(edit tx, locked, plans.flat_map(steps => steps.map(step => step.line.id)))
+  var added = List<LineShare>(), lines_by_stale_place = Map<Int, List<Int>>()
   for steps in plans {
     latest_line = steps.map(step => step.line.id).max() else continue
-    holdings = steps.map(step => {
-      Holding { surplus: step.surplus, shares: held.swap_remove(step.line.id) else [] }
+    before = steps.map(step => saved.swap_remove(step.line.id) else [])
+    holdings = List.filled_by(steps.size, at => {
+      Holding { surplus: steps[at].surplus, shares: before[at].map(found => found.share) }
     })
 
     for at, shares in blame.reassign(holdings, Cause { revision, latest_line }) {
-      rows.append(rows_for(locked, steps[at].line.id, shares))
+      line_id = steps[at].line.id
+      after = rows_for(locked, line_id, shares)
+      kept = places_kept(before[at], after)
+      if kept < before[at].size { lines_by_stale_place.get_or_insert(kept, []).push(line_id) }
+      added.extend(after[kept..])
     }
   }
 
-  _ = tx.insert_all(locked.surplus(), rows)
+  for place, line_ids in lines_by_stale_place {
+    tx.execute(
+      "delete from {locked.surplus()} where line_id = any({line_ids}) and place >= {place}"
+    )
+  }
+
+  _ = tx.insert_all(locked.surplus(), added)
+}
+
+// How many of a line's first places have the rows that they should. `after` has a row at each.
+fn places_kept(before: [LineShare], after: [LineShare]) -> Int {
+  for at, found in before {
+    // Rows that were saved before shares had a place all have the first.
+    if at == after.size or found != after[at] { return min(at, found.place) }
+  }
+
+  before.size
 }
 
 // Takes the units that a change has cut out of its line's surplus, and charges its fee for each to
@@ -36,8 +66,8 @@ pub fn charge(edit tx: Tx, locked: Locked, change_id: Int, line_id: Int, units: 
     select coalesce(sum(quantity), 0)::bigint from {locked.changes()}
     where line_id = {line_id} and status in ('draft', 'sent') and id < {change_id}
     """))
-  var held = take_shares(edit tx, locked, [line_id])
-  cut = blame.remove(held.swap_remove(line_id) else [], earlier_units, units)
+  saved = load(edit tx, locked, [line_id]).values().flat_map(rows => rows.map(found => found.share))
+  cut = blame.remove(saved, earlier_units, units)
 
   charges = cut.removed.map(share => {
     Charge {
@@ -49,6 +79,7 @@ pub fn charge(edit tx: Tx, locked: Locked, change_id: Int, line_id: Int, units: 
   })
 
   _ = tx.insert_all(locked.charges(), charges)
+  tx.execute("delete from {locked.surplus()} where line_id = {line_id}")
   _ = tx.insert_all(locked.surplus(), rows_for(locked, line_id, cut.rest))
 }
 
@@ -72,17 +103,17 @@ pub fn undo_order(edit tx: Tx, locked: Locked, part: Str, line_id: Int, units: Q
   )
 }
 
-// Deletes these lines' shares, and returns them by line, in the order that they came to it. Those
-// that were saved before shares had a place go by their revision.
-fn take_shares(edit tx: Tx, locked: Locked, line_ids: [Int]) -> Map<Int, List<Share>> {
-  rows = tx.all<LineShare>("""
+// Returns these lines' shares by line, in the order that they came to it. Those that were saved
+// before shares had a place go by their revision.
+fn load(edit tx: Tx, locked: Locked, line_ids: [Int]) -> Map<Int, List<LineShare>> {
+  var by_line = Map<Int, List<LineShare>>()
+  for found in tx.all<LineShare>("""
     select * from {locked.surplus()} where line_id = any({line_ids})
     order by place, revision nulls first
-    """)
-  tx.execute("delete from {locked.surplus()} where line_id = any({line_ids})")
+    """) {
+    by_line.get_or_insert(found.line_id, []).push(found)
+  }
 
-  var by_line = Map<Int, List<Share>>()
-  for found in rows { by_line.get_or_insert(found.line_id, []).push(found.share) }
   by_line
 }
 

@@ -661,6 +661,23 @@ test "two cancellations on one line are each charged to their own revision" {
   })
 }
 
+test "blame that was saved before shares had a place is neither lost nor doubled" {
+  required = each(1, 3, 4)
+  with_server(() => {
+    cell = new_cell()
+    _ = cell.revise([("A", "cam", 4)])
+    _ = cell.order("confirmed", 4)
+    for units in [3, 2] { _ = cell.revise([("A", "cam", units)]) }
+    expect is_saved(["update surplus set place = 0"])
+
+    _ = cell.revise([("B", "cam", required)])
+    for revision in 2..=4 {
+      is_blamed = revision - 1 <= 4 - required
+      expect cell.waste(revision) == if is_blamed { (0, 0, 10) } else { (0, 0, 0) }
+    }
+  })
+}
+
 // ## A buyer's corrections
 
 test "a buyer can discard an unsent line, but not one that the supplier has" {
