@@ -91,6 +91,8 @@ A new delivery's `reference` gets the same 400, before any 409, even if a saved 
 
 A revision can have 10,000 items in 4 MiB, and a project 10,000 lines. A quantity is at most 100,000, and a price or a fee at most 10,000,000.00.
 
+A request has 30 s, which limits a very long history. A line keeps a record for each revision that added to its surplus, until those units are cut or needed again. The waste report reads all of a project's records, and a revision those of the parts that it changes. On four cores, 10 million of them (1,000 revisions that each need fewer of 10,000 parts) took 12 s for the report, and up to 22 s for a revision of every part. Expect such a revision to fail beyond about that many, and the report beyond about twice as many.
+
 ## What's checked
 The numbers are those of the rules in NOTES.md.
 
@@ -109,7 +111,7 @@ The numbers are those of the rules in NOTES.md.
 - A delivery changes lines only if no repeat was found (13), and its line is confirmed or shipped, would move forward and has the units. The check of the line refuses nothing else.
 - An undo changes lines only if the delivery's earlier status was saved, and the lines that were found to hold its units are all at the delivery's status, with just its quantity between them. That check refuses nothing else. Finding those lines is only tested.
 - Neither a delivery nor an undo writes to the record of fees paid (12, 15).
-- No route, including a new one, can write a table before it has read its body (16). The proof knows a body by its parameter's name. That reading one refuses an unknown field is only tested.
+- No route, including a new one, writes an account, a project or a project's rows before it has read its body (16). The proof knows a body by its parameter's name. That reading one refuses an unknown field is only tested.
 - A new route that writes lines, deliveries or a list's items is refused until it's listed in src/main.stet. One that only adds a revision isn't, though that would empty the list.
 
 The proofs don't join those two lists. That redrafting uses the calculations, gives them the right total, lines and cause, and saves their answers is only tested. So is what each SQL statement reads and writes, apart from the database's own checks.
@@ -133,6 +135,7 @@ The proofs don't join those two lists. That redrafting uses the calculations, gi
 - That undoing deliveries, newest first, always works and puts each unit back at its status, with its refusals (17), and which units belong to a shipment.
 - That a delivery saves the status and the refusals that its units had, that an undo puts them back on their line just when it's at that status and has room, and that it then leaves the list and frees its reference.
 - That a request to a new project reads a number of rows in proportion to its lines, even while Postgres's statistics are old. test/new-project.py and test/deliveries.py count them, and need `psql`.
+- That a project of 10,000 parts still gets its reports and revisions after a history that's too long to hold in memory. test/long-history.py needs `psql` too.
 - Who may see and do what (7). Some tests play a scene twice, to see that a supplier's replies don't give away an unsent line, a draft, or a rival's price or answer. In those, no line or change of theirs comes after a hidden one, since its id would show a gap (see NOTES.md).
 
-Random runs over two projects, two parts and two suppliers are compared with a plain model after every step: each part's coverage, each line's open changes, each revision's waste, and what each supplier sees. After a delivery or an undo, so are the project's deliveries and which changes are still sent. `slow/most-lines.sh tmp/main` tries a project of the largest size.
+Random runs over two projects, two parts and two suppliers are compared with a plain model after every step: each part's coverage, each line's open changes, each revision's waste, and what each supplier sees. After a delivery or an undo, so are the project's deliveries and which changes are still sent. `slow/most-lines.sh tmp/main` tries a project of the largest size, and `slow/long-history.sh tmp/main` sends one through 85 revisions.
