@@ -270,9 +270,13 @@ Surplus is tables.Shared {
   fixed = ["project_id"]
 }
 
-// A long history has many of these rows, so every statement finds them by their lines. The `+ 0` is
-// as in `lines_by_id`.
 pub fn Project.surplus(self) -> sql.Rows<Surplus> {
+  Surplus.rows().where("project_id = {@id}").read_only()
+}
+
+// A long history has many of these rows, so the next two are for statements that find them by their
+// lines. The `+ 0` is as in `lines_by_id`.
+pub fn Project.surplus_by_line(self) -> sql.Rows<Surplus> {
   Surplus.rows().where("project_id + 0 = {@id}").read_only()
 }
 

@@ -46,7 +46,8 @@ data Surplus is Row { revision: Int?, can_back_out: Bool, loss: Money }
 // fit in memory, so Postgres adds them up. The `offset 0` makes it go a line at a time, whatever
 // its statistics say.
 fn total_surplus(edit tx: Tx, project: Project) -> List<Surplus> {
-  lines = tx.all<Line>("select * from {project.lines()}")
+  with_surplus = tx.all<Int>("select distinct line_id from {project.surplus()}")
+  lines = tx.all<Line>("select * from {project.lines_by_id()} where id = any({with_surplus})")
   ids = lines.map(line => line.id)
   can_back_out = lines.map(line => line.can_back_out())
   losses = lines.map(line => line.loss_per_unit())
@@ -54,7 +55,9 @@ fn total_surplus(edit tx: Tx, project: Project) -> List<Surplus> {
     select revision, can_back_out, sum(units * loss_per_unit) as loss
     from unnest({ids}::bigint[], {can_back_out}::boolean[], {losses}::numeric[])
         as terms (id, can_back_out, loss_per_unit),
-      lateral (select revision, units from {project.surplus()} where line_id = terms.id offset 0) share
+      lateral (
+        select revision, units from {project.surplus_by_line()} where line_id = terms.id offset 0
+      ) share
     group by revision, can_back_out
     """)
 }

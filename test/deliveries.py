@@ -48,4 +48,16 @@ with running_server():
         scattered.undo(receipt)
 assert scattered.undo(shipment, measured) == line
 
+# The statistics have all of the surplus on one line, so any line might seem to have it.
+with running_server():
+    cell.revise(5)
+    bulk.revise(2 * LINES + 5)
+    shrinking = Cell("shrinking", 1)
+    shrinking.order(shrinking.parts[0], "confirmed", quantity=LINES)
+    scattered.revise(LINES + 5)
+    for quantity in range(100, 0, -1):
+        shrinking.revise(quantity)
+    sql("analyze surplus")
+measured(cell.lead, "GET", f"{cell.path}/waste")
+
 expect_none_too_costly()
