@@ -91,7 +91,7 @@ A new delivery's `reference` gets the same 400, before any 409, even if a saved 
 
 A revision can have 10,000 items in 4 MiB, and a project 10,000 lines. A quantity is at most 100,000, and a price or a fee at most 10,000,000.00.
 
-A request has 30 s, which limits a very long history. A line keeps a record for each revision that added to its surplus, until those units are cut or needed again. The waste report reads all of a project's records, and a revision those of the parts that it changes. On four cores, 10 million of them (1,000 revisions that each need fewer of 10,000 parts) took 12 s for the report, and up to 22 s for a revision of every part. Expect such a revision to fail beyond about that many, and the report beyond about twice as many.
+A request has 30 s, which limits a very long history. A line keeps a record for each revision that added to its surplus, until those units are cut or needed again. The waste report reads all of a project's records, and a revision those of the parts that it changes. On four cores, 10 million of them (1,000 revisions that each need fewer of 10,000 parts) took 8 to 12 s for the report, and up to 22 s for a revision of every part. Expect such a revision to fail beyond about that many, and the report beyond about twice as many.
 
 ## What's checked
 The numbers are those of the rules in NOTES.md.
