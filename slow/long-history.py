@@ -1,10 +1,14 @@
-"""Sends 10,000 parts through 85 revisions that each need one fewer, and checks the waste report."""
+"""Sends 10,000 parts through 85 revisions that each need one fewer, and checks the waste report.
+
+The database is new, and has its usual settings.
+"""
 import time
 from concurrent.futures import ThreadPoolExecutor
 
-from service import account, call, running_server
+from service import account, call, expect_no_stall, running_server
 
 PARTS, REVISIONS = [f"part {n}" for n in range(10_000)], 85
+seconds = {}
 
 with running_server():
     (_, lead), (_, engineer), (_, buyer) = map(account, ["lead", "engineer", "buyer"])
@@ -15,7 +19,8 @@ with running_server():
         start = time.monotonic()
         items = [{"station": "A", "part": part, "quantity": 101 - number} for part in PARTS]
         call(engineer, "POST", f"{cell}/revisions", {"based_on": number - 1, "items": items}, 201)
-        print(f"{time.monotonic() - start:6.2f} s  revision {number}")
+        seconds[number] = time.monotonic() - start
+        print(f"{seconds[number]:6.2f} s  revision {number}")
 
     def order(part):
         line = {"part": part, "supplier_id": supplier_id, "status": "confirmed", "quantity": 100}
@@ -38,3 +43,4 @@ assert report["revisions"] == [
     nothing | {"revision": number, "fees_pending": 0 if number == 1 else 100_000}
     for number in range(1, REVISIONS + 1)
 ]
+expect_no_stall(seconds)

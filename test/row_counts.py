@@ -45,24 +45,56 @@ def measured(token, method, path, body=None, status=200):
 class Cell:
     """A project with a supplier of its own, and a confirmed line for each of its parts."""
 
-    def __init__(self, name, size):
+    def __init__(self, name, size, quantity=5, is_ordered=True):
         self.lead, self.engineer, self.buyer = (account(r)[1] for r in ["lead", "engineer", "buyer"])
         self.supplier_id, self.supplier = account("supplier")
-        self.path = f"/projects/{call(self.lead, 'POST', '/projects', {'name': name}, 201)['id']}"
+        self.id = call(self.lead, "POST", "/projects", {"name": name}, 201)["id"]
+        self.path = f"/projects/{self.id}"
         self.parts, self.revisions = [f"part {n}" for n in range(size)], 0
-        self.revise(5)
-        self.lines = [self.order(part, "confirmed") for part in self.parts]
+        self.revise(quantity)
+        if is_ordered:
+            self.lines = [self.order(part, "confirmed", quantity=quantity) for part in self.parts]
 
     def revise(self, quantity, send=call):
+        return [change["id"] for change in self.changes_for(quantity, send)]
+
+    def changes_for(self, quantity, send=call):
+        """Sends a revision that needs this many of each part."""
         items = [{"station": "A", "part": part, "quantity": quantity} for part in self.parts]
         body = {"based_on": self.revisions, "items": items}
         self.revisions += 1
-        reply = send(self.engineer, "POST", f"{self.path}/revisions", body, 201)
-        return [change["id"] for change in reply["changes"]]
+        return send(self.engineer, "POST", f"{self.path}/revisions", body, 201)["changes"]
+
+    def save_lines(self, quantity):
+        """Gives each part a confirmed line, without the server."""
+        sql(f"""
+            insert into line (project_id, part, supplier_id, status, first_quantity, quantity,
+                unit_price, confirmed_fee, shipped_fee, received_fee)
+              select {self.id}, 'part ' || n, {self.supplier_id}, 'confirmed', {quantity}, {quantity},
+                300, 10, 60, 90
+              from generate_series(0, {len(self.parts) - 1}) n""")
+
+    def save_history(self, last):
+        """Saves the revisions up to `last` without the server. Each needs one fewer of every part."""
+        numbers = f"generate_series({self.revisions + 1}, {last}) number"
+        each_line = f"from {numbers}, line where project_id = {self.id} order by number, id"
+        self.revisions = last
+        sql(f"""
+            insert into revision (project_id, number, note, author_id)
+              select {self.id}, number, '', 1 from {numbers};
+            insert into revision_item select project_id, number, part, 'A', quantity + 1 - number {each_line};
+            insert into surplus (project_id, line_id, revision, units, place, latest_line)
+              select project_id, id, number, 1, number - 2, id {each_line};
+            alter table line_change disable trigger user;
+            update line_change set status = 'withdrawn' where project_id = {self.id} and status = 'draft';
+            insert into line_change (project_id, line_id, kind, quantity, fee_per_unit, status)
+              select project_id, id, 'cancellation', number - 1, confirmed_fee,
+                case when number = {last} then 'draft' else 'withdrawn' end {each_line};
+            alter table line_change enable trigger user""")
 
     def order(self, part, status, send=call, quantity=5):
         line = {"part": part, "supplier_id": self.supplier_id, "status": status, "quantity": quantity}
-        line |= {"unit_price": 100, "confirmed_fee": 10, "shipped_fee": 20, "received_fee": 30}
+        line |= {"unit_price": 300, "confirmed_fee": 10, "shipped_fee": 60, "received_fee": 90}
         return send(self.buyer, "POST", f"{self.path}/lines", line, 201)["id"]
 
     def deliver(self, line, status, quantity, reference=None, send=call):
@@ -86,13 +118,18 @@ def needs_psql():
         sys.exit()
 
 
+def stop_gathering_statistics():
+    """Returns the names of the tables."""
+    tables = sql("select relname from pg_stat_user_tables").split()
+    sql(";".join(f"alter table {table} set (autovacuum_enabled = false)" for table in tables))
+    return tables
+
+
 def new_project():
     """Returns a project of LINES lines that Postgres's statistics don't know of."""
     needs_psql()
     with running_server():
-        tables = sql("select relname from pg_stat_user_tables").split()
-        for table in tables:
-            sql(f"alter table {table} set (autovacuum_enabled = false)")
+        tables = stop_gathering_statistics()
         finished = Cell("finished", LINES // 2)
         for change in finished.revise(2):
             finished.approve(change)
