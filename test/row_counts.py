@@ -9,6 +9,9 @@ from service import account, call, running_server
 
 LINES = 600
 MAX_ROWS_READ = 50 * LINES
+ROWS_READ = """
+    select (select sum(seq_tup_read) from pg_stat_user_tables)
+      + (select sum(idx_tup_read) from pg_stat_user_indexes)"""
 
 
 def sql(statement):
@@ -23,9 +26,7 @@ def rows_read():
     while sql(f"select count(*) from pg_stat_activity where {others}") != "0":
         assert time.monotonic() < deadline, "a connection stayed open"
         time.sleep(0.05)
-    return int(sql("""
-        select (select sum(seq_tup_read) from pg_stat_user_tables)
-          + (select sum(idx_tup_read) from pg_stat_user_indexes)"""))
+    return int(sql(ROWS_READ))
 
 
 too_costly = []
@@ -111,11 +112,15 @@ class Cell:
         send(self.supplier, "POST", f"/supplier/changes/{change}/{answer}")
 
 
+def skip(reason):
+    with open(os.environ["SKIP_FILE"], "w") as file:
+        file.write(reason)
+    sys.exit()
+
+
 def needs_psql():
     if not shutil.which("psql"):
-        with open(os.environ["SKIP_FILE"], "w") as reason:
-            reason.write("it needs psql")
-        sys.exit()
+        skip("it needs psql")
 
 
 def stop_gathering_statistics():
