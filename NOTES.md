@@ -22,6 +22,7 @@ None.
 16. No write succeeds while ignoring a field of its body.
 17. If nothing else has happened to a project, and it has room for the lines, undoing its new deliveries, newest first, always works. Each order then has as many units at each status as before them, with the same refusals.
 18. No delivery gains a reference that has a hidden character.
+19. Within README.md's limits, no request runs out of time because the database is new, or has no statistics yet.
 
 ## Other rules
 - A body that doesn't fit gets its 400 after a 401 or a 403, and before any row is looked for. One that's only spaces isn't empty.

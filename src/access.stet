@@ -125,6 +125,20 @@ pub Projects is row_ids.Table {
 pub fn projects(_: Employee) -> sql.Rows<Projects> { Projects.rows().read_only() }
 pub fn projects_for_lead(_: Lead) -> sql.Writable<Projects, sql.Everyone> { Projects.rows() }
 
+// ## Plans
+
+// Postgres plans by statistics that may be missing or old, and a connection may keep a plan from
+// when its tables were tiny. So each statement is written to suit one index of each table. For the
+// rest of the transaction, this keeps Postgres from scanning the table or combining indexes
+// instead, even to check a foreign key, and from compiling a statement because it has guessed a
+// high cost.
+pub fn read_by_index(edit tx: Tx) {
+  _ = tx.one<Text>("""
+    select set_config('enable_seqscan', 'off', true) || set_config('enable_bitmapscan', 'off', true)
+      || set_config('jit', 'off', true)
+    """)
+}
+
 // ## A project's rows
 
 // A project that the caller may read.
@@ -135,6 +149,7 @@ pub check Project { pub readonly id: Int }
 pub check Locked { pub readonly project: Project }
 
 pub fn Employee.open(self, edit tx: Tx, id: Int) -> Project {
+  read_by_index(edit tx)
   Project { id: error.found(tx.one<Int>("select id from {projects(self)} where id = {id}")) }
 }
 
@@ -144,6 +159,7 @@ pub fn Buyer.lock(self, edit tx: Tx, project: Int) -> Locked { lock(edit tx, pro
 data ProjectKey is Row { id: Int }
 
 fn lock(edit tx: Tx, id: Int) -> Locked {
+  read_by_index(edit tx)
   Locked {
     project: Project { id: error.found(tx.find_for_update<ProjectKey>(Projects.rows(), id)).id },
   }
@@ -200,15 +216,15 @@ pub fn Project.lines(self) -> sql.Rows<Lines> {
   Lines.rows().where("project_id = {@id}").read_only()
 }
 
-// The same rows, for a join that finds each by its id. Postgres expects a project that's newer than
-// its statistics to have one line, and so would read them all again for each row of the other
-// table. The `+ 0` keeps it from finding them by their project.
+// The same rows, for a statement that finds each by its id. Postgres expects a project that's newer
+// than its statistics to have few lines, and so would read them all again for each id. The `+ 0`
+// keeps it from finding them by their project.
 pub fn Project.lines_by_id(self) -> sql.Rows<Lines> {
   Lines.rows().where("project_id + 0 = {@id}").read_only()
 }
 
 pub fn Locked.lines(self) -> sql.Writable<Lines, sql.Everyone> {
-  Lines.rows().where("project_id = {@project.id}")
+  Lines.rows().where("project_id + 0 = {@project.id}")
 }
 
 pub type Deliveries {}
@@ -254,13 +270,13 @@ pub fn Project.changes(self) -> sql.Rows<Changes> {
   Changes.rows().where("project_id = {@id}").read_only()
 }
 
-// For a join, like `lines_by_id`.
+// Like `lines_by_id`, for a statement that finds them by their own ids or their lines'.
 pub fn Project.changes_by_id(self) -> sql.Rows<Changes> {
   Changes.rows().where("project_id + 0 = {@id}").read_only()
 }
 
 pub fn Locked.changes(self) -> sql.Writable<Changes, sql.Everyone> {
-  Changes.rows().where("project_id = {@project.id}")
+  Changes.rows().where("project_id + 0 = {@project.id}")
 }
 
 pub type Surplus {}
@@ -268,10 +284,6 @@ pub type Surplus {}
 Surplus is tables.Shared {
   name = "surplus"
   fixed = ["project_id"]
-}
-
-pub fn Project.surplus(self) -> sql.Rows<Surplus> {
-  Surplus.rows().where("project_id = {@id}").read_only()
 }
 
 // A long history has many of these rows, so the next two are for statements that find them by their
@@ -305,8 +317,8 @@ pub fn Supplier.lines(self) -> sql.Rows<Lines> {
   Lines.rows().where("supplier_id = {@id} and status <> 'unsent'").read_only()
 }
 
-// For a join, like `Project.lines_by_id`.
-pub fn Supplier.lines_by_id(self) -> sql.Rows<Lines> {
+// Like `Project.lines_by_id`.
+fn Supplier.lines_by_id(self) -> sql.Rows<Lines> {
   Lines.rows().where("supplier_id + 0 = {@id} and status <> 'unsent'").read_only()
 }
 
@@ -314,12 +326,13 @@ pub fn Supplier.lines_by_id(self) -> sql.Rows<Lines> {
 pub fn Supplier.changes(self) -> sql.Rows<Changes> {
   Changes.rows()
     .where("approved_by is not null and status <> 'applied'")
-    .where("line_id in (select id from {@lines_by_id()})")
+    .where("(select id from {@lines_by_id()} where id = line_change.line_id) is not null")
     .read_only()
 }
 
 // An answer redrafts the part's other changes, so it needs the whole project. Nothing but the
 // answered change may be shown to the supplier.
 pub fn Supplier.lock_for_change(self, edit tx: Tx, id: Int) -> Locked {
+  read_by_index(edit tx)
   lock(edit tx, error.found(tx.one<Int>("select project_id from {@changes()} where id = {id}")))
 }

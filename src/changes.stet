@@ -40,31 +40,41 @@ pub ChangeView is Row
 // A change is never deleted, so a repeated request may always be shown this again.
 pub ChangeView is row_ids.Searchable { skip part }
 
-pub fn views(changes: sql.Rows<Changes>, lines: sql.Rows<Lines>) -> sql.Rows<ChangeView> {
+// Starts from the changes, so a page looks up only its own lines.
+fn views_in(project: Project, changes: sql.Rows<Changes>) -> sql.Rows<ChangeView> {
+  lines = project.lines_by_id()
   """
-    select line_change.id, line_id, part, supplier_id, kind, line_change.quantity, fee_per_unit,
-      line_change.status
-    from {changes} join {lines} on line.id = line_id
+    select id, line_id, kind, quantity, fee_per_unit, status,
+      (select part from {lines} where id = line_change.line_id) as part,
+      (select supplier_id from {lines} where id = line_change.line_id) as supplier_id
+    from {changes}
     """
 }
 
-fn views_in(project: Project) -> sql.Rows<ChangeView> {
-  views(project.changes(), project.lines_by_id())
+// Starts from the lines, and looks up each one's changes. The `offset 0` holds Postgres to that.
+pub fn views_on(lines: sql.Rows<Lines>, changes: sql.Rows<Changes>) -> sql.Rows<ChangeView> {
+  """
+    select change.id, line_id, part, supplier_id, kind, change.quantity, fee_per_unit, change.status
+    from {lines}, lateral (select * from {changes} where line_id = line.id offset 0) change
+    """
 }
 
 pub fn find(edit tx: Tx, project: Project, id: Int) -> ChangeView {
-  error.found(tx.find<ChangeView>(views_in(project), id))
+  error.found(tx.find<ChangeView>(views_in(project, project.changes_by_id()), id))
 }
 
-pub fn open_for(edit tx: Tx, project: Project, parts: [Text]) -> List<ChangeView> {
-  rows = views_in(project).where("part = any({parts}) and status in ('draft', 'sent')")
+pub fn open_for(edit tx: Tx, project: Project, line_ids: [Int]) -> List<ChangeView> {
+  rows = views_on(
+    project.lines_by_id().where("id = any({line_ids})"),
+    project.changes_by_id().where("status in ('draft', 'sent')"),
+  )
   tx.all<ChangeView>("select * from {rows} order by id")
 }
 
 pub data Filter { status: List<ChangeStatus> = [] }
 pub Filter is http.Query
 
-pub fn Filter.narrow(self, take rows: sql.Rows<ChangeView>) -> sql.Rows<ChangeView> {
+pub fn Filter.narrow(self, take rows: sql.Rows<Changes>) -> sql.Rows<Changes> {
   if @status.is_empty() { rows } else { rows.where("status = any({@status})") }
 }
 
@@ -76,7 +86,15 @@ fn list_changes(
   paging: Paging,
 ) -> Page<ChangeView> {
   opened = employee.open(edit tx, project)
-  tx.page<ChangeView>(filter.narrow(views_in(opened)), "id", paging.page())
+
+  // A long history is nearly all withdrawn changes. Each line's index leads past them to the rest.
+  rows = if filter.status.is_empty() or filter.status.has(:withdrawn) {
+    views_in(opened, filter.narrow(opened.changes()))
+  } else {
+    views_on(opened.lines(), filter.narrow(opened.changes_by_id()))
+  }
+
+  tx.page<ChangeView>(rows, "id", paging.page())
 }
 
 // Sends a draft to its supplier. If they haven't been sent the line either, it's changed at once.

@@ -64,7 +64,7 @@ fn places_kept(before: [LineShare], after: [LineShare]) -> Int {
 pub fn charge(edit tx: Tx, locked: Locked, change_id: Int, line_id: Int, units: Quantity) {
   earlier_units = row.required(tx.one<Int>("""
     select coalesce(sum(quantity), 0)::bigint from {locked.changes()}
-    where line_id = {line_id} and status in ('draft', 'sent') and id < {change_id}
+    where line_id = {line_id} and status in ('draft', 'sent') and id + 0 < {change_id}
     """))
   saved = load(edit tx, locked, [line_id]).values().flat_map(rows => rows.map(found => found.share))
   cut = blame.remove(saved, earlier_units, units)
@@ -109,7 +109,7 @@ fn load(edit tx: Tx, locked: Locked, line_ids: [Int]) -> Map<Int, List<LineShare
   var by_line = Map<Int, List<LineShare>>()
   for found in tx.all<LineShare>("""
     select * from {locked.surplus()} where line_id = any({line_ids})
-    order by place, revision nulls first
+    order by line_id, place, revision nulls first
     """) {
     by_line.get_or_insert(found.line_id, []).push(found)
   }

@@ -12,17 +12,26 @@ data PartLine is Row { part: Text, line: Line }
 // Returns the parts that are listed or have a line, in order. If `parts` is none, that's all of
 // them.
 pub fn load(edit tx: Tx, project: Project, parts: [Text]? = none) -> List<Position> {
-  var items = project.items().where("revision = (select max(number) from {project.revisions()})")
-  var lines = project.lines()
-  if parts is some(wanted) {
-    items = items.where("part = any({wanted})")
-    lines = lines.where("part = any({wanted})")
+  items = project.items().where("revision = (select max(number) from {project.revisions()})")
+  all_needs: sql.Rows<Need> =
+    "select part, sum(quantity)::bigint as required from {items} group by part"
+  var needs = all_needs
+  var lines: sql.Rows<PartLine> = "select * from {project.lines()}"
+  if parts is some(listed) {
+    // Given `part = any(…)`, Postgres may compare each of the project's rows with every name.
+    names = Set.of(listed).keys()
+    needs = """
+      select found.* from unnest({names}::text[]) as wanted (part),
+        lateral (select * from {all_needs} where part = wanted.part offset 0) found
+      """
+    lines = """
+      select found.* from unnest({names}::text[]) as wanted (part),
+        lateral (select * from {project.lines()} where part = wanted.part offset 0) found
+      """
   }
 
   var by_part = Map<Text, Position>()
-  for need in tx.all<Need>(
-    "select part, sum(quantity)::bigint as required from {items} group by part"
-  ) {
+  for need in tx.all<Need>("select * from {needs}") {
     by_part[need.part] = Position { part: need.part, required: need.required }
   }
 

@@ -31,8 +31,13 @@ fn redraft(edit tx: Tx, locked: Locked, steps: [planning.Step]) {
   line_ids = steps.map(step => step.line.id)
   var open = Map<Int, List<Open>>()
   for found in tx.all<OpenOnLine>("""
-    select *, status = 'sent' as is_sent from {locked.changes()}
-    where line_id = any({line_ids}) and status in ('draft', 'sent') order by id
+    select change.*, status = 'sent' as is_sent
+    from unnest({line_ids}::bigint[]) as wanted (id),
+      lateral (
+        select * from {locked.changes()}
+        where line_id = wanted.id and status in ('draft', 'sent') offset 0
+      ) change
+    order by change.id
     """) {
     open.get_or_insert(found.line_id, []).push(found.change)
   }

@@ -97,11 +97,12 @@ fn revise(engineer: Engineer, edit tx: Tx, project: Int, new: NewRevision) -> Cr
   differences = parts_list.compare(items_of(edit tx, locked.project, latest), listed_items)
   parts = differences.map(difference => difference.part)
   positions = replanning.replan(edit tx, locked, parts, cause: number)
+  line_ids = positions.flat_map(position => position.lines.map(line => line.id))
   Created(Revised {
     number,
     differences,
     coverage: positions.map(coverage.of),
-    changes: changes.open_for(edit tx, locked.project, parts),
+    changes: changes.open_for(edit tx, locked.project, line_ids),
   })
 }
 

@@ -13,8 +13,8 @@ import ./replanning
 import ./values { NoBody, Paging, Price }
 
 pub fn add_routes(edit router: http.Router<Text>) {
-  router.read("GET /supplier/lines", list_lines)
-  router.read("GET /supplier/changes", list_changes)
+  router.query("GET /supplier/lines", list_lines)
+  router.query("GET /supplier/changes", list_changes)
   router.change("POST /supplier/changes/:id/accept", accept)
   router.change("POST /supplier/changes/:id/refuse", refuse)
 }
@@ -28,13 +28,20 @@ data SentLine is Json, Row {
   order_id: Int,
 }
 
-fn list_lines(supplier: Supplier, paging: Paging) -> Page<SentLine> {
-  db.page<SentLine>(lines.with_orders(supplier.lines()), "id", paging.page())
+fn list_lines(supplier: Supplier, edit tx: Tx, paging: Paging) -> Page<SentLine> {
+  access.read_by_index(edit tx)
+  tx.page<SentLine>(lines.with_orders(supplier.lines()), "id", paging.page())
 }
 
-fn list_changes(supplier: Supplier, filter: changes.Filter, paging: Paging) -> Page<ChangeView> {
-  rows = changes.views(supplier.changes(), supplier.lines_by_id())
-  db.page<ChangeView>(filter.narrow(rows), "id", paging.page())
+fn list_changes(
+  supplier: Supplier,
+  edit tx: Tx,
+  filter: changes.Filter,
+  paging: Paging,
+) -> Page<ChangeView> {
+  access.read_by_index(edit tx)
+  rows = changes.views_on(supplier.lines(), filter.narrow(supplier.changes()))
+  tx.page<ChangeView>(rows, "id", paging.page())
 }
 
 fn accept(supplier: Supplier, edit tx: Tx, id: Int, _body: NoBody) -> ChangeView {

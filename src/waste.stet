@@ -46,8 +46,7 @@ data Surplus is Row { revision: Int?, can_back_out: Bool, loss: Money }
 // fit in memory, so Postgres adds them up. The `offset 0` makes it go a line at a time, whatever
 // its statistics say.
 fn total_surplus(edit tx: Tx, project: Project) -> List<Surplus> {
-  with_surplus = tx.all<Int>("select distinct line_id from {project.surplus()}")
-  lines = tx.all<Line>("select * from {project.lines_by_id()} where id = any({with_surplus})")
+  lines = tx.all<Line>("select * from {project.lines()}")
   ids = lines.map(line => line.id)
   can_back_out = lines.map(line => line.can_back_out())
   losses = lines.map(line => line.loss_per_unit())
@@ -67,7 +66,8 @@ fn show_waste(employee: Employee, edit tx: Tx, project: Int) -> Report {
   var totals = Map<Int?, Waste>()
   for paid in tx.all<Paid>("""
     select revision, sum(units * fee_per_unit) as fees
-    from {opened.charges()} join {opened.changes_by_id()} on line_change.id = change_id
+    from {opened.charges()},
+      lateral (select * from {opened.changes_by_id()} where id = charge.change_id offset 0) change
     group by revision
     """) {
     totals.get_or_insert(paid.revision, Waste {}).add_fee(paid.fees)
