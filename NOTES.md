@@ -12,17 +12,14 @@ None.
 6. Each fee is counted once, against the revision that made those units surplus.
 7. A supplier sees and answers only what was sent to them.
 8. A line's status never goes back, and its supplier, price and fees never change.
-9. No project gains a part name that has an invisible character or an unusual space.
+9. No project gains a part name, and no delivery gains a reference, that has an invisible character or an unusual space.
 10. Every project that's already saved can still be revised and bought for, under the names that it has.
-11. A delivery never makes or loses a unit. An order's lines always add up to what was first ordered, as altered by the changes that were accepted or applied to them.
-12. A delivery alters no fee that's been paid, and leaves each revision answering for just as many surplus units as before.
+11. Neither a delivery nor an undo makes or loses a unit, and no delivery is undone twice. An order's lines always add up to what was first ordered, as altered by the changes that were accepted or applied to them.
+12. Neither a delivery nor an undo alters a fee that's been paid, and both leave each revision answering for just as many surplus units as before.
 13. No order has two deliveries with the same reference and status. One that's been undone is no longer a delivery.
-14. Undoing a delivery never makes or loses a unit, and no delivery is undone twice.
-15. Undoing a delivery alters no fee that's been paid, and leaves each revision answering for just as many surplus units as before.
-16. No write succeeds while ignoring a field of its body.
-17. If nothing else has happened to a project, and it has room for the lines, undoing its new deliveries, newest first, always works. Each order then has as many units at each status as before them, with the same refusals.
-18. No delivery gains a reference that has a hidden character.
-19. Within README.md's limits, no request runs out of time because the database is new, or has no statistics yet.
+14. No write succeeds while ignoring a field of its body.
+15. If nothing else has happened to a project, and it has room for the lines, undoing its new deliveries, newest first, always works. Each order then has as many units at each status as before them, with the same refusals.
+16. Within README.md's limits, no request runs out of time because the database is new, or has no statistics yet.
 
 ## Other rules
 - A body that doesn't fit gets its 400 after a 401 or a 403, and before any row is looked for. One that's only spaces isn't empty.

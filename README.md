@@ -107,11 +107,11 @@ The numbers are those of the rules in NOTES.md.
 - A revision is compared with the list that it's based on. That finds every part whose total differs, with the right totals. It asks for those parts to be redrafted, with itself as the cause, and saves no items after that.
 - Every request that changes a line then asks for its part to be redrafted. That's adding, advancing, delivering or discarding a line, clearing its refusals, undoing a delivery, and approving, accepting or refusing a change.
 - A revision's items, or a buyer's new line, are saved only after their part names are checked. A name in which a hidden character is found passes only if it's also found among the project's parts (9).
-- A delivery is saved only if no hidden character is found in its reference (18).
+- A delivery is saved only if no hidden character is found in its reference (9).
 - A delivery changes lines only if no repeat was found (13), and its line is confirmed or shipped, would move forward and has the units. The check of the line refuses nothing else.
 - An undo changes lines only if the delivery's earlier status was saved, and the lines that were found to hold its units are all at the delivery's status, with just its quantity between them. That check refuses nothing else. Finding those lines is only tested.
-- Neither a delivery nor an undo writes to the record of fees paid (12, 15).
-- No route, including a new one, writes an account, a project or a project's rows before it has read its body (16). The proof knows a body by its parameter's name. That reading one refuses an unknown field is only tested.
+- Neither a delivery nor an undo writes to the record of fees paid (12).
+- No route, including a new one, writes an account, a project or a project's rows before it has read its body (14). The proof knows a body by its parameter's name. That reading one refuses an unknown field is only tested.
 - A new route that writes lines, deliveries or a list's items is refused until it's listed in src/main.stet. One that only adds a revision isn't, though that would empty the list.
 
 The proofs don't join those two lists. That redrafting uses the calculations, gives them the right total, lines and cause, and saves their answers is only tested. So is what each SQL statement reads and writes, apart from the database's own checks.
@@ -119,8 +119,8 @@ The proofs don't join those two lists. That redrafting uses the calculations, gi
 **Checked by the database on every write:**
 - A line's quantity changes only by its changes, its deliveries and their undos. Once it's been sent, the only changes that count are those that its own supplier accepted (3).
 - The units that a delivery takes from a line are just those that a new line of its order starts with, on the same terms (11).
-- The units that an undo takes from its order's lines are just those that the line they left gets back, or that a new line of the order starts with, on the same terms and at the status that was saved for them (14). A line joins an order only by one delivery or one undo.
-- No order has two deliveries with the same reference and status (13). A delivery is never deleted, and its only edit is to be undone, once (14).
+- The units that an undo takes from its order's lines are just those that the line they left gets back, or that a new line of the order starts with, on the same terms and at the status that was saved for them (11). A line joins an order only by one delivery or one undo.
+- No order has two deliveries with the same reference and status (13). A delivery is never deleted, and its only edit is to be undone, once (11).
 - A line's status never goes back. Its project, part, supplier, order, first quantity, price and fees never change (8), and nor do a change's line, kind, quantity and fee.
 - Each unit of an accepted cancellation or return is charged once (6). A charge is never edited, and no line, change or charge is deleted.
 
@@ -128,14 +128,14 @@ The proofs don't join those two lists. That redrafting uses the calculations, gi
 
 **Only tested:**
 - Totaling the stations, reading and saving rows, and that a project's writes take turns. The tests include races and crashes.
-- Which characters are hidden (every code point is compared with a separate list), that a refusal names the first, and that other names and references are accepted, including the names that a project has saved (9, 10, 18).
+- Which characters are hidden (every code point is compared with a separate list), that a refusal names the first, and that other names and references are accepted, including the names that a project has saved (9, 10).
 - The moves that are shown, which of two lines at one price is increased, and which open changes are kept.
 - Which of a line's surplus units a cut is charged for, which line gets the blame that leaves another, whose blame is forgiven when some also moves or a line is discarded, and each revision's amounts of waste.
-- That a delivery or an undo leaves each revision answering for as many surplus units as before (12, 15), which code a refused one gets, and that the supplier's refusals stay on their line.
-- That undoing deliveries, newest first, always works and puts each unit back at its status, with its refusals (17), and which units belong to a shipment.
+- That a delivery or an undo leaves each revision answering for as many surplus units as before (12), which code a refused one gets, and that the supplier's refusals stay on their line.
+- That undoing deliveries, newest first, always works and puts each unit back at its status, with its refusals (15), and which units belong to a shipment.
 - That a delivery saves the status and the refusals that its units had, that an undo puts them back on their line just when it's at that status and has room, and that it then leaves the list and frees its reference.
 - That a request to a new project reads a number of rows in proportion to its lines, even while Postgres's statistics are old. test/new-project.py and test/deliveries.py count them, and need `psql`.
-- That no request stalls on a new database (19). test/any-statistics.py counts the rows that are read as one grows, with statistics that were never gathered or are from long before, and needs Postgres 15. test/no-statistics.py revises 10,000 parts with none.
+- That no request stalls on a new database (16). test/any-statistics.py counts the rows that are read as one grows, with statistics that were never gathered or are from long before, and needs Postgres 15. test/no-statistics.py revises 10,000 parts with none.
 - That a project of 10,000 parts still gets its reports and revisions after a history that's too long to hold in memory. test/long-history.py needs `psql` too.
 - Who may see and do what (7). Some tests play a scene twice, to see that a supplier's replies don't give away an unsent line, a draft, or a rival's price or answer. In those, no line or change of theirs comes after a hidden one, since its id would show a gap (see NOTES.md).
 
