@@ -1,4 +1,5 @@
-// The people in the tests' scenes.
+// The people in the tests' scenes, the projects that they start from, and how to read their
+// replies.
 import json { Json }
 import server/scenarios { Reply, TestClient, as_user }
 import ./changes { ChangeView }
@@ -29,6 +30,7 @@ pub fn add_account(name: Str, role: Str) -> Account {
 
 // A project, with one person in each of the integrator's roles, and a supplier.
 pub data Cell {
+  id: Int,
   path: Text,
   lead: TestClient,
   engineer: TestClient,
@@ -40,6 +42,7 @@ pub fn new_cell(name: Str = "Weld cell") -> Cell {
   lead = add_account("{name} lead", "lead").client
   id = lead.post("/projects", json.object().put("name", name).finish()).int_at("id")
   Cell {
+    id,
     path: "/projects/{id}",
     lead,
     engineer: add_account("{name} engineer", "engineer").client,
@@ -169,6 +172,24 @@ pub fn revised_cell(status: Str, required: Int) -> Cell {
   cell
 }
 
+// Revision 1 needs 10 cylinders, and they're confirmed on line 1.
+pub fn cylinder_cell() -> Cell {
+  cell = new_cell()
+  _ = cell.revise([("A", "CYL-40", 10)])
+  _ = cell.post_order(Order {
+    part: "CYL-40",
+    supplier_id: cell.supplier.id,
+    status: "confirmed",
+    quantity: 10,
+    unit_price: 300,
+    confirmed_fee: 10,
+    shipped_fee: 60,
+    received_fee: 90,
+  })
+
+  cell
+}
+
 // The fees paid, the stranded cost and the fees pending, of a revision or else of overordering.
 pub fn Cell.waste(self, revision: Int?) -> (Money, Money, Money) { @all_waste()[revision else 0] }
 
@@ -187,4 +208,29 @@ pub fn Cell.discard(self, line: Int) -> Reply { @buyer.post("{@path}/lines/{line
 
 pub fn Cell.forget_refusals(self, line: Int) -> Reply {
   @buyer.delete("{@path}/lines/{line}/refusals")
+}
+
+// The project's revisions, lines and changes, to show that a request has saved nothing.
+pub fn Cell.listings(self) -> List<Text> {
+  ["/revisions", "/lines", "/changes"].map(path => @get(path).json_at("items"))
+}
+
+// ## Replies
+
+pub fn conflict_code(reply: Reply) -> Text {
+  expect reply.status() == 409
+  reply.text_at("code")
+}
+
+// Where an undo's reply says that the units are now, as in "9 confirmed on line 1".
+pub fn undone(reply: Reply) -> Text {
+  expect reply.status() == 200
+  "{reply.int_at("quantity")} {reply.text_at("status")} on line {reply.int_at("line_id")}"
+}
+
+// The 400 for a field whose first hidden character has this code, such as "U+200B".
+pub fn expect_hidden_character(reply: Reply, field: Str, code: Str) {
+  expect reply.status() == 400
+  expect reply.text_at("field") == field
+  expect reply.text_at("error").contains("{code},")
 }

@@ -7,9 +7,13 @@ import server/db { Schema }
 import server/scenarios { Reply, TestClient, anonymous }
 import server/test_db
 import server/two_worlds
-import ./clients { Cell, Order, add_account, admin, admin_token, new_cell, revised_cell }
+import ./clients {
+  Cell, Order, add_account, admin, admin_token, conflict_code, cylinder_cell,
+  expect_hidden_character, new_cell, revised_cell, undone,
+}
 import ./model
 import ./planning { Status }
+import ./rows { LineRow, is_saved }
 import ./values { Name }
 
 with scenarios
@@ -134,26 +138,23 @@ test "a line that a buyer adds is its own order, for its supplier too" {
   })
 }
 
-// Runs the server on a database from before there were orders, which has 10 cameras on line 7.
-fn with_upgraded_server(scene: fn()) {
-  old_rows: List<Sql> = [
+// Runs the server on a database that has only had these steps. It has project 1, supplier 2 and
+// whatever `rows` adds, and the scene is given new people for that project.
+fn with_old_database(steps: [db.Step], rows: [Sql], scene: fn(Cell)) {
+  owners: List<Sql> = [
     "insert into account (name, role) values ('Acme', 'supplier')",
     "insert into project (name) values ('Old cell')",
-    """
-      insert into line (id, project_id, part, supplier_id, status, first_quantity, quantity,
-        unit_price, confirmed_fee, shipped_fee, received_fee)
-      values (7, 1, 'cam', 2, 'confirmed', 10, 10, 400, 20, 60, 100)
-      """,
   ]
-  test_db.run(main, database.Migrations.steps[..23], inserts: old_rows, scene)
+  test_db.run(main, steps, inserts: owners + rows, () => {
+    scene(Cell { ..new_cell(), id: 1, path: "/projects/1" })
+  })
 }
 
 test "a line that was saved before there were orders is its own, and can be delivered" {
-  with_upgraded_server(() => {
+  line = LineRow { id: 7, supplier: 2, units: 10 }
+  with_old_database(database.Migrations.steps[..23], [line.insert()], cell => {
     expect admin().get("/projects/1/lines").int_at("items.0.order_id") == 7
-    buyer = add_account("Bo", "buyer").client
-    delivery = buyer.post("/projects/1/lines/7/deliveries", `{"status":"shipped","quantity":4}`)
-    expect delivery.int_at("order_id") == 7
+    expect cell.deliver(7, "shipped", 4).int_at("order_id") == 7
   })
 }
 
@@ -163,34 +164,20 @@ test "a line that was saved before there were orders is its own, and can be deli
 // as if that had been before the rule on hidden characters.
 fn saved_cell(part: Str, has_line: Bool = true) -> Cell {
   cell = new_cell("Old cell")
-  project: Sql = "(select max(id) from project)"
   expect is_saved([
-    "insert into revision (project_id, number, note, author_id) values ({project}, 1, '', 1)",
-    "insert into revision_item values ({project}, 1, {part}, 'weld', 5)",
+    "insert into revision (project_id, number, note, author_id) values ({cell.id}, 1, '', 1)",
+    "insert into revision_item values ({cell.id}, 1, {part}, 'weld', 5)",
   ])
-  if not has_line { return cell }
-
-  expect is_saved([
-    """
-      insert into line (project_id, part, supplier_id, status, first_quantity, quantity,
-        unit_price, confirmed_fee, shipped_fee, received_fee)
-      values ({project}, {part}, {cell.supplier.id}, 'confirmed', 5, 5, 400, 20, 60, 100)
-      """,
-  ])
+  line = LineRow { project: cell.id, part, supplier: cell.supplier.id, units: 5 }
+  if has_line { expect is_saved([line.insert()]) }
   cell
-}
-
-fn expect_refusal(reply: Reply, field: Str, code: Str) {
-  expect reply.status() == 400
-  expect reply.text_at("field") == field
-  expect reply.text_at("error").contains("{code},")
 }
 
 test "an invisible character doesn't turn a move into a cancellation and a purchase" {
   with_server(() => {
     cell = saved_cell("CAM-2")
     pasted = cell.revise_from(1, [("inspect", "CAM-2\u{200b}", 5)])
-    expect_refusal(pasted, "items[0].part", "U+200B")
+    expect_hidden_character(pasted, "items[0].part", "U+200B")
     expect cell.get("/revisions").int_at("items.size") == 1 and cell.changes("").is_empty()
 
     moved = cell.revise([("inspect", "CAM-2", 5)])
@@ -203,7 +190,7 @@ test "a refusal points at the part name, and gives its first hidden character" {
   with_server(() => {
     cell = saved_cell("CAM-2")
     items = [("weld", "CAM-2", 5), ("weld", "arm", 1), ("inspect", "\u{feff}CAM\u{ad}-2", 1)]
-    expect_refusal(cell.revise_from(1, items), "items[2].part", "U+FEFF")
+    expect_hidden_character(cell.revise_from(1, items), "items[2].part", "U+FEFF")
     for (part, code) in [
       ("M8\u{a0}bolt", "U+00A0"),
       ("CAM-2\u{200e}", "U+200E"),
@@ -213,7 +200,11 @@ test "a refusal points at the part name, and gives its first hidden character" {
       ("CAM-2\u{200b}\t", "U+200B"),
       (" CAM-2\u{e0001}", "U+E0001"),
     ] {
-      expect_refusal(cell.post_order(Order { part, supplier_id: cell.supplier.id }), "part", code)
+      expect_hidden_character(
+        cell.post_order(Order { part, supplier_id: cell.supplier.id }),
+        "part",
+        code,
+      )
     }
 
     expect cell.get("/lines").int_at("items.size") == 1
@@ -274,8 +265,8 @@ test "a saved name lets in no other name, and isn't let into another project" {
     part = "CAM-2\u{200b}"
     (other, cell) = (new_cell(), saved_cell(part))
     items = [("inspect", part, 3), ("inspect", "CAM-3\u{200b}", 1)]
-    expect_refusal(cell.revise_from(1, items), "items[1].part", "U+200B")
-    expect_refusal(other.revise_from(0, [("weld", part, 5)]), "items[0].part", "U+200B")
+    expect_hidden_character(cell.revise_from(1, items), "items[1].part", "U+200B")
+    expect_hidden_character(other.revise_from(0, [("weld", part, 5)]), "items[0].part", "U+200B")
   })
 }
 
@@ -322,10 +313,6 @@ fn Edge.char(self) -> Char {
   Char.of(u32(max(code, 0))) else panic("no range is beside a surrogate")
 }
 
-fn listings(cell: Cell) -> List<Text> {
-  ["/revisions", "/lines", "/changes"].map(path => cell.get(path).json_at("items"))
-}
-
 test "no project gains a name with a hidden character, and each keeps those that it has" (
   edges: [Edge; 2],
   is_at_ends: Bool,
@@ -341,7 +328,7 @@ test "no project gains a name with a hidden character, and each keeps those that
 
   with_server(() => {
     cell = cell_with_name_in(place, part)
-    before = listings(cell)
+    before = cell.listings()
     (reply, field) = if is_line {
       (cell.post_order(Order { part, supplier_id: cell.supplier.id }), "part")
     } else {
@@ -356,9 +343,9 @@ test "no project gains a name with a hidden character, and each keeps those that
       return
     }
 
-    expect reply.status() == 400 and reply.text_at("field") == field and listings(cell) == before
+    expect reply.status() == 400 and reply.text_at("field") == field and cell.listings() == before
     if hidden is some(c) {
-      expect_refusal(reply, field, "U+{Int(c).hex(4).upper_ascii()}")
+      expect_hidden_character(reply, field, "U+{Int(c).hex(4).upper_ascii()}")
     }
   })
 }
@@ -728,29 +715,6 @@ test "a line's refusals end when its status changes" {
 
 // ## Deliveries
 
-// Revision 1 needs 10 cylinders, and they're confirmed on line 1.
-fn cylinder_cell() -> Cell {
-  cell = new_cell()
-  _ = cell.revise([("A", "CYL-40", 10)])
-  _ = cell.post_order(Order {
-    part: "CYL-40",
-    supplier_id: cell.supplier.id,
-    status: "confirmed",
-    quantity: 10,
-    unit_price: 300,
-    confirmed_fee: 10,
-    shipped_fee: 60,
-    received_fee: 90,
-  })
-
-  cell
-}
-
-fn conflict_code(reply: Reply) -> Text {
-  expect reply.status() == 409
-  reply.text_at("code")
-}
-
 test "delivered units leave for a new line of the order, which only their supplier sees" {
   with_server(() => {
     cell = cylinder_cell()
@@ -875,7 +839,7 @@ type History = no_deliveries | delivered | partly_undone
 // amounts show how many units each cause is blamed for.
 test "deliveries and undos change no order's units, no fee that's been paid and nobody's blame" (
   setbacks: [Setback; 5],
-  installments: [(Few, Few, Bool); 3],
+  installments: [Installment; 3],
   undos: [Few; 3],
 ) {
   set_time_limit(5m)
@@ -900,14 +864,8 @@ test "deliveries and undos change no order's units, no fee that's been paid and 
         }
       }
 
-      for (choice, units, is_received) in installments {
-        on_order = cell.line_views()
-          .map(view => view.line.value)
-          .filter(line => line.quantity > 0 and line.status is not :received)
-        if history is :no_deliveries or on_order.is_empty() { break }
-        line = on_order[choice % on_order.size]
-        status = if is_received or line.status is :shipped { "received" } else { "shipped" }
-        expect cell.deliver(line.id, status, min(units, line.quantity)).status() == 201
+      if history is not :no_deliveries {
+        for drawn in installments { _ = deliver_some(cell, drawn) }
       }
 
       for choice in undos {
@@ -988,8 +946,8 @@ test "a pasted reference doesn't record the same delivery twice" {
   with_server(() => {
     cell = cylinder_cell()
     expect cell.deliver(1, "shipped", 4, "DN-1").status() == 201
-    expect_refusal(cell.deliver(1, "shipped", 4, "DN-1\u{200b}"), "reference", "U+200B")
-    expect_refusal(cell.deliver(1, "shipped", 4, "DN\u{a0}1"), "reference", "U+00A0")
+    expect_hidden_character(cell.deliver(1, "shipped", 4, "DN-1\u{200b}"), "reference", "U+200B")
+    expect_hidden_character(cell.deliver(1, "shipped", 4, "DN\u{a0}1"), "reference", "U+00A0")
     expect cell.progress() == (10, 4, 0)
 
     for reference in ["DN 1", "Накладная 7"] {
@@ -1010,7 +968,7 @@ test "a reference is refused for its first hidden character, before any conflict
     cell = cylinder_cell()
     reply = cell.deliver(1, "shipped", if has_too_many { 11 } else { 4 }, copy reference)
     if reference.char_list().first_where(c => model.is_hidden(Int(c))) is some(c) {
-      expect_refusal(reply, "reference", "U+{Int(c).hex(4).upper_ascii()}")
+      expect_hidden_character(reply, "reference", "U+{Int(c).hex(4).upper_ascii()}")
     } else if reference.trim() != reference {
       expect reply.status() == 400 and reply.text_at("field") == "reference"
     } else if has_too_many {
@@ -1031,7 +989,7 @@ test "a saved reference with a hidden character is still listed and undone, but 
       "insert into delivery values (7, 1, 1, 1, 1, 'shipped', 10, {reference}, 'confirmed')",
     ])
     expect cell.get("/deliveries").text_at("items.0.reference") == reference
-    expect_refusal(cell.deliver(1, "shipped", 10, copy reference), "reference", "U+200B")
+    expect_hidden_character(cell.deliver(1, "shipped", 10, copy reference), "reference", "U+200B")
     expect undone(cell.undo(7)) == "10 confirmed on line 2"
   })
 }
@@ -1045,7 +1003,7 @@ test "a delivery is refused for the first reason that applies, and saves nothing
     arm_cut = cell.changes().first_where(change => change.line_id == emptied) else panic("no draft")
     _ = (cell.approve(arm_cut.id), cell.supplier.answer(arm_cut.id, "accept"))
 
-    before = listings(cell)
+    before = cell.listings()
     for (reply, code) in [
       (cell.deliver(1, "shipped", 1, "DN-1"), "already_recorded"),
       (cell.deliver(received, "shipped", 11, "DN-1"), "already_recorded"),
@@ -1062,21 +1020,15 @@ test "a delivery is refused for the first reason that applies, and saves nothing
       expect conflict_code(reply) == code
     }
 
-    expect listings(cell) == before and cell.delivered() == [3, 1]
+    expect cell.listings() == before and cell.delivered() == [3, 1]
   })
 }
 
 // Like `cylinder_cell`, with room for just one more line.
 fn nearly_full_cell() -> Cell {
   cell = cylinder_cell()
-  expect is_saved([
-    """
-      insert into line (project_id, part, supplier_id, status, first_quantity, quantity,
-        unit_price, confirmed_fee, shipped_fee, received_fee)
-      select 1, 'part ' || n, {cell.supplier.id}, 'unsent', 0, 0, 1, 1, 1, 1
-      from generate_series(2, 9999) n
-      """,
-  ])
+  filler = LineRow { part: "filler", supplier: cell.supplier.id, status: :unsent, units: 0 }
+  expect is_saved(["{filler.insert()} from generate_series(2, 9999)"])
   cell
 }
 
@@ -1102,12 +1054,6 @@ test "a saved name with a hidden character is still delivered" {
 }
 
 // ## Undoing a delivery
-
-// Where the reply says that the units are now, as in "9 confirmed on line 1".
-fn undone(reply: Reply) -> Text {
-  expect reply.status() == 200
-  "{reply.int_at("quantity")} {reply.text_at("status")} on line {reply.int_at("line_id")}"
-}
 
 test "a mistaken shipment is undone once, and its reference is used again" {
   with_server(() => {
@@ -1387,12 +1333,12 @@ test "an undo is refused once its line has moved on, and saves nothing" {
     // The units of delivery 2 are shipped once more, until their new line moves on as well.
     expect undone(cell.undo(3)) == "3 shipped on line 4"
     _ = cell.advance(4, "received")
-    before = listings(cell)
+    before = cell.listings()
     for delivery in [1, 2] {
       expect conflict_code(cell.undo(delivery)) == "units_moved_on"
     }
 
-    expect listings(cell) == before and cell.delivered() == [4, 3]
+    expect cell.listings() == before and cell.delivered() == [4, 3]
   })
 }
 
@@ -1418,7 +1364,9 @@ fn deliver_some(cell: Cell, drawn: Installment) -> Int? {
   if on_order.is_empty() { return none }
   line = on_order[drawn.line % on_order.size]
   status = if drawn.skips_shipping or line.status is :shipped { "received" } else { "shipped" }
-  cell.deliver(line.id, status, min(drawn.units else line.quantity, line.quantity)).int_at("id")
+  reply = cell.deliver(line.id, status, min(drawn.units else line.quantity, line.quantity))
+  expect reply.status() == 201
+  reply.int_at("id")
 }
 
 type LineCount = Int where 0 <= it <= 2
@@ -1456,21 +1404,17 @@ test "undoing deliveries, newest first, always works and puts each unit back as 
 }
 
 test "a delivery that was saved before there were undos is too old, wherever its units are" {
-  old_rows: List<Sql> = [
-    "insert into account (name, role) values ('Acme', 'supplier')",
-    "insert into project (name) values ('Old cell')",
+  ordered = LineRow { supplier: 2, units: 10 }
+  shipped = LineRow { ..ordered, first_line: 1, status: :shipped, units: 4 }
+  rows: List<Sql> = [
+    ordered.insert(),
     """
-      with split as (
-        insert into line (project_id, part, supplier_id, first_line_id, status, first_quantity,
-          quantity, unit_price, confirmed_fee, shipped_fee, received_fee)
-        values (1, 'cam', 2, null, 'confirmed', 10, 6, 400, 20, 60, 100),
-          (1, 'cam', 2, 1, 'shipped', 4, 4, 400, 20, 60, 100))
+      with taken as (update line set quantity = 6), started as ({shipped.insert()})
       insert into delivery (project_id, order_id, from_line_id, line_id, status, quantity, reference)
       values (1, 1, 1, 2, 'shipped', 4, 'DN-1')
       """,
   ]
-  test_db.run(main, database.Migrations.steps[..32], inserts: old_rows, () => {
-    cell = Cell { ..new_cell(), path: "/projects/1" }
+  with_old_database(database.Migrations.steps[..32], rows, cell => {
     expect conflict_code(cell.undo(1)) == "too_old"
     expect conflict_code(cell.deliver(1, "shipped", 1, "DN-1")) == "already_recorded"
 
@@ -1481,35 +1425,28 @@ test "a delivery that was saved before there were undos is too old, wherever its
   })
 }
 
-test "a shipment whose receipt was undone by the last build can be undone" {
-  terms: Sql = "400, 20, 60, 100"
-  add_line: Sql = """
-    insert into line (project_id, part, supplier_id, first_line_id, status, first_quantity,
-      quantity, unit_price, confirmed_fee, shipped_fee, received_fee)
-    """
+test "a shipment whose receipt was undone before there were strays can be undone" {
+  shipped = LineRow { supplier: 2, status: :shipped, units: 4 }
+  put_back = LineRow { ..shipped, first_line: 1 }
   record: Sql = """
     insert into delivery (project_id, order_id, from_line_id, line_id, from_status, status, quantity)
     """
-  old_rows: List<Sql> = [
-    "insert into account (name, role) values ('Acme', 'supplier')",
-    "insert into project (name) values ('Old cell')",
-    "{add_line} values (1, 'cam', 2, null, 'shipped', 4, 4, {terms})",
+  rows: List<Sql> = [
+    shipped.insert(),
     "{record} values (1, 1, 1, 1, 'confirmed', 'shipped', 4)",
     """
       with moved as (update line set status = 'received')
       {record} values (1, 1, 1, 1, 'shipped', 'received', 4)
       """,
     """
-      with emptied as (update line set quantity = 0),
-        started as ({add_line} values (1, 'cam', 2, 1, 'shipped', 4, 4, {terms}))
+      with emptied as (update line set quantity = 0), started as ({put_back.insert()})
       update delivery set undone_to_line_id = 2 where id = 2
       """,
   ]
-  test_db.run(main, database.Migrations.steps[..43], inserts: old_rows, () => {
-    cell = Cell { ..new_cell(), path: "/projects/1" }
+  with_old_database(database.Migrations.steps[..43], rows, cell => {
     expect undone(cell.undo(1)) == "4 confirmed on line 3" and cell.progress() == (4, 0, 0)
 
-    // That build didn't save refusals.
+    // Refusals weren't saved with a delivery then either.
     line = cell.line_views()[2].line.value
     expect not line.refused_cut and not line.refused_increase
   })
@@ -1556,10 +1493,10 @@ test "a buyer's or an admin's write that takes no body refuses a field, and chan
       (cell.buyer, "DELETE", "{cell.path}/lines/1/refusals", 200),
       (admin(), "POST", "/accounts/{cell.supplier.id}/token", 201),
     ] {
-      before = listings(cell)
+      before = cell.listings()
       expect_unknown_field(person.call(method, path, stray_quantity), "quantity")
       expect cell.engineer.call(method, path, stray_quantity).status() == 403
-      expect listings(cell) == before
+      expect cell.listings() == before
       expect cell.supplier.client.get("/supplier/lines").status() == 200
       expect person.call(method, path, "").status() == status
     }
@@ -1800,58 +1737,52 @@ test "the database keeps what a supplier agreed to, and who was charged for it" 
   })
 }
 
-// These are the writes that ship 2 of the 5 cameras on line 1 as line 9, unless a value is changed.
-data Shipment {
-  left_behind: Int = 3,
-  project: Int = 1,
-  part: Text = "cam",
-  supplier: Int = 5,
-  first_line: Int? = 1,
-  status: Status = :shipped,
-  units: Int = 2,
-  amounts: [Int; 4] = [100, 10, 20, 30],
-  recorded_project: Int = 1,
-  recorded_order: Int = 1,
+// The line that 2 of the 5 cameras on line 1 move to.
+fn moved_line(status: Status) -> LineRow {
+  LineRow { id: 9, supplier: 5, first_line: 1, status, units: 2, amounts: [100, 10, 20, 30] }
 }
 
-fn Shipment.writes(self) -> List<Sql> {
+// Copies of that line, which each have one thing wrong.
+fn wrong_lines(line: LineRow, other_order: Int) -> List<LineRow> {
   [
-    "update line set quantity = {@left_behind} where id = 1",
-    """
-      insert into line (id, project_id, part, supplier_id, first_line_id, status, first_quantity,
-        quantity, unit_price, confirmed_fee, shipped_fee, received_fee)
-      values (9, {@project}, {@part}, {@supplier}, {@first_line}, {@status}, {@units}, {@units},
-        {@amounts[0]}, {@amounts[1]}, {@amounts[2]}, {@amounts[3]})
-      """,
-    "insert into delivery values (1, {@recorded_project}, {@recorded_order}, 1, 9, 'shipped', 2, 'DN-1')",
+    LineRow { ..line, units: 3 },
+    LineRow { ..line, project: 2 },
+    LineRow { ..line, part: "arm" },
+    LineRow { ..line, supplier: 9 },
+    LineRow { ..line, first_line: none },
+    LineRow { ..line, first_line: other_order },
+    LineRow { ..line, status: :unsent },
+    LineRow { ..line, amounts: [1, 10, 20, 30] },
+    LineRow { ..line, amounts: [100, 1, 20, 30] },
+    LineRow { ..line, amounts: [100, 10, 1, 30] },
+    LineRow { ..line, amounts: [100, 10, 20, 1] },
+  ]
+}
+
+// The writes that ship the cameras to this line, as delivery 1 of this project and order.
+fn ship_to(line: LineRow, left_behind: Int = 3, project: Int = 1, order: Int = 1) -> List<Sql> {
+  [
+    "update line set quantity = {left_behind} where id = 1",
+    line.insert(),
+    "insert into delivery values (1, {project}, {order}, 1, 9, 'shipped', 2, 'DN-1')",
   ]
 }
 
 test "the database refuses a delivery that makes or loses a unit, or changes its terms" {
   with_server(() => {
     (cell, _) = (revised_cell("confirmed", 5), new_cell("Paint cell"))
-    other_order = cell.order("confirmed", 1)
+    (line, other_order) = (moved_line(:shipped), cell.order("confirmed", 1))
+    for wrong in wrong_lines(line, other_order) { expect not is_saved(ship_to(wrong)) }
     for wrong in [
-      Shipment { left_behind: 2 },
-      Shipment { left_behind: 5 },
-      Shipment { units: 3 },
-      Shipment { project: 2 },
-      Shipment { project: 2, recorded_project: 2 },
-      Shipment { part: "arm" },
-      Shipment { supplier: 9 },
-      Shipment { first_line: none },
-      Shipment { first_line: other_order },
-      Shipment { first_line: other_order, recorded_order: other_order },
-      Shipment { status: :unsent },
-      Shipment { amounts: [1, 10, 20, 30] },
-      Shipment { amounts: [100, 1, 20, 30] },
-      Shipment { amounts: [100, 10, 1, 30] },
-      Shipment { amounts: [100, 10, 20, 1] },
+      ship_to(line, left_behind: 2),
+      ship_to(line, left_behind: 5),
+      ship_to(LineRow { ..line, project: 2 }, project: 2),
+      ship_to(LineRow { ..line, first_line: other_order }, order: other_order),
     ] {
-      expect not is_saved(wrong.writes())
+      expect not is_saved(wrong)
     }
 
-    writes = Shipment {}.writes()
+    writes = ship_to(line)
     for part_way in [writes[..1], writes[1..2], writes[..2]] { expect not is_saved(part_way) }
     expect is_saved(writes)
   })
@@ -1860,44 +1791,27 @@ test "the database refuses a delivery that makes or loses a unit, or changes its
 test "the database keeps a delivery, and refuses a second with its reference and status" {
   with_server(() => {
     _ = revised_cell("confirmed", 5)
-    expect is_saved(Shipment {}.writes())
+    expect is_saved(ship_to(moved_line(:shipped)))
     onto_same_line: List<Sql> = [
       "update line set quantity = 1 where id = 1",
       "insert into delivery values (2, 1, 1, 1, 9, 'shipped', 2, null)",
     ]
-    expect not is_saved(onto_same_line, refusal: "it already exists")
+    expect not is_saved(onto_same_line, reason: "it already exists")
 
     ship_rest: Sql = "update line set status = 'shipped'"
     record: Sql = "insert into delivery values (2, 1, 1, 1, 1, 'shipped', 3"
-    expect not is_saved([ship_rest, "{record}, 'DN-1')"], refusal: "it already exists")
+    expect not is_saved([ship_rest, "{record}, 'DN-1')"], reason: "it already exists")
     expect is_saved([ship_rest, "{record}, 'DN-2')"])
     expect not is_saved(["update delivery set reference = null"])
     expect not is_saved(["delete from delivery where id = 2"])
   })
 }
 
-// These are the writes that undo delivery 1, of 2 cameras on line 2, onto a new line 9, unless a
-// value is changed.
-data Reversal {
-  left_behind: Int = 0,
-  project: Int = 1,
-  part: Text = "cam",
-  supplier: Int = 5,
-  first_line: Int? = 1,
-  status: Status = :confirmed,
-  units: Int = 2,
-  amounts: [Int; 4] = [100, 10, 20, 30],
-}
-
-fn Reversal.writes(self) -> List<Sql> {
+// The writes that undo delivery 1, by moving the cameras from line 2 to this one.
+fn undo_to(line: LineRow, left_behind: Int = 0) -> List<Sql> {
   [
-    "update line set quantity = {@left_behind} where id = 2",
-    """
-      insert into line (id, project_id, part, supplier_id, first_line_id, status, first_quantity,
-        quantity, unit_price, confirmed_fee, shipped_fee, received_fee)
-      values (9, {@project}, {@part}, {@supplier}, {@first_line}, {@status}, {@units}, {@units},
-        {@amounts[0]}, {@amounts[1]}, {@amounts[2]}, {@amounts[3]})
-      """,
+    "update line set quantity = {left_behind} where id = 2",
+    line.insert(),
     "update delivery set undone_to_line_id = 9 where id = 1",
   ]
 }
@@ -1906,27 +1820,17 @@ test "the database refuses an undo that makes or loses a unit, or changes its te
   with_server(() => {
     (cell, _) = (revised_cell("confirmed", 5), new_cell("Paint cell"))
     _ = cell.deliver(1, "shipped", 2)
-    other_order = cell.order("confirmed", 1)
+    (line, other_order) = (moved_line(:confirmed), cell.order("confirmed", 1))
+    for wrong in wrong_lines(line, other_order) { expect not is_saved(undo_to(wrong)) }
     for wrong in [
-      Reversal { left_behind: 1 },
-      Reversal { left_behind: 1, units: 1 },
-      Reversal { units: 3 },
-      Reversal { project: 2 },
-      Reversal { part: "arm" },
-      Reversal { supplier: 9 },
-      Reversal { first_line: none },
-      Reversal { first_line: other_order },
-      Reversal { status: :unsent },
-      Reversal { status: :shipped },
-      Reversal { amounts: [1, 10, 20, 30] },
-      Reversal { amounts: [100, 1, 20, 30] },
-      Reversal { amounts: [100, 10, 1, 30] },
-      Reversal { amounts: [100, 10, 20, 1] },
+      undo_to(line, left_behind: 1),
+      undo_to(LineRow { ..line, units: 1 }, left_behind: 1),
+      undo_to(moved_line(:shipped)),
     ] {
-      expect not is_saved(wrong.writes())
+      expect not is_saved(wrong)
     }
 
-    writes = Reversal {}.writes()
+    writes = undo_to(line)
     for part_way in [writes[..1], writes[1..2], writes[..2], writes[1..]] {
       expect not is_saved(part_way)
     }
@@ -2014,20 +1918,6 @@ test "the database lets an undo take just its units from other shipped lines of 
     expect not is_saved(["update stray set project_id = 2"])
     expect not is_saved(["delete from stray", writes[1]])
   })
-}
-
-fn is_saved(statements: [Sql], refusal: Str = "it broke the rule") -> Bool {
-  with db.Pool = db.new_pool(), Db = test_db.of_scene() {
-    db.transaction(
-      tx => for statement in statements { tx.execute(db.unchecked(statement)) }
-    ) catch e {
-      // Any other failure would be a mistake in the test's own statement.
-      expect "{e}".starts_with(refusal)
-      return false
-    }
-  }
-
-  true
 }
 
 // ## The whole server
