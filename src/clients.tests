@@ -1,6 +1,7 @@
 // The people in the tests' scenes, the projects that they start from, and how to read their
 // replies.
 import json { Json }
+import keys { FakeKeys }
 import server/scenarios { Reply, TestClient, as_user }
 import ./changes { ChangeView }
 import ./coverage { Coverage }
@@ -10,6 +11,11 @@ import ./planning { Line }
 import ./values { Money }
 
 pub const admin_token: Str = "the admin's token for tests"
+
+// The test database accepts any client, so its password is empty.
+pub fn test_keys() -> FakeKeys {
+  FakeKeys.with_keys([("DATABASE_URL", "".bytes), ("ADMIN_TOKEN", admin_token.bytes)])
+}
 
 fn with_token(name: Str, token: Str) -> TestClient {
   as_user(name).with_header("authorization", "Bearer {token}")

@@ -1,5 +1,4 @@
 // These tests run the real server beside an empty database, on a simulated network and clock.
-import keys { FakeKeys }
 import sql
 import tasks
 import server/access_test { Customer }
@@ -8,8 +7,8 @@ import server/scenarios { Reply, TestClient, anonymous }
 import server/test_db
 import server/two_worlds
 import ./clients {
-  Cell, Order, add_account, admin, admin_token, conflict_code, cylinder_cell,
-  expect_hidden_character, new_cell, revised_cell, undone,
+  Cell, Order, add_account, admin, conflict_code, cylinder_cell, expect_hidden_character, new_cell,
+  revised_cell, test_keys, undone,
 }
 import ./model
 import ./planning { Status }
@@ -17,12 +16,21 @@ import ./rows { LineRow, is_saved }
 import ./values { Name }
 
 with scenarios
+with Keys, KeyChecks = test_keys()
 
-// The test database accepts any client, so its password is empty.
-with Keys, KeyChecks =
-  FakeKeys.with_keys([("DATABASE_URL", "".bytes), ("ADMIN_TOKEN", admin_token.bytes)])
+pub fn with_server(scene: fn()) { test_db.run(main, database.Migrations.steps, scene) }
 
-fn with_server(scene: fn()) { test_db.run(main, database.Migrations.steps, scene) }
+// Runs the server on a database that has only had these steps. It has project 1, supplier 2 and
+// whatever `rows` adds, and the scene is given new people for that project.
+pub fn with_old_database(steps: [db.Step], rows: [Sql], scene: fn(Cell)) {
+  owners: List<Sql> = [
+    "insert into account (name, role) values ('Acme', 'supplier')",
+    "insert into project (name) values ('Old cell')",
+  ]
+  test_db.run(main, steps, inserts: owners + rows, () => {
+    scene(Cell { ..new_cell(), id: 1, path: "/projects/1" })
+  })
+}
 
 // ## Accounts
 
@@ -84,15 +92,6 @@ test "a parts list that's unclear is refused" {
   })
 }
 
-test "when two engineers revise at once, neither overwrites the other unseen" {
-  with_server(() => {
-    cell = new_cell()
-    statuses = tasks.map_index(2, i => cell.revise_from(0, [("A", "cam", i + 1)]).status())
-    expect statuses.sorted() == [201, 409]
-    expect cell.revise_from(2, []).text_at("code") == "stale_revision"
-  })
-}
-
 // ## Purchase lines
 
 test "a line only moves forward, and only in its own project" {
@@ -135,26 +134,6 @@ test "a line that a buyer adds is its own order, for its supplier too" {
     for listed in [cell.get("/lines"), cell.supplier.client.get("/supplier/lines")] {
       expect listed.int_at("items.0.order_id") == 1 and listed.int_at("items.1.order_id") == 2
     }
-  })
-}
-
-// Runs the server on a database that has only had these steps. It has project 1, supplier 2 and
-// whatever `rows` adds, and the scene is given new people for that project.
-fn with_old_database(steps: [db.Step], rows: [Sql], scene: fn(Cell)) {
-  owners: List<Sql> = [
-    "insert into account (name, role) values ('Acme', 'supplier')",
-    "insert into project (name) values ('Old cell')",
-  ]
-  test_db.run(main, steps, inserts: owners + rows, () => {
-    scene(Cell { ..new_cell(), id: 1, path: "/projects/1" })
-  })
-}
-
-test "a line that was saved before there were orders is its own, and can be delivered" {
-  line = LineRow { id: 7, supplier: 2, units: 10 }
-  with_old_database(database.Migrations.steps[..23], [line.insert()], cell => {
-    expect admin().get("/projects/1/lines").int_at("items.0.order_id") == 7
-    expect cell.deliver(7, "shipped", 4).int_at("order_id") == 7
   })
 }
 
@@ -645,23 +624,6 @@ test "two cancellations on one line are each charged to their own revision" {
     expect cell.waste(2) == (0, 0, 20) and cell.waste(3) == (30, 0, 0)
     _ = cell.supplier.answer(first, "refuse")
     expect cell.waste(2) == (0, 200, 0) and cell.waste(3) == (30, 0, 0)
-  })
-}
-
-test "blame that was saved before shares had a place is neither lost nor doubled" {
-  required = each(1, 3, 4)
-  with_server(() => {
-    cell = new_cell()
-    _ = cell.revise([("A", "cam", 4)])
-    _ = cell.order("confirmed", 4)
-    for units in [3, 2] { _ = cell.revise([("A", "cam", units)]) }
-    expect is_saved(["update surplus set place = 0"])
-
-    _ = cell.revise([("B", "cam", required)])
-    for revision in 2..=4 {
-      is_blamed = revision - 1 <= 4 - required
-      expect cell.waste(revision) == if is_blamed { (0, 0, 10) } else { (0, 0, 0) }
-    }
   })
 }
 
@@ -1403,55 +1365,6 @@ test "undoing deliveries, newest first, always works and puts each unit back as 
   })
 }
 
-test "a delivery that was saved before there were undos is too old, wherever its units are" {
-  ordered = LineRow { supplier: 2, units: 10 }
-  shipped = LineRow { ..ordered, first_line: 1, status: :shipped, units: 4 }
-  rows: List<Sql> = [
-    ordered.insert(),
-    """
-      with taken as (update line set quantity = 6), started as ({shipped.insert()})
-      insert into delivery (project_id, order_id, from_line_id, line_id, status, quantity, reference)
-      values (1, 1, 1, 2, 'shipped', 4, 'DN-1')
-      """,
-  ]
-  with_old_database(database.Migrations.steps[..32], rows, cell => {
-    expect conflict_code(cell.undo(1)) == "too_old"
-    expect conflict_code(cell.deliver(1, "shipped", 1, "DN-1")) == "already_recorded"
-
-    _ = cell.deliver(2, "received", 1)
-    expect conflict_code(cell.undo(1)) == "too_old"
-    expect undone(cell.undo(2)) == "1 shipped on line 2"
-    expect cell.delivered() == [4] and cell.progress() == (10, 4, 0)
-  })
-}
-
-test "a shipment whose receipt was undone before there were strays can be undone" {
-  shipped = LineRow { supplier: 2, status: :shipped, units: 4 }
-  put_back = LineRow { ..shipped, first_line: 1 }
-  record: Sql = """
-    insert into delivery (project_id, order_id, from_line_id, line_id, from_status, status, quantity)
-    """
-  rows: List<Sql> = [
-    shipped.insert(),
-    "{record} values (1, 1, 1, 1, 'confirmed', 'shipped', 4)",
-    """
-      with moved as (update line set status = 'received')
-      {record} values (1, 1, 1, 1, 'shipped', 'received', 4)
-      """,
-    """
-      with emptied as (update line set quantity = 0), started as ({put_back.insert()})
-      update delivery set undone_to_line_id = 2 where id = 2
-      """,
-  ]
-  with_old_database(database.Migrations.steps[..43], rows, cell => {
-    expect undone(cell.undo(1)) == "4 confirmed on line 3" and cell.progress() == (4, 0, 0)
-
-    // Refusals weren't saved with a delivery then either.
-    line = cell.line_views()[2].line.value
-    expect not line.refused_cut and not line.refused_increase
-  })
-}
-
 // ## Writes that take no body
 
 const stray_quantity: Str = `{"quantity": 2}`
@@ -1500,423 +1413,6 @@ test "a buyer's or an admin's write that takes no body refuses a field, and chan
       expect cell.supplier.client.get("/supplier/lines").status() == 200
       expect person.call(method, path, "").status() == status
     }
-  })
-}
-
-// ## Races and failures
-
-test "of two deliveries at once, only one gets the last units or the reference" {
-  (units, reference, code) =
-    each((6, none, "too_many_units"), (2, some("DN-1"), "already_recorded"))
-  with_server(() => {
-    cell = cylinder_cell()
-    replies = simulate(only: [], () => {
-      tasks.map_index(2, _ => cell.deliver(1, "shipped", units, reference.map(text => copy text)))
-    }).sorted_by(reply => reply.status())
-
-    expect replies[0].status() == 201 and conflict_code(replies[1]) == code
-    expect cell.delivered() == [units] and cell.progress() == (10, units, 0)
-  })
-}
-
-test "when units ship as their cancellation is accepted, they're shipped or canceled but not both" {
-  with_server(() => {
-    cell = revised_cell("confirmed", 2)
-    _ = cell.approve(1)
-    statuses = simulate(only: [], () => tasks.map_index(2, i => match i {
-      0 => cell.supplier.answer(1, "accept").status()
-      else => cell.deliver(1, "shipped", 3).status()
-    }))
-
-    if statuses == [200, 409] {
-      expect cell.progress() == (2, 0, 0) and cell.waste(2) == (30, 0, 0)
-    } else {
-      expect statuses == [409, 201]
-      expect cell.progress() == (5, 3, 0) and cell.waste(2) == (0, 0, 40)
-    }
-  })
-}
-
-test "whatever fails, a retried delivery is recorded once" {
-  set_time_limit(5m)
-  with_server(() => {
-    var cell = revised_cell("confirmed", 1)
-    cell.buyer = cell.buyer.with_header("idempotency-key", "delivery")
-    simulate(() => _ = cell.deliver(1, "shipped", 2))
-
-    retried = cell.deliver(1, "shipped", 2)
-    expect retried.status() == 201
-      and cell.get("/deliveries").json_at("items") == "[{retried.body}]"
-    expect cell.progress() == (5, 2, 0) and cell.waste(2) == (0, 0, 50)
-  })
-}
-
-test "a retried delivery gets its first reply, though its reference has been used" {
-  with_server(() => {
-    var cell = cylinder_cell()
-    cell.buyer = cell.buyer.with_header("idempotency-key", "delivery")
-    (first, again) = (cell.deliver(1, "shipped", 4, "DN-1"), cell.deliver(1, "shipped", 4, "DN-1"))
-    expect again.status() == 201 and again.body == first.body
-  })
-}
-
-test "only its project's buyer undoes a delivery, and of two at once only one does" {
-  with_server(() => {
-    (cell, other) = (cylinder_cell(), new_cell("Paint cell"))
-    _ = cell.deliver(1, "received", 4)
-    for person in [cell.engineer, cell.supplier.client] {
-      expect person.post("{cell.path}/deliveries/1/undo", "").status() == 403
-    }
-
-    expect other.undo(1).status() == 404
-    replies = simulate(only: [], () => tasks.map_index(2, _ => cell.undo(1)))
-      .sorted_by(reply => reply.status())
-    expect undone(replies[0]) == "4 confirmed on line 1" and replies[1].status() == 404
-    expect cell.lines()[0] == "line 1 of order 1: 10 confirmed, at first 10"
-    expect cell.progress() == (10, 0, 0)
-  })
-}
-
-test "when a shipment is undone as its return is accepted, just one of them happens" {
-  with_server(() => {
-    cell = revised_cell("confirmed", 2)
-    _ = cell.deliver(1, "shipped", 5)
-    goods_return = cell.approve_next()
-    statuses = simulate(only: [], () => tasks.map_index(2, i => match i {
-      0 => cell.supplier.answer(goods_return, "accept").status()
-      else => cell.undo(1).status()
-    }))
-
-    if statuses == [200, 409] {
-      expect cell.progress() == (2, 2, 0) and cell.waste(2) == (60, 0, 0)
-    } else {
-      expect statuses == [409, 200]
-      expect cell.progress() == (5, 0, 0) and cell.waste(2) == (0, 0, 30)
-    }
-  })
-}
-
-test "whatever fails, a retried undo is done once" {
-  set_time_limit(5m)
-  with_server(() => {
-    var cell = revised_cell("confirmed", 1)
-    _ = cell.deliver(1, "shipped", 2)
-    cell.buyer = cell.buyer.with_header("idempotency-key", "undo")
-    simulate(() => _ = cell.undo(1))
-
-    expect undone(cell.undo(1)) == "2 confirmed on line 1"
-    expect cell.progress() == (5, 0, 0) and cell.waste(2) == (0, 0, 40)
-  })
-}
-
-test "a late retry doesn't bring back a delivery that's been undone" {
-  with_server(() => {
-    cell = cylinder_cell()
-    retrying = Cell { ..cell, buyer: cell.buyer.with_header("idempotency-key", "delivery") }
-    first = retrying.deliver(1, "shipped", 4, "DN-1")
-    expect cell.undo(1).status() == 200
-
-    again = retrying.deliver(1, "shipped", 4, "DN-1")
-    expect again.status() == 201 and again.body == first.body
-    expect cell.delivered().is_empty() and cell.progress() == (10, 0, 0)
-  })
-}
-
-test "when everyone acts at once, needed units aren't lost and no fee is paid twice" {
-  with_server(() => {
-    cell = revised_cell("confirmed", 2)
-    _ = cell.approve(1)
-    statuses = simulate(only: [], () => tasks.map_index(4, i => match i {
-      0 | 1 => cell.supplier.answer(1, "accept").status()
-      2 => cell.revise_from(2, [("B", "cam", 5)]).status()
-      else => cell.advance(1, "shipped").status()
-    }))
-
-    expect statuses[2] == 201 and statuses[3] == 200 and cell.open_changes().is_empty()
-    if statuses[..2].sorted() == [200, 409] {
-      expect cell.balance() == (5, 2, 3, 0) and cell.waste(2) == (30, 0, 0)
-    } else {
-      expect statuses[..2] == [409, 409]
-      expect cell.balance() == (5, 5, 0, 0) and cell.waste(2) == (0, 0, 0)
-    }
-  })
-}
-
-test "whatever fails, a retried order is recorded once, and so is a retried acceptance" {
-  set_time_limit(5m)
-  with_server(() => {
-    var cell = revised_cell("confirmed", 2)
-    _ = cell.approve(1)
-    cell.buyer = cell.buyer.with_header("idempotency-key", "order")
-    cell.supplier.client = cell.supplier.client.with_header("idempotency-key", "answer")
-    order = Order { part: "arm", supplier_id: cell.supplier.id, quantity: 4 }
-
-    simulate(() => {
-      _ = (cell.post_order(order), cell.supplier.answer(1, "accept"))
-    })
-
-    expect cell.post_order(order).status() == 201
-      and cell.supplier.answer(1, "accept").status() == 200
-    expect cell.balance("arm") == (0, 4, 0, 4)
-    expect cell.balance() == (2, 2, 0, 0) and cell.waste(2) == (30, 0, 0)
-  })
-}
-
-test "the database refuses a write that goes around the supplier or the ledger" {
-  with_server(() => {
-    cell = revised_cell("confirmed", 7)
-    _ = cell.approve(1)
-    grow: Sql = "update line set quantity = 7"
-    accept: Sql = "update line_change set status = 'accepted', answered_by"
-    expect not is_saved([grow])
-    expect not is_saved([grow, "{accept} = 1"])
-    expect not is_saved([grow, "update line_change set status = 'applied'"])
-    expect not is_saved([
-      grow,
-      """
-        insert into line_change (project_id, line_id, kind, quantity, fee_per_unit, status)
-        values (1, 1, 'increase', 2, 0, 'applied')
-        """,
-    ])
-    expect not is_saved(["update line set status = 'unsent'"])
-    expect not is_saved(["insert into charge values (1, 1, 2, 1)"])
-    expect is_saved([grow, "{accept} = {cell.supplier.id}"])
-  })
-}
-
-test "the database lets a line's status move forward, and never back" {
-  with_server(() => {
-    cell = new_cell()
-    for from in Status.all {
-      for to in Status.all {
-        line = cell.order(from.name, 1)
-        expect is_saved(["update line set status = {to} where id = {line}"])
-          == (Int(to) >= Int(from))
-      }
-    }
-  })
-}
-
-test "the database keeps a line's terms, even before it's sent" {
-  with_server(() => {
-    (cell, _) = (new_cell(), new_cell("Paint cell"))
-    _ = cell.revise([("A", "cam", 5)])
-    _ = cell.order(each("unsent", "confirmed"), 5)
-    rewrites: List<Sql> = [
-      "update line set project_id = 2",
-      "update line set part = 'arm'",
-      "update line set supplier_id = 9",
-      "update line set first_line_id = 1",
-      "update line set first_quantity = 4, quantity = 4",
-      "update line set unit_price = 1",
-      "update line set confirmed_fee = 1",
-      "update line set shipped_fee = 1",
-      "update line set received_fee = 1",
-      "delete from line",
-    ]
-    for rewrite in rewrites { expect not is_saved([rewrite]) }
-    expect is_saved(["update line set refused_cut = true"])
-  })
-}
-
-test "the database keeps what a supplier agreed to, and who was charged for it" {
-  with_server(() => {
-    cell = revised_cell("confirmed", 2)
-    _ = (new_cell("Paint cell"), cell.order("confirmed", 1, "arm"))
-    send: Sql = "update line_change set status = 'sent'"
-    terms: List<Sql> = [
-      "project_id = 2", "line_id = 2", "kind = 'return'", "quantity = 5", "fee_per_unit = 0",
-    ]
-    for term in terms { expect not is_saved(["{send}, {term} where id = 1"]) }
-    expect not is_saved(["delete from line_change where id = 1"])
-    expect is_saved(["{send}, approved_by = 4 where id = 1"])
-
-    expect cell.supplier.answer(1, "accept").status() == 200
-    expect not is_saved(["update charge set revision = 1"])
-    expect not is_saved(["delete from charge", "insert into charge values (1, 1, 1, 3)"])
-  })
-}
-
-// The line that 2 of the 5 cameras on line 1 move to.
-fn moved_line(status: Status) -> LineRow {
-  LineRow { id: 9, supplier: 5, first_line: 1, status, units: 2, amounts: [100, 10, 20, 30] }
-}
-
-// Copies of that line, which each have one thing wrong.
-fn wrong_lines(line: LineRow, other_order: Int) -> List<LineRow> {
-  [
-    LineRow { ..line, units: 3 },
-    LineRow { ..line, project: 2 },
-    LineRow { ..line, part: "arm" },
-    LineRow { ..line, supplier: 9 },
-    LineRow { ..line, first_line: none },
-    LineRow { ..line, first_line: other_order },
-    LineRow { ..line, status: :unsent },
-    LineRow { ..line, amounts: [1, 10, 20, 30] },
-    LineRow { ..line, amounts: [100, 1, 20, 30] },
-    LineRow { ..line, amounts: [100, 10, 1, 30] },
-    LineRow { ..line, amounts: [100, 10, 20, 1] },
-  ]
-}
-
-// The writes that ship the cameras to this line, as delivery 1 of this project and order.
-fn ship_to(line: LineRow, left_behind: Int = 3, project: Int = 1, order: Int = 1) -> List<Sql> {
-  [
-    "update line set quantity = {left_behind} where id = 1",
-    line.insert(),
-    "insert into delivery values (1, {project}, {order}, 1, 9, 'shipped', 2, 'DN-1')",
-  ]
-}
-
-test "the database refuses a delivery that makes or loses a unit, or changes its terms" {
-  with_server(() => {
-    (cell, _) = (revised_cell("confirmed", 5), new_cell("Paint cell"))
-    (line, other_order) = (moved_line(:shipped), cell.order("confirmed", 1))
-    for wrong in wrong_lines(line, other_order) { expect not is_saved(ship_to(wrong)) }
-    for wrong in [
-      ship_to(line, left_behind: 2),
-      ship_to(line, left_behind: 5),
-      ship_to(LineRow { ..line, project: 2 }, project: 2),
-      ship_to(LineRow { ..line, first_line: other_order }, order: other_order),
-    ] {
-      expect not is_saved(wrong)
-    }
-
-    writes = ship_to(line)
-    for part_way in [writes[..1], writes[1..2], writes[..2]] { expect not is_saved(part_way) }
-    expect is_saved(writes)
-  })
-}
-
-test "the database keeps a delivery, and refuses a second with its reference and status" {
-  with_server(() => {
-    _ = revised_cell("confirmed", 5)
-    expect is_saved(ship_to(moved_line(:shipped)))
-    onto_same_line: List<Sql> = [
-      "update line set quantity = 1 where id = 1",
-      "insert into delivery values (2, 1, 1, 1, 9, 'shipped', 2, null)",
-    ]
-    expect not is_saved(onto_same_line, reason: "it already exists")
-
-    ship_rest: Sql = "update line set status = 'shipped'"
-    record: Sql = "insert into delivery values (2, 1, 1, 1, 1, 'shipped', 3"
-    expect not is_saved([ship_rest, "{record}, 'DN-1')"], reason: "it already exists")
-    expect is_saved([ship_rest, "{record}, 'DN-2')"])
-    expect not is_saved(["update delivery set reference = null"])
-    expect not is_saved(["delete from delivery where id = 2"])
-  })
-}
-
-// The writes that undo delivery 1, by moving the cameras from line 2 to this one.
-fn undo_to(line: LineRow, left_behind: Int = 0) -> List<Sql> {
-  [
-    "update line set quantity = {left_behind} where id = 2",
-    line.insert(),
-    "update delivery set undone_to_line_id = 9 where id = 1",
-  ]
-}
-
-test "the database refuses an undo that makes or loses a unit, or changes its terms" {
-  with_server(() => {
-    (cell, _) = (revised_cell("confirmed", 5), new_cell("Paint cell"))
-    _ = cell.deliver(1, "shipped", 2)
-    (line, other_order) = (moved_line(:confirmed), cell.order("confirmed", 1))
-    for wrong in wrong_lines(line, other_order) { expect not is_saved(undo_to(wrong)) }
-    for wrong in [
-      undo_to(line, left_behind: 1),
-      undo_to(LineRow { ..line, units: 1 }, left_behind: 1),
-      undo_to(moved_line(:shipped)),
-    ] {
-      expect not is_saved(wrong)
-    }
-
-    writes = undo_to(line)
-    for part_way in [writes[..1], writes[1..2], writes[..2], writes[1..]] {
-      expect not is_saved(part_way)
-    }
-
-    expect not is_saved(["update line set status = 'received' where id = 2"] + writes)
-    expect is_saved(writes)
-
-    // Line 9 has its units from the undo, so it can't stand for those of another as well.
-    second = cell.deliver(1, "shipped", 2)
-    expect not is_saved([
-      "update line set quantity = 0 where id = {second.int_at("line_id")}",
-      "update delivery set undone_to_line_id = 9 where id = 2",
-    ])
-  })
-}
-
-test "the database lets a delivery be undone once, and changed in no other way" {
-  with_server(() => {
-    (cell, _) = (revised_cell("confirmed", 5), new_cell("Paint cell"))
-    _ = cell.deliver(1, "shipped", 2, "DN-1")
-    take_out: Sql = "update line set quantity = 0 where id = 2"
-    put_back: Sql = "update line set quantity = 5 where id = 1"
-    undo: Sql = "update delivery set undone_to_line_id = 1"
-    expect not is_saved([take_out, undo]) and not is_saved([put_back, undo])
-    expect not is_saved([take_out, put_back])
-
-    terms: List<Sql> = [
-      "id = 7",
-      "project_id = 2",
-      "order_id = 2",
-      "reference = null",
-      "from_refused_cut = true",
-      "from_refused_increase = true",
-    ]
-    for term in terms { expect not is_saved([take_out, put_back, "{undo}, {term}"]) }
-    expect not is_saved([
-      "update line set quantity = 1 where id = 2",
-      "update line set quantity = 4 where id = 1",
-      "{undo}, quantity = 1",
-    ])
-    expect not is_saved([
-      "update line set quantity = 1 where id = 2",
-      "insert into delivery values (2, 1, 1, 2, 2, 'shipped', 1, null, 'confirmed', 2)",
-    ])
-
-    expect is_saved([take_out, put_back, undo])
-    expect not is_saved([undo])
-    expect not is_saved([
-      "update line set quantity = 2 where id = 2",
-      "update line set quantity = 3 where id = 1",
-      "update delivery set undone_to_line_id = null",
-    ])
-  })
-}
-
-// These are the writes that undo delivery 1, of 2 cameras, by taking them from another line.
-fn undo_from(line: Int, taken: Int = 2, project: Int = 1) -> List<Sql> {
-  [
-    "update line set quantity = quantity - {taken} where id = {line}",
-    "insert into stray values ({line}, {project}, 1, {taken})",
-    "update line set quantity = 5 where id = 1",
-    "update delivery set undone_to_line_id = 1, stray_units = 2 where id = 1",
-  ]
-}
-
-test "the database lets an undo take just its units from other shipped lines of its order" {
-  with_server(() => {
-    (cell, _) = (revised_cell("confirmed", 5), new_cell("Paint cell"))
-    _ = (cell.deliver(1, "shipped", 2), cell.deliver(2, "received", 2), cell.undo(2))
-    _ = cell.deliver(cell.order("confirmed", 9), "shipped", 2)
-    expect cell.lines()[2] == "line 3 of order 1: 2 shipped, at first 2"
-    expect cell.lines()[4] == "line 5 of order 4: 2 shipped, at first 2"
-
-    writes = undo_from(3)
-    for wrong in [undo_from(3, taken: 1), undo_from(3, project: 2), undo_from(5)] {
-      expect not is_saved(wrong)
-    }
-
-    for left_out in 0..writes.size {
-      expect not is_saved(writes[..left_out] + writes[left_out + 1..])
-    }
-
-    expect not is_saved(["update line set status = 'received' where id = 3"] + writes)
-    expect is_saved(writes)
-    expect not is_saved(["update stray set project_id = 2"])
-    expect not is_saved(["delete from stray", writes[1]])
   })
 }
 
