@@ -8,6 +8,7 @@ import ./coverage { Coverage }
 import ./drafting { Proposal }
 import ./lines { LineView }
 import ./planning { Line }
+import ./rows { LineRow, is_saved }
 import ./values { Money }
 
 pub const admin_token: Str = "the admin's token for tests"
@@ -74,6 +75,9 @@ pub fn Cell.revise(self, items: [(Str, Str, Int)]) -> Reply {
   expect reply.status() == 201
   reply
 }
+
+// How many units a generated step acts on, or which of a few things it picks.
+pub type Few = Int where 1 <= it <= 4
 
 pub data Order is Json {
   part: Text = "cam",
@@ -193,6 +197,14 @@ pub fn cylinder_cell() -> Cell {
     received_fee: 90,
   })
 
+  cell
+}
+
+// Like `cylinder_cell`, with room for just one more line.
+pub fn nearly_full_cell() -> Cell {
+  cell = cylinder_cell()
+  filler = LineRow { part: "filler", supplier: cell.supplier.id, status: :unsent, units: 0 }
+  expect is_saved(["{filler.insert()} from generate_series(2, 9999)"])
   cell
 }
 
