@@ -18,7 +18,7 @@ pub fn test_keys() -> FakeKeys {
   FakeKeys.with_keys([("DATABASE_URL", "".bytes), ("ADMIN_TOKEN", admin_token.bytes)])
 }
 
-fn with_token(name: Str, token: Str) -> TestClient {
+pub fn with_token(name: Str, token: Str) -> TestClient {
   as_user(name).with_header("authorization", "Bearer {token}")
 }
 
@@ -97,6 +97,22 @@ pub fn Cell.post_order(self, order: Order) -> Reply {
 // Records a line with the project's supplier, on the usual terms, and returns its id.
 pub fn Cell.order(self, status: Str, quantity: Int, part: Str = "cam") -> Int {
   @post_order(Order { part, supplier_id: @supplier.id, status, quantity }).int_at("id")
+}
+
+// Like `order`, on dearer terms.
+pub fn Cell.order_cylinders(self, status: Str, quantity: Int, part: Str = "CYL-40") -> Int {
+  order = Order {
+    part,
+    supplier_id: @supplier.id,
+    status,
+    quantity,
+    unit_price: 300,
+    confirmed_fee: 10,
+    shipped_fee: 60,
+    received_fee: 90,
+  }
+
+  @post_order(order).int_at("id")
 }
 
 pub fn Cell.advance(self, line: Int, status: Str) -> Reply {
@@ -186,17 +202,7 @@ pub fn revised_cell(status: Str, required: Int) -> Cell {
 pub fn cylinder_cell() -> Cell {
   cell = new_cell()
   _ = cell.revise([("A", "CYL-40", 10)])
-  _ = cell.post_order(Order {
-    part: "CYL-40",
-    supplier_id: cell.supplier.id,
-    status: "confirmed",
-    quantity: 10,
-    unit_price: 300,
-    confirmed_fee: 10,
-    shipped_fee: 60,
-    received_fee: 90,
-  })
-
+  _ = cell.order_cylinders("confirmed", 10)
   cell
 }
 

@@ -1,7 +1,7 @@
 // Who can sign in, and who starts and sees a project.
 import keys
 import server/scenarios { anonymous }
-import ../clients { add_account, admin, test_keys }
+import ../clients { add_account, admin, test_keys, with_token }
 import ../main { with_server }
 
 with scenarios
@@ -15,6 +15,16 @@ test "only an admin hands out tokens, and a new token ends the last one" {
     expect lead.client.post(path, "").status() == 403
     expect admin().post(path, "").status() == 201
     expect lead.client.post(path, "").status() == 401
+  })
+}
+
+test "a token for account 1 is an admin's, and ends the last one but never ADMIN_TOKEN" {
+  with_server(() => {
+    first = with_token("first", admin().post("/accounts/1/token", "").text_at("token"))
+    second = with_token("second", first.post("/accounts/1/token", "").text_at("token"))
+    statuses = [admin(), first, second].map(client => client.get("/projects").status())
+    expect statuses == [200, 401, 200]
+    expect admin().post("/accounts/99/token", "").status() == 404
   })
 }
 

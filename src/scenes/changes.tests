@@ -1,7 +1,8 @@
 // What's covered, what's drafted for the rest, and what becomes of a draft.
+import json
 import keys
 import server/scenarios
-import ../clients { add_account, new_cell, revised_cell, test_keys }
+import ../clients { Cell, add_account, cylinder_cell, new_cell, revised_cell, test_keys }
 import ../main { with_server }
 
 with scenarios
@@ -91,6 +92,19 @@ test "surplus is drafted where the fee is lowest, and again when a fee changes" 
   })
 }
 
+test "at one price, the line that's least far along is increased, and then the oldest" {
+  with_server(() => {
+    cell = cylinder_cell()
+    (older, newer) = (cell.order_cylinders("unsent", 2), cell.order_cylinders("unsent", 2))
+    _ = cell.revise([("A", "CYL-40", 17)])
+    expect cell.open_changes() == ["draft increase of 3 on line {older} at 0.00"]
+    _ = cell.advance(older, "confirmed")
+    expect cell.open_changes() == ["draft increase of 3 on line {newer} at 0.00"]
+    _ = cell.advance(newer, "confirmed")
+    expect cell.open_changes() == ["draft increase of 3 on line 1 at 0.00"]
+  })
+}
+
 // ## Approvals and answers
 
 test "surplus stays on order until the supplier accepts" {
@@ -162,5 +176,35 @@ test "a cancellation is withdrawn if a later revision needs the units" {
     expect cell.supplier.client.get("/supplier/changes").text_at("items.0.status") == "withdrawn"
     expect cell.supplier.answer(1, "accept").text_at("code") == "not_open"
     expect cell.balance() == (5, 5, 0, 0)
+  })
+}
+
+// ## Listing changes
+
+// Follows `next` through pages of one change each.
+fn page_by_page(cell: Cell, filter: Str) -> List<Text> {
+  var found = List<Text>(), after = ""
+  loop {
+    page = cell.get("/changes?limit=1&after={after}&{filter}")
+    expect page.int_at("items.size") == 1
+    fields = ["part", "status", "kind", "quantity"].map(field => page.text_at("items.0.{field}"))
+    found.push(fields.join(" "))
+    after = json.parse(page.body).at("next").opt_text() else return found
+  }
+}
+
+test "changes are paged oldest first, whichever statuses are asked for" {
+  with_server(() => {
+    cell = new_cell()
+    _ = cell.revise([("A", "X", 10), ("A", "Y", 10)])
+    for part in ["X", "Y"] { _ = cell.order_cylinders("confirmed", 10, part) }
+    for units in [10, 9, 7] { _ = cell.revise([("A", "X", units), ("A", "Y", 8)]) }
+    _ = cell.approve_next()
+
+    (sent, withdrawn, draft) =
+      ("Y sent cancellation 2", "X withdrawn cancellation 1", "X draft cancellation 3")
+    expect page_by_page(cell, "") == [sent, withdrawn, draft]
+    expect page_by_page(cell, "status=draft&status=sent") == [sent, draft]
+    expect page_by_page(cell, "status=sent&status=withdrawn") == [sent, withdrawn]
   })
 }

@@ -66,6 +66,16 @@ test "a refusal points at the part name, and gives its first hidden character" {
   })
 }
 
+test "a part name is looked at once its project is found, and before `based_on` is" {
+  with_server(() => {
+    cell = cylinder_cell()
+    pasted = [("A", "CYL-40\u{200b}", 10)]
+    expect Cell { ..cell, path: "/projects/9" }.revise_from(0, pasted).status() == 404
+    expect_hidden_character(cell.revise_from(0, pasted), "items[0].part", "U+200B")
+    expect conflict_code(cell.revise_from(0, [("A", "CYL-40", 10)])) == "stale_revision"
+  })
+}
+
 test "a part name that's empty, too long or has a plain space at an end is told so" {
   with_server(() => {
     cell = new_cell()
@@ -252,6 +262,16 @@ test "a reference is refused for its first hidden character, before any conflict
     }
 
     expect cell.delivered().is_empty() == (reply.status() != 201)
+  })
+}
+
+test "a reference is looked at before its line or its project is found" {
+  with_server(() => {
+    cell = cylinder_cell()
+    for (sender, line) in [(cell, 1), (cell, 9), (Cell { ..cell, path: "/projects/9" }, 1)] {
+      reply = sender.deliver(line, "shipped", 1, "DN-1\u{200b}")
+      expect_hidden_character(reply, "reference", "U+200B")
+    }
   })
 }
 

@@ -1,7 +1,7 @@
 // The purchase lines that a buyer records and corrects.
 import keys
 import server/scenarios
-import ../clients { Order, new_cell, revised_cell, test_keys }
+import ../clients { Order, conflict_code, cylinder_cell, new_cell, revised_cell, test_keys }
 import ../main { with_server }
 
 with scenarios
@@ -63,6 +63,33 @@ test "a buyer can discard an unsent line, but not one that the supplier has" {
     expect cell.advance(mistake, "confirmed").text_at("code") == "line_is_empty"
     expect cell.open_changes() == ["draft cancellation of 2 on line 1 at 10.00"]
     expect cell.balance() == (3, 5, 0, 2) and cell.waste(2) == (0, 0, 20)
+  })
+}
+
+test "a confirmed line that's entered twice is overordered, and the copy can't be discarded" {
+  with_server(() => {
+    cell = cylinder_cell()
+    second = cell.order_cylinders("confirmed", 10)
+    expect cell.open_changes() == ["draft cancellation of 10 on line 1 at 10.00"]
+    expect cell.waste(none) == (0, 0, 100) and cell.waste(1) == (0, 0, 0)
+    expect conflict_code(cell.discard(second)) == "already_sent"
+  })
+}
+
+test "a small refusal strands all of its line's later surplus, until a buyer clears it" {
+  with_server(() => {
+    cell = cylinder_cell()
+    _ = cell.revise([("A", "CYL-40", 9)])
+    _ = cell.supplier.answer(cell.approve_next(), "refuse")
+    expect cell.waste(2) == (0, 300, 0)
+
+    _ = (cell.revise([("A", "CYL-40", 10)]), cell.revise([]))
+    expect cell.open_changes().is_empty()
+    expect cell.waste(2) == (0, 0, 0) and cell.waste(4) == (0, 3_000, 0)
+
+    _ = cell.forget_refusals(1)
+    expect cell.open_changes() == ["draft cancellation of 10 on line 1 at 10.00"]
+    expect cell.waste(4) == (0, 0, 100)
   })
 }
 

@@ -1,7 +1,8 @@
 // Saving and comparing parts lists.
+import json
 import keys
 import server/scenarios
-import ../clients { new_cell, test_keys }
+import ../clients { cylinder_cell, new_cell, test_keys }
 import ../main { with_server }
 
 with scenarios
@@ -37,4 +38,26 @@ test "a parts list that's unclear is refused" {
 
     expect cell.get("/revisions").int_at("items.size") == 0
   })
+}
+
+test "a note of up to 2,000 characters is shown whole, and one that's left out is empty" {
+  with_server(() => {
+    cell = cylinder_cell()
+    (path, note) = ("{cell.path}/revisions", "é".repeat(2_000))
+    too_long = cell.engineer.post(path, same_list_with("x".repeat(2_001)))
+    expect too_long.status() == 400 and too_long.text_at("field") == "note"
+
+    reply = cell.engineer.post(path, same_list_with(note))
+    expect reply.status() == 201
+    expect reply.body == `{"number":2,"differences":[],"coverage":[],"changes":[]}`
+    for at, shown in ["", note] {
+      expect cell.get("/revisions").text_at("items.{at}.note") == shown
+      expect cell.get("/revisions/{at + 1}").text_at("note") == shown
+    }
+  })
+}
+
+fn same_list_with(note: Str) -> Text {
+  items = `[{"station":"A","part":"CYL-40","quantity":10}]`
+  `{"based_on":1,"items":` + items + `,"note":` + json.quote(note) + "}"
 }
