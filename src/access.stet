@@ -11,6 +11,7 @@ import server/http { MaybeStaff, SignedIn, Staff }
 import server/row_ids { Id }
 import server/tables
 import server/verbs { NoDatabase }
+import ./steering { unindexed }
 
 // ## Callers
 
@@ -125,21 +126,9 @@ pub Projects is row_ids.Table {
 pub fn projects(_: Employee) -> sql.Rows<Projects> { Projects.rows().read_only() }
 pub fn projects_for_lead(_: Lead) -> sql.Writable<Projects, sql.Everyone> { Projects.rows() }
 
-// ## Plans
-
-// Postgres plans by statistics that may be missing or old, and a connection may keep a plan from
-// when its tables were tiny. So each statement is written to suit one index of each table. For the
-// rest of the transaction, this keeps Postgres from scanning the table or combining indexes
-// instead, even to check a foreign key, and from compiling a statement because it has guessed a
-// high cost.
-pub fn read_by_index(edit tx: Tx) {
-  _ = tx.one<Text>("""
-    select set_config('enable_seqscan', 'off', true) || set_config('enable_bitmapscan', 'off', true)
-      || set_config('jit', 'off', true)
-    """)
-}
-
 // ## A project's rows
+// Postgres may find rows by their project, except those from a function named `…_by_key`. A
+// statement has to find those by a key, which is their own id or their line's (see steering.stet).
 
 // A project that the caller may read.
 pub check Project { pub readonly id: Int }
@@ -149,7 +138,7 @@ pub check Project { pub readonly id: Int }
 pub check Locked { pub readonly project: Project }
 
 pub fn Employee.open(self, edit tx: Tx, id: Int) -> Project {
-  read_by_index(edit tx)
+  steering.read_by_index(edit tx)
   Project { id: error.found(tx.one<Int>("select id from {projects(self)} where id = {id}")) }
 }
 
@@ -159,7 +148,7 @@ pub fn Buyer.lock(self, edit tx: Tx, project: Int) -> Locked { lock(edit tx, pro
 data ProjectKey is Row { id: Int }
 
 fn lock(edit tx: Tx, id: Int) -> Locked {
-  read_by_index(edit tx)
+  steering.read_by_index(edit tx)
   Locked {
     project: Project { id: error.found(tx.find_for_update<ProjectKey>(Projects.rows(), id)).id },
   }
@@ -216,15 +205,12 @@ pub fn Project.lines(self) -> sql.Rows<Lines> {
   Lines.rows().where("project_id = {@id}").read_only()
 }
 
-// The same rows, for a statement that finds each by its id. Postgres expects a project that's newer
-// than its statistics to have few lines, and so would read them all again for each id. The `+ 0`
-// keeps it from finding them by their project.
-pub fn Project.lines_by_id(self) -> sql.Rows<Lines> {
-  Lines.rows().where("project_id + 0 = {@id}").read_only()
+pub fn Project.lines_by_key(self) -> sql.Rows<Lines> {
+  Lines.rows().where("project_id {unindexed} = {@id}").read_only()
 }
 
-pub fn Locked.lines(self) -> sql.Writable<Lines, sql.Everyone> {
-  Lines.rows().where("project_id + 0 = {@project.id}")
+pub fn Locked.lines_by_key(self) -> sql.Writable<Lines, sql.Everyone> {
+  Lines.rows().where("project_id {unindexed} = {@project.id}")
 }
 
 pub type Deliveries {}
@@ -270,13 +256,12 @@ pub fn Project.changes(self) -> sql.Rows<Changes> {
   Changes.rows().where("project_id = {@id}").read_only()
 }
 
-// Like `lines_by_id`, for a statement that finds them by their own ids or their lines'.
-pub fn Project.changes_by_id(self) -> sql.Rows<Changes> {
-  Changes.rows().where("project_id + 0 = {@id}").read_only()
+pub fn Project.changes_by_key(self) -> sql.Rows<Changes> {
+  Changes.rows().where("project_id {unindexed} = {@id}").read_only()
 }
 
-pub fn Locked.changes(self) -> sql.Writable<Changes, sql.Everyone> {
-  Changes.rows().where("project_id + 0 = {@project.id}")
+pub fn Locked.changes_by_key(self) -> sql.Writable<Changes, sql.Everyone> {
+  Changes.rows().where("project_id {unindexed} = {@project.id}")
 }
 
 pub type Surplus {}
@@ -286,14 +271,13 @@ Surplus is tables.Shared {
   fixed = ["project_id"]
 }
 
-// A long history has many of these rows, so the next two are for statements that find them by their
-// lines. The `+ 0` is as in `lines_by_id`.
-pub fn Project.surplus_by_line(self) -> sql.Rows<Surplus> {
-  Surplus.rows().where("project_id + 0 = {@id}").read_only()
+// A long history has too many of these rows to read by their project.
+pub fn Project.surplus_by_key(self) -> sql.Rows<Surplus> {
+  Surplus.rows().where("project_id {unindexed} = {@id}").read_only()
 }
 
-pub fn Locked.surplus(self) -> sql.Writable<Surplus, sql.Everyone> {
-  Surplus.rows().where("project_id + 0 = {@project.id}")
+pub fn Locked.surplus_by_key(self) -> sql.Writable<Surplus, sql.Everyone> {
+  Surplus.rows().where("project_id {unindexed} = {@project.id}")
 }
 
 pub type Charges {}
@@ -317,22 +301,22 @@ pub fn Supplier.lines(self) -> sql.Rows<Lines> {
   Lines.rows().where("supplier_id = {@id} and status <> 'unsent'").read_only()
 }
 
-// Like `Project.lines_by_id`.
-fn Supplier.lines_by_id(self) -> sql.Rows<Lines> {
-  Lines.rows().where("supplier_id + 0 = {@id} and status <> 'unsent'").read_only()
+fn Supplier.lines_by_key(self) -> sql.Rows<Lines> {
+  Lines.rows().where("supplier_id {unindexed} = {@id} and status <> 'unsent'").read_only()
 }
 
 // This includes a change that was withdrawn after it was sent, so that they can see that it was.
+// Its line is tested by a subquery for one value, since Postgres would turn `exists` into a join.
 pub fn Supplier.changes(self) -> sql.Rows<Changes> {
   Changes.rows()
     .where("approved_by is not null and status <> 'applied'")
-    .where("(select id from {@lines_by_id()} where id = line_change.line_id) is not null")
+    .where("(select id from {@lines_by_key()} where id = line_change.line_id) is not null")
     .read_only()
 }
 
 // An answer redrafts the part's other changes, so it needs the whole project. Nothing but the
 // answered change may be shown to the supplier.
 pub fn Supplier.lock_for_change(self, edit tx: Tx, id: Int) -> Locked {
-  read_by_index(edit tx)
+  steering.read_by_index(edit tx)
   lock(edit tx, error.found(tx.one<Int>("select project_id from {@changes()} where id = {id}")))
 }

@@ -13,6 +13,7 @@ import ./drafting { Proposal }
 import ./ledger
 import ./planning { Line }
 import ./replanning
+import ./steering { once_per_row }
 import ./values { NoBody, Paging }
 
 pub fn add_routes(edit router: http.Router<Text>) {
@@ -40,9 +41,12 @@ pub ChangeView is Row
 // A change is never deleted, so a repeated request may always be shown this again.
 pub ChangeView is row_ids.Searchable { skip part }
 
-// Starts from the changes, so a page looks up only its own lines.
-fn views_in(project: Project, changes: sql.Rows<Changes>) -> sql.Rows<ChangeView> {
-  lines = project.lines_by_id()
+// Looks up each change's line, so a page reads only its own lines.
+fn views_starting_from_changes(
+  project: Project,
+  changes: sql.Rows<Changes>,
+) -> sql.Rows<ChangeView> {
+  lines = project.lines_by_key()
   """
     select id, line_id, kind, quantity, fee_per_unit, status,
       (select part from {lines} where id = line_change.line_id) as part,
@@ -51,22 +55,27 @@ fn views_in(project: Project, changes: sql.Rows<Changes>) -> sql.Rows<ChangeView
     """
 }
 
-// Starts from the lines, and looks up each one's changes. The `offset 0` holds Postgres to that.
-pub fn views_on(lines: sql.Rows<Lines>, changes: sql.Rows<Changes>) -> sql.Rows<ChangeView> {
+// Looks up each line's changes, so it reads none that `changes` leaves out by their status.
+pub fn views_starting_from_lines(
+  lines: sql.Rows<Lines>,
+  changes: sql.Rows<Changes>,
+) -> sql.Rows<ChangeView> {
   """
     select change.id, line_id, part, supplier_id, kind, change.quantity, fee_per_unit, change.status
-    from {lines}, lateral (select * from {changes} where line_id = line.id offset 0) change
+    from {lines},
+      lateral (select * from {changes} where line_id = line.id {once_per_row}) change
     """
 }
 
 pub fn find(edit tx: Tx, project: Project, id: Int) -> ChangeView {
-  error.found(tx.find<ChangeView>(views_in(project, project.changes_by_id()), id))
+  rows = views_starting_from_changes(project, project.changes_by_key())
+  error.found(tx.find<ChangeView>(rows, id))
 }
 
 pub fn open_for(edit tx: Tx, project: Project, line_ids: [Int]) -> List<ChangeView> {
-  rows = views_on(
-    project.lines_by_id().where("id = any({line_ids})"),
-    project.changes_by_id().where("status in ('draft', 'sent')"),
+  rows = views_starting_from_lines(
+    project.lines_by_key().where("id = any({line_ids})"),
+    project.changes_by_key().where("status in ('draft', 'sent')"),
   )
   tx.all<ChangeView>("select * from {rows} order by id")
 }
@@ -89,9 +98,9 @@ fn list_changes(
 
   // A long history is nearly all withdrawn changes. Each line's index leads past them to the rest.
   rows = if filter.status.is_empty() or filter.status.has(:withdrawn) {
-    views_in(opened, filter.narrow(opened.changes()))
+    views_starting_from_changes(opened, filter.narrow(opened.changes()))
   } else {
-    views_on(opened.lines(), filter.narrow(opened.changes_by_id()))
+    views_starting_from_lines(opened.lines(), filter.narrow(opened.changes_by_key()))
   }
 
   tx.page<ChangeView>(rows, "id", paging.page())
@@ -109,9 +118,10 @@ fn approve(buyer: Buyer, edit tx: Tx, project: Int, id: Int, _body: NoBody) -> C
 
   line = row.required(tx.find<Line>(locked.project.lines(), change.line_id))
   status: ChangeStatus = if line.status is :unsent { :applied } else { :sent }
-  tx.must_change(
-    "update {locked.changes()} set status = {status}, approved_by = {buyer.id} where id = {id}"
-  )
+  tx.must_change("""
+    update {locked.changes_by_key()} set status = {status}, approved_by = {buyer.id}
+    where id = {id}
+    """)
   if status is :applied { carry_out(edit tx, locked, change) }
   ChangeView { ..change, status }
 }
@@ -125,7 +135,7 @@ pub fn carry_out(edit tx: Tx, locked: Locked, change: ChangeView) {
 
   effect = proposal.effect()
   tx.must_change(
-    "update {locked.lines()} set quantity = quantity + {effect} where id = {change.line_id}"
+    "update {locked.lines_by_key()} set quantity = quantity + {effect} where id = {change.line_id}"
   )
   _ = replanning.replan(edit tx, locked, [change.part])
 }

@@ -67,7 +67,7 @@ data Report is Json { parts: List<Coverage> }
 
 fn show_coverage(employee: Employee, edit tx: Tx, project: Int, filter: Filter) -> Report {
   opened = employee.open(edit tx, project)
-  var parts = positions.load(edit tx, opened).map(of)
+  var parts = positions.load_all(edit tx, opened).map(of)
   if filter.only_uncovered { parts.retain(part => part.uncovered > 0) }
   Report { parts }
 }

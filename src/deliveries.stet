@@ -53,7 +53,7 @@ fn record(buyer: Buyer, edit tx: Tx, project: Int, id: Int, new: NewDelivery) ->
   }
 
   // No line is written for a repeat, or for units that can't be delivered.
-  claim before access.Locked.lines(_) {
+  claim before access.Locked.lines_by_key(_) {
     any lines.find_line returned found {
       is_repeat(order_id: found.order_id, new: new) returned false
         and left_behind(found.line.value, new) returned _
@@ -142,7 +142,7 @@ fn start_line(
   lines.check_room(edit tx, locked.project)
   line = source.line.value
   row.required(tx.execute_one<Int>("""
-    insert into {locked.lines()} (project_id, part, supplier_id, first_line_id, status,
+    insert into {locked.lines_by_key()} (project_id, part, supplier_id, first_line_id, status,
       first_quantity, quantity, unit_price, confirmed_fee, shipped_fee, received_fee, refused_cut,
       refused_increase)
     values ({locked.project.id}, {source.part}, {source.supplier_id}, {source.order_id},
@@ -153,7 +153,9 @@ fn start_line(
 }
 
 fn add_units(edit tx: Tx, locked: Locked, line_id: Int, units: Int) {
-  tx.must_change("update {locked.lines()} set quantity = quantity + {units} where id = {line_id}")
+  tx.must_change(
+    "update {locked.lines_by_key()} set quantity = quantity + {units} where id = {line_id}"
+  )
 }
 
 // Where a delivery took its units from, and to.
@@ -180,7 +182,7 @@ fn undo(buyer: Buyer, edit tx: Tx, project: Int, id: Int, _body: NoBody) -> Undo
   }
 
   // No line is written unless the delivery's own units are all still at its status.
-  claim before access.Locked.lines(_) {
+  claim before access.Locked.lines_by_key(_) {
     any status_before(moved, checked) returned _ {
       any find_holders(_, _, asked) returned found { asked == moved and found == checked }
     }
@@ -196,7 +198,7 @@ fn undo(buyer: Buyer, edit tx: Tx, project: Int, id: Int, _body: NoBody) -> Undo
 
   // A line's status never goes back, so even a whole line's units leave it.
   tx.execute(
-    "update {locked.lines()} set quantity = 0 where id = any({holders.map(line => line.id)})"
+    "update {locked.lines_by_key()} set quantity = 0 where id = any({holders.map(line => line.id)})"
   )
   line_id = if can_rejoin(origin.line.value, status, delivery.quantity) {
     add_units(edit tx, locked, delivery.from_line_id, delivery.quantity)
@@ -245,7 +247,7 @@ fn find_holders(edit tx: Tx, project: Project, delivery: Movement) -> List<Line>
   }
 
   tx.all<Line>(
-    "select * from {project.lines_by_id()} where id = any({ids.keys()}) and quantity > 0"
+    "select * from {project.lines_by_key()} where id = any({ids.keys()}) and quantity > 0"
   )
 }
 

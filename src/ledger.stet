@@ -5,6 +5,7 @@ import server/row
 import ./access { Locked }
 import ./blame { Cause, Holding, Share }
 import ./planning { Step }
+import ./steering { unindexed }
 import ./values { Quantity }
 
 data LineShare is Row { project_id: Int, line_id: Int, place: Int, share: Share }
@@ -41,11 +42,11 @@ fn update_batch(edit tx: Tx, locked: Locked, plans: [List<Step>], revision: Int?
 
   for place, line_ids in lines_by_stale_place {
     tx.execute(
-      "delete from {locked.surplus()} where line_id = any({line_ids}) and place >= {place}"
+      "delete from {locked.surplus_by_key()} where line_id = any({line_ids}) and place >= {place}"
     )
   }
 
-  _ = tx.insert_all(locked.surplus(), added)
+  _ = tx.insert_all(locked.surplus_by_key(), added)
 }
 
 // How many of a line's first places have the rows that they should. `after` has a row at each.
@@ -62,9 +63,10 @@ fn places_kept(before: [LineShare], after: [LineShare]) -> Int {
 // the revision that was to blame. A line's changes stand for its surplus units in order, so this
 // passes over those of any earlier change that's still open.
 pub fn charge(edit tx: Tx, locked: Locked, change_id: Int, line_id: Int, units: Quantity) {
+  // These are found by their line. Going by their ids would read every earlier change.
   earlier_units = row.required(tx.one<Int>("""
-    select coalesce(sum(quantity), 0)::bigint from {locked.changes()}
-    where line_id = {line_id} and status in ('draft', 'sent') and id + 0 < {change_id}
+    select coalesce(sum(quantity), 0)::bigint from {locked.changes_by_key()}
+    where line_id = {line_id} and status in ('draft', 'sent') and id {unindexed} < {change_id}
     """))
   saved = load(edit tx, locked, [line_id]).values().flat_map(rows => rows.map(found => found.share))
   cut = blame.remove(saved, earlier_units, units)
@@ -79,15 +81,15 @@ pub fn charge(edit tx: Tx, locked: Locked, change_id: Int, line_id: Int, units: 
   })
 
   _ = tx.insert_all(locked.charges(), charges)
-  tx.execute("delete from {locked.surplus()} where line_id = {line_id}")
-  _ = tx.insert_all(locked.surplus(), rows_for(locked, line_id, cut.rest))
+  tx.execute("delete from {locked.surplus_by_key()} where line_id = {line_id}")
+  _ = tx.insert_all(locked.surplus_by_key(), rows_for(locked, line_id, cut.rest))
 }
 
 // For a line that's being discarded. Without its units, the first that became surplus once it was
 // ordered wouldn't have, so those are forgiven, whichever of the part's lines they're on.
 pub fn undo_order(edit tx: Tx, locked: Locked, part: Str, line_id: Int, units: Quantity) {
   line_ids = tx.all<Int>("select id from {locked.project.lines()} where part = {part}")
-  since = locked.surplus().where("line_id = any({line_ids}) and latest_line >= {line_id}")
+  since = locked.surplus_by_key().where("line_id = any({line_ids}) and latest_line >= {line_id}")
 
   // Of one cause's units, this line's own go first, so that fewer have to move.
   oldest_first = tx.all<LineShare>("""
@@ -98,7 +100,7 @@ pub fn undo_order(edit tx: Tx, locked: Locked, part: Str, line_id: Int, units: Q
   rows = oldest_first.last_items(left.size)
   tx.execute("delete from {since}")
   _ = tx.insert_all(
-    locked.surplus(),
+    locked.surplus_by_key(),
     List.filled_by(left.size, at => LineShare { ..rows[at], share: left[at] }),
   )
 }
@@ -108,7 +110,7 @@ pub fn undo_order(edit tx: Tx, locked: Locked, part: Str, line_id: Int, units: Q
 fn load(edit tx: Tx, locked: Locked, line_ids: [Int]) -> Map<Int, List<LineShare>> {
   var by_line = Map<Int, List<LineShare>>()
   for found in tx.all<LineShare>("""
-    select * from {locked.surplus()} where line_id = any({line_ids})
+    select * from {locked.surplus_by_key()} where line_id = any({line_ids})
     order by line_id, place, revision nulls first
     """) {
     by_line.get_or_insert(found.line_id, []).push(found)

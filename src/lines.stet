@@ -56,7 +56,7 @@ data NewLine is Json {
 
 fn add_line(buyer: Buyer, edit tx: Tx, project: Int, new: NewLine) -> Created<LineView> {
   claim if succeeds { replanning.follows_each_write(new.part) }
-  claim before access.Locked.lines(_) {
+  claim before access.Locked.lines_by_key(_) {
     any part_names.check(_, _, names, _) returned _ { names.has(new.part) }
   }
 
@@ -67,8 +67,8 @@ fn add_line(buyer: Buyer, edit tx: Tx, project: Int, new: NewLine) -> Created<Li
   check_room(edit tx, locked.project)
 
   added = row.required(tx.execute_one<LineView>("""
-    insert into {locked.lines()} (project_id, part, supplier_id, status, first_quantity, quantity,
-      unit_price, confirmed_fee, shipped_fee, received_fee)
+    insert into {locked.lines_by_key()} (project_id, part, supplier_id, status, first_quantity,
+      quantity, unit_price, confirmed_fee, shipped_fee, received_fee)
     values ({project}, {new.part}, {supplier_id}, {new.status}, {new.quantity}, {new.quantity},
       {new.unit_price}, {new.confirmed_fee}, {new.shipped_fee}, {new.received_fee})
     returning *, id as order_id
@@ -129,7 +129,8 @@ fn advance(buyer: Buyer, edit tx: Tx, project: Int, id: Int, new: NewStatus) -> 
 // A refusal was about the line as it stood, so the supplier may be asked again at its new status.
 pub fn move_forward(edit tx: Tx, locked: Locked, id: Int, status: Status) {
   tx.must_change("""
-    update {locked.lines()} set status = {status}, refused_cut = false, refused_increase = false
+    update {locked.lines_by_key()}
+    set status = {status}, refused_cut = false, refused_increase = false
     where id = {id}
     """)
 }
@@ -150,11 +151,11 @@ fn discard(buyer: Buyer, edit tx: Tx, project: Int, id: Int, _body: NoBody) -> L
   if line.quantity == 0 { return before }
 
   tx.execute("""
-    insert into {locked.changes()}
+    insert into {locked.changes_by_key()}
       (project_id, line_id, kind, quantity, fee_per_unit, status, approved_by)
     values ({project}, {id}, 'decrease', {line.quantity}, 0, 'applied', {buyer.id})
     """)
-  tx.must_change("update {locked.lines()} set quantity = 0 where id = {id}")
+  tx.must_change("update {locked.lines_by_key()} set quantity = 0 where id = {id}")
   ledger.undo_order(edit tx, locked, before.part, id, line.quantity)
   _ = replanning.replan(edit tx, locked, [before.part])
   find_line(edit tx, locked.project, id)
@@ -168,9 +169,10 @@ fn forget_refusals(buyer: Buyer, edit tx: Tx, project: Int, id: Int, _body: NoBo
 
   locked = buyer.lock(edit tx, project)
   before = find_line(edit tx, locked.project, id)
-  tx.must_change(
-    "update {locked.lines()} set refused_cut = false, refused_increase = false where id = {id}"
-  )
+  tx.must_change("""
+    update {locked.lines_by_key()} set refused_cut = false, refused_increase = false
+    where id = {id}
+    """)
   _ = replanning.replan(edit tx, locked, [before.part])
   find_line(edit tx, locked.project, id)
 }

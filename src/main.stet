@@ -25,7 +25,7 @@ import ./projects
 // that it was sent, it also needs the claim that it has called `part_names.check`.
 claim never uses access.Locked.items except [revisions.revise]
 
-claim never uses access.Locked.lines except [
+claim never uses access.Locked.lines_by_key except [
   lines.add_line,
   lines.advance,
   lines.discard,

@@ -3,33 +3,39 @@ import sql { Row }
 import server/db { Tx }
 import ./access { Project }
 import ./planning { Line }
+import ./steering { once_per_row }
 
 pub data Position { part: Text, required: Size = 0, lines: List<Line> = [] }
 
 data Need is Row { part: Text, required: Size }
 data PartLine is Row { part: Text, line: Line }
 
-// Returns the parts that are listed or have a line, in order. If `parts` is none, that's all of
-// them.
-pub fn load(edit tx: Tx, project: Project, parts: [Text]? = none) -> List<Position> {
-  items = project.items().where("revision = (select max(number) from {project.revisions()})")
-  all_needs: sql.Rows<Need> =
-    "select part, sum(quantity)::bigint as required from {items} group by part"
-  var needs = all_needs
-  var lines: sql.Rows<PartLine> = "select * from {project.lines()}"
-  if parts is some(listed) {
-    // Given `part = any(…)`, Postgres may compare each of the project's rows with every name.
-    names = Set.of(listed).keys()
-    needs = """
-      select found.* from unnest({names}::text[]) as wanted (part),
-        lateral (select * from {all_needs} where part = wanted.part offset 0) found
-      """
-    lines = """
-      select found.* from unnest({names}::text[]) as wanted (part),
-        lateral (select * from {project.lines()} where part = wanted.part offset 0) found
-      """
-  }
+// Returns all of the parts that are listed or have a line, in order.
+pub fn load_all(edit tx: Tx, project: Project) -> List<Position> {
+  gather(edit tx, latest_needs(project), "select * from {project.lines()}")
+}
 
+// Returns just these of them. Each name is looked up by itself, since given `part = any(…)`,
+// Postgres may compare each of the project's rows with every name.
+pub fn load(edit tx: Tx, project: Project, parts: [Text]) -> List<Position> {
+  names = Set.of(parts).keys()
+  needs: sql.Rows<Need> = """
+    select found.* from unnest({names}::text[]) as wanted (part),
+      lateral (select * from {latest_needs(project)} where part = wanted.part {once_per_row}) found
+    """
+  lines: sql.Rows<PartLine> = """
+    select found.* from unnest({names}::text[]) as wanted (part),
+      lateral (select * from {project.lines()} where part = wanted.part {once_per_row}) found
+    """
+  gather(edit tx, needs, lines)
+}
+
+fn latest_needs(project: Project) -> sql.Rows<Need> {
+  items = project.items().where("revision = (select max(number) from {project.revisions()})")
+  "select part, sum(quantity)::bigint as required from {items} group by part"
+}
+
+fn gather(edit tx: Tx, needs: sql.Rows<Need>, lines: sql.Rows<PartLine>) -> List<Position> {
   var by_part = Map<Text, Position>()
   for need in tx.all<Need>("select * from {needs}") {
     by_part[need.part] = Position { part: need.part, required: need.required }

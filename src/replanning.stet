@@ -7,13 +7,14 @@ import ./drafting { Open, Proposal }
 import ./ledger
 import ./planning
 import ./positions { Position }
+import ./steering { once_per_row }
 
 data OpenOnLine is Row { line_id: Int, change: Open }
 data Draft is Row { project_id: Int, line_id: Int, proposal: Proposal }
 
 // Whether the part has been redrafted since the last statement that could have written a line.
 pub spec fn follows_each_write(part: Text) -> Bool {
-  after access.Locked.lines(_) returned _ {
+  after access.Locked.lines_by_key(_) returned _ {
     any replan(_, _, parts, cause) returned _ { parts.has(part) and cause is none }
   }
 }
@@ -30,12 +31,14 @@ pub fn replan(edit tx: Tx, locked: Locked, parts: [Text], cause: Int? = none) ->
 fn redraft(edit tx: Tx, locked: Locked, steps: [planning.Step]) {
   line_ids = steps.map(step => step.line.id)
   var open = Map<Int, List<Open>>()
+
+  // A line at a time, its index leads past all of the changes that it's had withdrawn.
   for found in tx.all<OpenOnLine>("""
     select change.*, status = 'sent' as is_sent
     from unnest({line_ids}::bigint[]) as wanted (id),
       lateral (
-        select * from {locked.changes()}
-        where line_id = wanted.id and status in ('draft', 'sent') offset 0
+        select * from {locked.changes_by_key()}
+        where line_id = wanted.id and status in ('draft', 'sent') {once_per_row}
       ) change
     order by change.id
     """) {
@@ -51,6 +54,8 @@ fn redraft(edit tx: Tx, locked: Locked, steps: [planning.Step]) {
     }
   }
 
-  tx.execute("update {locked.changes()} set status = 'withdrawn' where id = any({withdrawn})")
-  _ = tx.insert_all(locked.changes(), drafts)
+  tx.execute(
+    "update {locked.changes_by_key()} set status = 'withdrawn' where id = any({withdrawn})"
+  )
+  _ = tx.insert_all(locked.changes_by_key(), drafts)
 }

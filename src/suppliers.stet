@@ -10,6 +10,7 @@ import ./changes { ChangeStatus, ChangeView }
 import ./lines
 import ./planning { Status }
 import ./replanning
+import ./steering
 import ./values { NoBody, Paging, Price }
 
 pub fn add_routes(edit router: http.Router<Text>) {
@@ -29,7 +30,7 @@ data SentLine is Json, Row {
 }
 
 fn list_lines(supplier: Supplier, edit tx: Tx, paging: Paging) -> Page<SentLine> {
-  access.read_by_index(edit tx)
+  steering.read_by_index(edit tx)
   tx.page<SentLine>(lines.with_orders(supplier.lines()), "id", paging.page())
 }
 
@@ -39,8 +40,8 @@ fn list_changes(
   filter: changes.Filter,
   paging: Paging,
 ) -> Page<ChangeView> {
-  access.read_by_index(edit tx)
-  rows = changes.views_on(supplier.lines(), filter.narrow(supplier.changes()))
+  steering.read_by_index(edit tx)
+  rows = changes.views_starting_from_lines(supplier.lines(), filter.narrow(supplier.changes()))
   tx.page<ChangeView>(rows, "id", paging.page())
 }
 
@@ -65,7 +66,7 @@ fn refuse(supplier: Supplier, edit tx: Tx, id: Int, _body: NoBody) -> ChangeView
     "refused_cut = true"
   }
 
-  tx.must_change("update {locked.lines()} set {refusal} where id = {change.line_id}")
+  tx.must_change("update {locked.lines_by_key()} set {refusal} where id = {change.line_id}")
   _ = replanning.replan(edit tx, locked, [change.part])
   change
 }
@@ -82,8 +83,9 @@ fn record_answer(
     fail error.conflict("the change is already {change.status}", code: "not_open")
   }
 
-  tx.must_change(
-    "update {locked.changes()} set status = {status}, answered_by = {supplier.id} where id = {id}"
-  )
+  tx.must_change("""
+    update {locked.changes_by_key()} set status = {status}, answered_by = {supplier.id}
+    where id = {id}
+    """)
   ChangeView { ..change, status }
 }

@@ -7,6 +7,7 @@ import server/http
 import server/verbs { Verbs }
 import ./access { Employee, Project }
 import ./planning { Line }
+import ./steering { once_per_row }
 import ./values { Money, Price }
 
 pub fn add_routes(edit router: http.Router<Text>) {
@@ -43,8 +44,7 @@ data Paid is Row { revision: Int?, fees: Money }
 data Surplus is Row { revision: Int?, can_back_out: Bool, loss: Money }
 
 // There's a row for each line and each revision that added to its surplus, which may be more than
-// fit in memory, so Postgres adds them up. The `offset 0` makes it go a line at a time, whatever
-// its statistics say.
+// fit in memory, so Postgres adds them up.
 fn total_surplus(edit tx: Tx, project: Project) -> List<Surplus> {
   lines = tx.all<Line>("select * from {project.lines()}")
   ids = lines.map(line => line.id)
@@ -55,7 +55,8 @@ fn total_surplus(edit tx: Tx, project: Project) -> List<Surplus> {
     from unnest({ids}::bigint[], {can_back_out}::boolean[], {losses}::numeric[])
         as terms (id, can_back_out, loss_per_unit),
       lateral (
-        select revision, units from {project.surplus_by_line()} where line_id = terms.id offset 0
+        select revision, units from {project.surplus_by_key()}
+        where line_id = terms.id {once_per_row}
       ) share
     group by revision, can_back_out
     """)
@@ -67,7 +68,9 @@ fn show_waste(employee: Employee, edit tx: Tx, project: Int) -> Report {
   for paid in tx.all<Paid>("""
     select revision, sum(units * fee_per_unit) as fees
     from {opened.charges()},
-      lateral (select * from {opened.changes_by_id()} where id = charge.change_id offset 0) change
+      lateral (
+        select * from {opened.changes_by_key()} where id = charge.change_id {once_per_row}
+      ) change
     group by revision
     """) {
     totals.get_or_insert(paid.revision, Waste {}).add_fee(paid.fees)
