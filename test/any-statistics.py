@@ -9,19 +9,10 @@ import os
 import subprocess
 from functools import partial
 
-from row_counts import LINES, MAX_ROWS_READ, ROWS_READ, Cell, needs_psql, skip, sql, stop_gathering_statistics
-from service import ADMIN, account, call, running_server
-
-too_costly = []
-
-
-def read_everything(cell, send):
-    by_status = ["", "?status=draft", "?status=sent", "?status=accepted", "?status=withdrawn"]
-    changes = [f"changes{query}" for query in by_status]
-    for listing in ["coverage", "waste", "lines", "deliveries", f"revisions/{cell.revisions}", *changes]:
-        send(cell.lead, "GET", f"{cell.path}/{listing}")
-    for listing in ["lines", *changes]:
-        send(cell.supplier, "GET", f"/supplier/{listing}")
+from cell import Cell, ordered_cell
+from database import drop_tables, needs_psql, skip, sql, stop_gathering_statistics
+from row_counts import LINES, counter_for_running_server, expect_none_too_costly
+from service import call, running_server
 
 
 def use_every_route(cell, send):
@@ -39,66 +30,38 @@ def use_every_route(cell, send):
     for_each(cell.lines[:third], lambda line, by: cell.deliver(line, "shipped", 1, "DN-1", by))
 
     # Undoing its receipts leaves each of a shipment's units on a line of its own.
-    bulk = cell.order(cell.parts[0], "confirmed", send, quantity=third + 1)
+    bulk = cell.order(cell.parts[0], "confirmed", third + 1, send)["id"]
     shipment = cell.deliver(bulk, "shipped", third)
     for_each([cell.deliver(shipment["line_id"], "received", 1) for _ in range(third)], cell.undo)
     cell.undo(shipment, send)
 
-    extra, mistake = (cell.order(cell.parts[0], "unsent") for _ in range(2))
+    extra, mistake = (cell.order(cell.parts[0], "unsent")["id"] for _ in range(2))
     send(cell.buyer, "PUT", f"{cell.path}/lines/{extra}/status", {"status": "shipped"})
     send(cell.buyer, "POST", f"{cell.path}/lines/{mistake}/discard")
-    read_everything(cell, send)
+    cell.read_everything(send)
     for quantity in [1, 9]:
         cell.revise(quantity, send)
 
 
-def counter(psql, gathered):
-    """Returns a function like `call`, which counts the rows that its request reads."""
-    # An open connection reports its counts late, unless it's told not to. This has a new token do that.
-    sql("""
-        create function report() returns trigger language plpgsql
-          as 'begin perform pg_stat_force_next_flush(); return null; end';
-        create trigger report after update on account execute function report()""")
-    spare, _ = account("lead")
-
-    def rows_read():
-        call(ADMIN, "POST", f"/accounts/{spare}/token", status=201)
-        print(f"{ROWS_READ};", file=psql.stdin, flush=True)
-        return int(psql.stdout.readline())
-
-    def counted(token, method, path, body=None, status=200, revisions=0):
-        before = rows_read()
-        reply = call(token, method, path, body, status)
-        rows = rows_read() - before
-        report = f"{rows:9} rows  {method} {path}, with statistics gathered {gathered}"
-        print(report, flush=True)
-
-        # A request may go through its project's history a few times, but not once for each line.
-        if rows > MAX_ROWS_READ + 5 * LINES * revisions:
-            too_costly.append(report)
-        return reply
-
-    return counted
-
-
 def grow_database(psql, gathered):
     tables = stop_gathering_statistics()
-    counted = counter(psql, gathered)
+    counted = counter_for_running_server(psql, f", with statistics gathered {gathered}")
 
     def reach(point):
         if point == gathered:
             sql(f"analyze {', '.join(tables)}")
 
     reach("when empty")
-    use_every_route(Cell("first", 3), call)
+    use_every_route(ordered_cell("first", 3), call)
     reach("after a small project")
 
     # Postgres only keeps a statement's plan from its sixth run on.
     for number in range(6):
-        use_every_route(Cell(f"small {number}", 3), call)
-    use_every_route(Cell("large", LINES), counted)
+        use_every_route(ordered_cell(f"small {number}", 3), call)
+    use_every_route(ordered_cell("large", LINES), counted)
 
-    long = Cell("long", LINES, quantity=100, is_ordered=False)
+    long = Cell("long", LINES)
+    long.revise(100)
     long.save_lines(100)
     long.save_history(2)
     reach("before a long history")
@@ -106,7 +69,7 @@ def grow_database(psql, gathered):
         send = partial(counted, revisions=revisions)
         long.save_history(revisions)
         changes = long.revise(100 - revisions, send)
-        read_everything(long, send)
+        long.read_everything(send)
     long.approve(changes[0], send)
     long.answer(changes[0], "accept", send)
 
@@ -121,6 +84,6 @@ with subprocess.Popen(command, stdin=subprocess.PIPE, stdout=subprocess.PIPE, te
     for gathered in ["never", "when empty", "after a small project", "before a long history"]:
         with running_server():
             grow_database(psql, gathered)
-        sql("set client_min_messages = warning; drop schema public cascade; create schema public")
+        drop_tables()
 
-assert not too_costly, "these read too many rows:\n" + "\n".join(too_costly)
+expect_none_too_costly()

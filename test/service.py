@@ -1,7 +1,6 @@
 """Starts the built server and calls it, for the scripts in this folder."""
 import json
 import os
-import statistics
 import subprocess
 import time
 import urllib.error
@@ -28,16 +27,16 @@ def call(token, method, path, body=None, status=200, key=None):
     return json.loads(text, parse_float=Decimal)
 
 
+def timed(token, method, path, body=None, status=200, key=None):
+    start = time.monotonic()
+    reply = call(token, method, path, body, status, key)
+    print(f"{time.monotonic() - start:6.2f} s  {method} {path}", flush=True)
+    return reply
+
+
 def account(role):
     id = call(ADMIN, "POST", "/accounts", {"name": role, "role": role}, 201)["id"]
     return id, call(ADMIN, "POST", f"/accounts/{id}/token", status=201)["token"]
-
-
-def expect_no_stall(seconds):
-    """Checks that each revision took about as long as its neighbors, given their times by number."""
-    for number, taken in seconds.items():
-        usual = statistics.median(seconds[near] for near in seconds if abs(near - number) <= 4)
-        assert taken < 2 * usual + 2, f"revision {number} took {taken:.1f} s, and others {usual:.1f} s"
 
 
 def wait_until_up(server):
