@@ -134,9 +134,9 @@ The proofs don't join those two lists. That redrafting uses the calculations, gi
 - That a delivery or an undo leaves each revision answering for as many surplus units as before (12), which code a refused one gets, and that the supplier's refusals stay on their line.
 - That undoing deliveries, newest first, always works and puts each unit back at its status, with its refusals (15), and which units belong to a shipment.
 - That a delivery saves the status and the refusals that its units had, that an undo puts them back on their line just when it's at that status and has room, and that it then leaves the list and frees its reference.
-- That a request to a new project reads a number of rows in proportion to its lines, even while Postgres's statistics are old. test/new-project.py and test/deliveries.py count them, and need `psql`.
+- That a request to a new project reads a number of rows in proportion to its lines, even while Postgres's statistics are old. test/new-project.py, test/deliveries.py and test/waste.py count them, and need `psql`.
 - That no request stalls on a new database (16). test/any-statistics.py counts the rows that are read as one grows, with statistics that were never gathered or are from long before, and needs Postgres 15. test/no-statistics.py revises 10,000 parts with none.
 - That a project of 10,000 parts still gets its reports and revisions after a history that's too long to hold in memory. test/long-history.py needs `psql` too.
 - Who may see and do what (7). Some tests play a scene twice, to see that a supplier's replies don't give away an unsent line, a draft, or a rival's price or answer. In those, no line or change of theirs comes after a hidden one, since its id would show a gap (see NOTES.md).
 
-Random runs over two projects, two parts and two suppliers are compared with a plain model after every step: each part's coverage, each line's open changes, each revision's waste, and what each supplier sees. After a delivery or an undo, so are the project's deliveries and which changes are still sent. `slow/most-lines.sh tmp/main` tries a project of the largest size, and `slow/long-history.sh tmp/main` sends one through 85 revisions. `slow/no-statistics.sh tmp/main` sends long histories to a database that never gathers statistics. Those two fail if a revision takes much longer than its neighbors.
+Random runs over two projects, two parts and two suppliers are compared with a plain model after every step: each part's coverage, each line's open changes, each revision's waste, and what each supplier sees. After a delivery or an undo, so are the project's deliveries and which changes are still sent. `slow/run.sh tmp/main most-lines` tries a project of the largest size, and `many-revisions` sends one through 85 revisions. `no-statistics` sends long histories to a database that never gathers statistics. Those two fail if a revision takes much longer than its neighbors.

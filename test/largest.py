@@ -1,7 +1,7 @@
 #!/usr/bin/env python3
 """Sends the built server the longest parts list, with the highest quantities and prices.
 
-Four buyers record LINE_COUNT purchase lines at once. slow/most-lines.sh runs it with the most allowed.
+Four buyers record LINE_COUNT purchase lines at once. slow/run.sh runs it with the most allowed.
 """
 import os
 from concurrent.futures import ThreadPoolExecutor

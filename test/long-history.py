@@ -2,7 +2,7 @@
 """Checks that a project of the largest size still works after a long history.
 
 Each part has one line, and each revision needs one fewer of every part. That's saved without the
-server, since sending it takes minutes. slow/long-history.sh does send one.
+server, since sending it takes minutes. slow/many-revisions.py does send one.
 
 The history is more than a request has the memory to hold, and no two lines have the same terms.
 """

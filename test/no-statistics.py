@@ -2,7 +2,7 @@
 """Checks that a large project can be revised again and again, on a database with no statistics.
 
 Each part has one line of 100, and each revision needs one fewer of every part. Only the last is sent
-unless SEND_ALL is set, since that takes minutes. slow/no-statistics.sh does send them all.
+unless SEND_ALL is set, since that takes minutes. slow/run.sh does send them all.
 """
 import os
 
