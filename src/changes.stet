@@ -11,6 +11,7 @@ import server/verbs { Verbs }
 import ./access { Buyer, Changes, Employee, Lines, Locked, Project }
 import ./drafting { Proposal }
 import ./ledger
+import ./lines { add_units }
 import ./planning { Line }
 import ./replanning
 import ./steering { once_per_row }
@@ -133,9 +134,6 @@ pub fn carry_out(edit tx: Tx, locked: Locked, change: ChangeView) {
     ledger.charge(edit tx, locked, change.id, change.line_id, proposal.quantity)
   }
 
-  effect = proposal.effect()
-  tx.must_change(
-    "update {locked.lines_by_key()} set quantity = quantity + {effect} where id = {change.line_id}"
-  )
+  add_units(edit tx, locked, change.line_id, proposal.effect())
   _ = replanning.replan(edit tx, locked, [change.part])
 }

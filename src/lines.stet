@@ -64,24 +64,75 @@ fn add_line(buyer: Buyer, edit tx: Tx, project: Int, new: NewLine) -> Created<Li
   part_names.check(edit tx, locked, [new.part], _ => "part")
   supplier = tx.one<Int>("select id from {buyer.suppliers()} where id = {new.supplier_id}")
   supplier_id = error.check_field("supplier_id", supplier, "isn't a supplier")
-  check_room(edit tx, locked.project)
+  start = LineStart {
+    part: new.part,
+    supplier_id,
+    status: new.status,
+    quantity: new.quantity,
+    unit_price: new.unit_price,
+    confirmed_fee: new.confirmed_fee,
+    shipped_fee: new.shipped_fee,
+    received_fee: new.received_fee,
+  }
 
-  added = row.required(tx.execute_one<LineView>("""
-    insert into {locked.lines_by_key()} (project_id, part, supplier_id, status, first_quantity,
-      quantity, unit_price, confirmed_fee, shipped_fee, received_fee)
-    values ({project}, {new.part}, {supplier_id}, {new.status}, {new.quantity}, {new.quantity},
-      {new.unit_price}, {new.confirmed_fee}, {new.shipped_fee}, {new.received_fee})
-    returning *, id as order_id
-    """))
+  added = start_line(edit tx, locked, start)
   _ = replanning.replan(edit tx, locked, [new.part])
   Created(added)
 }
 
-// Fails unless the project can have another line.
-pub fn check_room(edit tx: Tx, project: Project) {
-  if row.required(tx.one<Int>("select count(*) from {project.lines()}")) >= max_lines_per_project {
+// What a line has when it's first saved.
+pub data LineStart {
+  part: Text,
+  supplier_id: Int,
+  first_line_id: Int? = none,  // None if it begins an order.
+  status: Status,
+  quantity: Quantity,
+  unit_price: Price,
+  confirmed_fee: Price,
+  shipped_fee: Price,
+  received_fee: Price,
+  refused_cut: Bool = false,
+  refused_increase: Bool = false,
+}
+
+// Another line of this one's order, on its terms. Its part name needs no check, since the project
+// has that already.
+pub fn LineView.later_line(self, status: Status, quantity: Quantity) -> LineStart {
+  Line { unit_price, confirmed_fee, shipped_fee, received_fee, .. } = @line.value
+  LineStart {
+    part: @part,
+    supplier_id: @supplier_id,
+    first_line_id: @order_id,
+    status,
+    quantity,
+    unit_price,
+    confirmed_fee,
+    shipped_fee,
+    received_fee,
+  }
+}
+
+// Saves a new line, or fails with 409 if the project is full.
+pub fn start_line(edit tx: Tx, locked: Locked, start: LineStart) -> LineView {
+  count = row.required(tx.one<Int>("select count(*) from {locked.project.lines()}"))
+  if count >= max_lines_per_project {
     fail error.conflict("a project can have {max_lines_per_project} lines", code: "too_many_lines")
   }
+
+  row.required(tx.execute_one<LineView>("""
+    insert into {locked.lines_by_key()} (project_id, part, supplier_id, first_line_id, status,
+      first_quantity, quantity, unit_price, confirmed_fee, shipped_fee, received_fee, refused_cut,
+      refused_increase)
+    values ({locked.project.id}, {start.part}, {start.supplier_id}, {start.first_line_id},
+      {start.status}, {start.quantity}, {start.quantity}, {start.unit_price}, {start.confirmed_fee},
+      {start.shipped_fee}, {start.received_fee}, {start.refused_cut}, {start.refused_increase})
+    returning *, coalesce(first_line_id, id) as order_id
+    """))
+}
+
+// `units` is negative to take some away.
+pub fn add_units(edit tx: Tx, locked: Locked, id: Int, units: Int) {
+  tx.must_change("update {locked.lines_by_key()} set quantity = quantity + {units} where id = {id}")
 }
 
 data Filter is http.Query { part: Name? = none }

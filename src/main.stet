@@ -10,15 +10,16 @@ import server/db { Db, Tx }
 import server/http
 import ./access { Role }
 import ./accounts
-import ./database
-import ./deliveries
-import ./waste
-import ./suppliers
 import ./changes
 import ./coverage
+import ./database
+import ./deliveries
 import ./lines
-import ./revisions
 import ./projects
+import ./revisions
+import ./suppliers
+import ./undos
+import ./waste
 
 // Each of these claims that it redrafts the parts that it changes, and nothing else may write a
 // line or a list. So give a new route that claim before you add it here. If it saves a part name
@@ -31,14 +32,14 @@ claim never uses access.Locked.lines_by_key except [
   lines.discard,
   lines.forget_refusals,
   deliveries.record,
-  deliveries.undo,
+  undos.undo,
   changes.approve,
   suppliers.accept,
   suppliers.refuse,
 ]
 
 // The first claims that a reference has no hidden character, and the second can't change one.
-claim never uses access.Locked.deliveries except [deliveries.record, deliveries.undo]
+claim never uses access.Locked.deliveries except [deliveries.record, undos.undo]
 
 // The library only refuses an unknown field in a body that the handler takes, so each write has to
 // take one, named `new` or `body`. A table can only be written after one of these three calls.
@@ -56,6 +57,7 @@ fn add_routes(edit router: http.Router<Text>) {
   revisions.add_routes(edit router)
   lines.add_routes(edit router)
   deliveries.add_routes(edit router)
+  undos.add_routes(edit router)
   coverage.add_routes(edit router)
   changes.add_routes(edit router)
   suppliers.add_routes(edit router)
