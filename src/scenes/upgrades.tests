@@ -1,10 +1,9 @@
 // Rows that an older build saved still work.
 import keys
 import sql
-import server/db { Schema }
 import server/scenarios
 import ../clients { admin, conflict_code, new_cell, test_keys, undone }
-import ../database
+import ../database { delivery_steps, first_steps, undo_steps }
 import ../main { with_server, with_old_database }
 import ../rows { LineRow, is_saved }
 
@@ -13,7 +12,7 @@ with Keys, keys.KeyChecks = test_keys()
 
 test "a line that was saved before there were orders is its own, and can be delivered" {
   line = LineRow { id: 7, supplier: 2, units: 10 }
-  with_old_database(database.Migrations.steps[..23], [line.insert()], cell => {
+  with_old_database(first_steps, [line.insert()], cell => {
     expect admin().get("/projects/1/lines").int_at("items.0.order_id") == 7
     expect cell.deliver(7, "shipped", 4).int_at("order_id") == 7
   })
@@ -47,7 +46,7 @@ test "a delivery that was saved before there were undos is too old, wherever its
       values (1, 1, 1, 2, 'shipped', 4, 'DN-1')
       """,
   ]
-  with_old_database(database.Migrations.steps[..32], rows, cell => {
+  with_old_database(first_steps + delivery_steps, rows, cell => {
     expect conflict_code(cell.undo(1)) == "too_old"
     expect conflict_code(cell.deliver(1, "shipped", 1, "DN-1")) == "already_recorded"
 
@@ -76,7 +75,7 @@ test "a shipment whose receipt was undone before there were strays can be undone
       update delivery set undone_to_line_id = 2 where id = 2
       """,
   ]
-  with_old_database(database.Migrations.steps[..43], rows, cell => {
+  with_old_database(first_steps + delivery_steps + undo_steps, rows, cell => {
     expect undone(cell.undo(1)) == "4 confirmed on line 3" and cell.progress() == (4, 0, 0)
 
     // Refusals weren't saved with a delivery then either.
