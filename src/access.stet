@@ -229,8 +229,8 @@ pub fn Locked.deliveries(self) -> sql.Writable<Deliveries, sql.Everyone> {
   Deliveries.rows().where("project_id = {@project.id} and undone_to_line_id is null")
 }
 
-// The receipts of units that had been shipped, even those that have been undone.
-pub fn Project.receipts_ever(self) -> sql.Rows<Deliveries> {
+// Unlike the two above, this has those that have been undone.
+pub fn Project.all_receipts_of_shipped_units(self) -> sql.Rows<Deliveries> {
   Deliveries.rows().where("project_id = {@id} and from_status = 'shipped'").read_only()
 }
 

@@ -31,7 +31,6 @@ pub fn of(position: Position) -> Coverage {
   claim result.required == position.required
   claim result.committed == position.lines.sum(line => line.quantity)
   claim result.uncovered == 0 or result.surplus == 0
-  claim result.to_buy <= result.uncovered
   claim result.to_buy
     == result.uncovered - planning.amendable_units(result.uncovered, position.lines)
   claim result.stranded == max(result.surplus - planning.cuttable_units(position.lines), 0)

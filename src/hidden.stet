@@ -5,7 +5,8 @@ import ./values { Name }
 
 // A name as it was sent, which has to be checked for hidden characters before it's saved. One that
 // has any fits this type, since a type's message can't say which character it was, and since a
-// project may have such a part name already.
+// project may have such a part name already. A message can't be a constant, so a test keeps this
+// one the same as Name's.
 pub type SentName = Text
   where Name.of(it) is not none or first_hidden(it) is not none,
     "must be 1 to 100 characters, with no space at either end"

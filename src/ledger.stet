@@ -26,16 +26,19 @@ fn update_batch(edit tx: Tx, locked: Locked, plans: [List<Step>], revision: Int?
   var added = List<LineShare>(), lines_by_stale_place = Map<Int, List<Int>>()
   for steps in plans {
     latest_line = steps.map(step => step.line.id).max() else continue
-    before = steps.map(step => saved.swap_remove(step.line.id) else [])
+    before = steps.map(step => saved.swap_remove(step.line.id) else Saved {})
     holdings = List.filled_by(steps.size, at => {
-      Holding { surplus: steps[at].surplus, shares: before[at].map(found => found.share) }
+      Holding { surplus: steps[at].surplus, shares: before[at].shares }
     })
 
     for at, shares in blame.reassign(holdings, Cause { revision, latest_line }) {
       line_id = steps[at].line.id
       after = rows_for(locked, line_id, shares)
       kept = places_kept(before[at], after)
-      if kept < before[at].size { lines_by_stale_place.get_or_insert(kept, []).push(line_id) }
+      if kept < before[at].shares.size {
+        lines_by_stale_place.get_or_insert(kept, []).push(line_id)
+      }
+
       added.extend(after[kept..])
     }
   }
@@ -50,13 +53,13 @@ fn update_batch(edit tx: Tx, locked: Locked, plans: [List<Step>], revision: Int?
 }
 
 // How many of a line's first places have the rows that they should. `after` has a row at each.
-fn places_kept(before: [LineShare], after: [LineShare]) -> Int {
-  for at, found in before {
-    // Rows that were saved before shares had a place all have the first.
-    if at == after.size or found != after[at] { return min(at, found.place) }
+fn places_kept(before: Saved, after: [LineShare]) -> Int {
+  most = min(before.in_place, after.size)
+  for at in 0..most {
+    if before.shares[at] != after[at].share { return at }
   }
 
-  before.size
+  most
 }
 
 // Takes the units that a change has cut out of its line's surplus, and charges its fee for each to
@@ -68,7 +71,7 @@ pub fn charge(edit tx: Tx, locked: Locked, change_id: Int, line_id: Int, units: 
     select coalesce(sum(quantity), 0)::bigint from {locked.changes_by_key()}
     where line_id = {line_id} and status in ('draft', 'sent') and id {unindexed} < {change_id}
     """))
-  saved = load(edit tx, locked, [line_id]).values().flat_map(rows => rows.map(found => found.share))
+  saved = load(edit tx, locked, [line_id]).values().flat_map(line => line.shares)
   cut = blame.remove(saved, earlier_units, units)
 
   charges = cut.removed.map(share => {
@@ -87,7 +90,7 @@ pub fn charge(edit tx: Tx, locked: Locked, change_id: Int, line_id: Int, units: 
 
 // For a line that's being discarded. Without its units, the first that became surplus once it was
 // ordered wouldn't have, so those are forgiven, whichever of the part's lines they're on.
-pub fn undo_order(edit tx: Tx, locked: Locked, part: Str, line_id: Int, units: Quantity) {
+pub fn forgive_discarded(edit tx: Tx, locked: Locked, part: Str, line_id: Int, units: Quantity) {
   line_ids = tx.all<Int>("select id from {locked.project.lines()} where part = {part}")
   since = locked.surplus_by_key().where("line_id = any({line_ids}) and latest_line >= {line_id}")
 
@@ -105,15 +108,26 @@ pub fn undo_order(edit tx: Tx, locked: Locked, part: Str, line_id: Int, units: Q
   )
 }
 
-// Returns these lines' shares by line, in the order that they came to it. Those that were saved
-// before shares had a place go by their revision.
-fn load(edit tx: Tx, locked: Locked, line_ids: [Int]) -> Map<Int, List<LineShare>> {
-  var by_line = Map<Int, List<LineShare>>()
+// A line's shares, in the order that they came to it. The first `in_place` of them are each the
+// only row at their own place, so they needn't be saved again.
+data Saved { shares: List<Share> = [], in_place: Size = 0 }
+
+// Returns these lines' shares, by line. A discard leaves gaps among the places. Rows from before
+// there were places are all at the first, so they go by their revision, and none is in place.
+fn load(edit tx: Tx, locked: Locked, line_ids: [Int]) -> Map<Int, Saved> {
+  var by_line = Map<Int, Saved>()
   for found in tx.all<LineShare>("""
     select * from {locked.surplus_by_key()} where line_id = any({line_ids})
     order by line_id, place, revision nulls first
     """) {
-    by_line.get_or_insert(found.line_id, []).push(found)
+    edit saved = by_line.get_or_insert(found.line_id, Saved {})
+    if found.place < saved.in_place {
+      saved.in_place = 0
+    } else if found.place == saved.in_place and saved.in_place == saved.shares.size {
+      saved.in_place += 1
+    }
+
+    saved.shares.push(found.share)
   }
 
   by_line

@@ -207,7 +207,7 @@ fn discard(buyer: Buyer, edit tx: Tx, project: Int, id: Int, _body: NoBody) -> L
     values ({project}, {id}, 'decrease', {line.quantity}, 0, 'applied', {buyer.id})
     """)
   tx.must_change("update {locked.lines_by_key()} set quantity = 0 where id = {id}")
-  ledger.undo_order(edit tx, locked, before.part, id, line.quantity)
+  ledger.forgive_discarded(edit tx, locked, before.part, id, line.quantity)
   _ = replanning.replan(edit tx, locked, [before.part])
   find_line(edit tx, locked.project, id)
 }

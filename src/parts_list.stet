@@ -12,8 +12,8 @@ pub Item is Row
 pub data SentItem { station: Name, part: SentName, quantity: Quantity }
 pub SentItem is Json
 
-// Call this once `part_names.check` has passed its part.
-pub fn SentItem.checked(self) -> Item {
+// This checks nothing, so call it once `part_names.check` has passed its part.
+pub fn SentItem.to_item(self) -> Item {
   claim result.station == @station and result.part == @part and result.quantity == @quantity
 
   part = Name.of(@part) else panic("part_names.check only passes a Name")

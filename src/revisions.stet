@@ -52,7 +52,7 @@ fn revise(engineer: Engineer, edit tx: Tx, project: Int, new: NewRevision) -> Cr
   // Each part that differs from the last list is redrafted, with this revision as the cause.
   claim if succeeds {
     any parts_list.compare(_, listed) returned differences {
-      listed == new.items.map(sent => sent.checked())
+      listed == new.items.map(sent => sent.to_item())
         and any replanning.replan(_, _, parts, cause) returned _ {
           parts == differences.map(difference => difference.part)
             and cause == some(new.based_on + 1)
@@ -90,7 +90,7 @@ fn revise(engineer: Engineer, edit tx: Tx, project: Int, new: NewRevision) -> Cr
     insert into {locked.revisions()} (project_id, number, note, author_id)
     values ({project}, {number}, {new.note}, {engineer.id})
     """)
-  listed_items = new.items.map(sent => sent.checked())
+  listed_items = new.items.map(sent => sent.to_item())
   rows = listed_items.map(item => ItemRow { project_id: project, revision: number, item })
   _ = tx.insert_all(locked.items(), rows)
 

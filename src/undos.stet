@@ -81,7 +81,7 @@ fn find_holders(edit tx: Tx, project: Project, delivery: Delivery) -> List<Line>
   if delivery.status is :shipped {
     // Oldest first, so that each line has been found before any receipt from it is looked at.
     for receipt in tx.all<UndoneReceipt>("""
-      select from_line_id, undone_to_line_id from {project.receipts_ever()}
+      select from_line_id, undone_to_line_id from {project.all_receipts_of_shipped_units()}
       where order_id = {delivery.order_id} and id > {delivery.id} and undone_to_line_id is not null
       order by id
       """) {

@@ -76,11 +76,12 @@ test "a part name is looked at once its project is found, and before `based_on` 
   })
 }
 
-test "a part name that's empty, too long or has a plain space at an end is told so" {
+test "a part name that's empty, too long or has a plain space at an end is told so, as a station is" {
   with_server(() => {
     cell = new_cell()
     reason = "must be 1 to 100 characters, with no space at either end"
     for part in ["", "x".repeat(101), " cam", "cam "] {
+      expect cell.revise_from(0, [(part, "A", 1)]).text_at("error") == "items[0].station: {reason}"
       expect cell.revise_from(0, [("A", part, 1)]).text_at("error") == "items[0].part: {reason}"
       expect cell.post_order(Order { part, supplier_id: cell.supplier.id }).text_at("error")
         == "part: {reason}"
