@@ -4,7 +4,8 @@
 Postgres plans by statistics that may be older than the project, and then expects it to have one row
 in each table. So this keeps them old.
 """
-from row_counts import LINES, counted, expect_none_too_costly, new_project
+from old_statistics import new_project
+from row_counts import LINES, counted, expect_none_too_costly
 from service import running_server
 
 cell = new_project()

@@ -5,8 +5,7 @@ each line, but not all of the lines for each.
 """
 import time
 
-from cell import ordered_cell
-from database import drop_tables, needs_psql, sql, stop_gathering_statistics
+from database import sql
 from service import ADMIN, account, call, running_server
 
 LINES = 600
@@ -73,17 +72,3 @@ def counter_for_running_server(psql, note):
         return int(psql.stdout.readline())
 
     return counter(call, rows_read, note)
-
-
-def new_project():
-    """Starts the database again, with a project of LINES lines that its statistics don't know of."""
-    needs_psql()
-    drop_tables()
-    with running_server():
-        tables = stop_gathering_statistics()
-        finished = ordered_cell("finished", LINES // 2)
-        for change in finished.revise(2):
-            finished.approve(change)
-            finished.answer(change, "accept")
-        sql(f"analyze {', '.join(tables)}")
-        return ordered_cell("new", LINES)

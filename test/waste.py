@@ -5,7 +5,8 @@ The statistics have all of the surplus on one line, so any line might seem to ha
 """
 from cell import ordered_cell
 from database import sql
-from row_counts import LINES, counted, expect_none_too_costly, new_project
+from old_statistics import new_project
+from row_counts import LINES, counted, expect_none_too_costly
 from service import running_server
 
 cell = new_project()
