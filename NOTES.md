@@ -22,36 +22,44 @@ None.
 16. Within README.md's limits, no request runs out of time because the database is new, or has no statistics yet.
 
 ## Other rules
-- A body that doesn't fit gets its 400 after a 401 or a 403, and before any row is looked for. One that's only spaces isn't empty.
-- A project's units of a part are one pool. A line belongs to no station, so coverage is by part. Nothing is reused across projects.
-- A revision's moves pair the stations that need fewer of a part with those that need more, in order of name, whether or not those units have been ordered yet.
-- Part and station names are compared exactly, including case. A name with a space at either end is refused, and so is a list in which a station has a part twice.
-- A part name's hidden characters are looked for once the project is found, and before `based_on` is compared. So an unknown project gets 404 first, and a stale revision gets the 400.
-- A saved name with a hidden character stays a different part from the one that it looks like. It's refused like any other once it's left the latest list, unless it has a line, even an empty one.
-- A line is committed at every status, including unsent. It has one status, so delivering some of its units moves those to a new line. Lines are never merged.
-- A line that a delivery made is like any other, and may itself be delivered in part. Where lines tie, it's as old as its delivery, and not as its order.
-- A delivery needs no answer from the supplier, and costs nothing itself. Its part is redrafted at once, with each line at its own status and fee.
-- A line has room for an undo's units if it wouldn't pass 100,000. They rejoin it even if it's empty. A line that an undo starts is the newest where lines tie, and gets its refusals even if a buyer has since cleared them on the line that its units left.
-- An undo needs no answer from the supplier, and costs nothing. Its part is redrafted at once, as after a delivery, and a change that was withdrawn stays withdrawn. The lines that the units were on stay, empty, and still count toward the project's 10,000.
-- A retry of a delivery that's since been undone gets its first reply, and records nothing.
-- A reference's hidden characters are looked for before the project or the line is, so the 400 comes before a 404. Another order may use the same reference.
-- An `order_id` that isn't the id of one of the project's orders has no deliveries, even if it's the id of a later line of one.
-- A line with no units left keeps its status.
-- All amounts are in one currency, with two decimal places.
-- An unsent line is changed without its supplier's answer. A buyer's approval changes it at once, for no fee.
-- A line whose fee is more than its price is kept, and the next lowest fee is taken. Given a fee of 5.00 on a price of 4.00, and a fee of 50.00 on a price of 100.00, the second is canceled.
-- At equal fees, the line that's least far along is cut first, and then the oldest.
-- A shortage is drafted as one increase, on the unsent or confirmed line with the lowest price, at that price. At equal prices it's the line that's least far along, and then the oldest. A line with no units left isn't increased, and nor is one that would pass 100,000. The units stay uncovered until the increase is applied or accepted.
-- Changes are redrafted whenever a part's list or lines change. One that no longer fits is withdrawn, even if it was sent, as when its units are needed again or its line ships. If the surplus only grows, a sent change stays and the rest is a new draft. After a delivery, a sent change stays on its line while it still fits, and never passes to the new line.
-- After a supplier refuses a cut or an increase, that line isn't asked for another of those until its status changes or a buyer clears the refusal. Delivered units start with no refusals, and those that are left behind keep theirs.
-- An accepted return leaves the committed units at once. Shipping it back isn't tracked.
-- A revision's waste is the fees paid to back out of its surplus, plus the price of any of that surplus that's stranded. Fees that no supplier has agreed to yet are shown apart.
-- Surplus that has to be kept is valued on the lowest-priced of the lines that can't be backed out of.
-- When surplus moves to other lines, as after a refusal, a delivery or an undo, its blame goes with it. Both the lines that lose it and those that gain it are taken in the order that they'd be cut.
-- A later revision reuses the surplus that would lose the most, whoever caused it, and that stops counting as waste: first what's stranded, then what has the highest fee, and on one line, what became surplus there last. A fee that's been paid always counts.
-- Discarding a line forgives as many surplus units as it had, starting with the first that became surplus once it was ordered, on any of the part's lines. Those wouldn't have been surplus without it.
-- A line's open cuts stand for its surplus units in the order that those became surplus there. Each is charged for its own units, in whatever order they're answered.
-- Units that a buyer orders beyond the list, or before there is one, are surplus too. Their cost is shown as `overordered`, and not against a revision.
-- `ADMIN_TOKEN` signs in as account 1. A token that's issued for that account works as well, and outlasts a change of the setting.
-- A supplier may see gaps in ids. Those count up across all suppliers, so the gaps show how many other lines and changes were made, though nothing about them.
+
+### Requests
 - Every employee can read every project. Each write is for one role alone, so an admin can't revise, buy or answer.
+- A body that doesn't fit gets 400, after a 401 or a 403 and before any row is looked for. An unknown field's code is `unknown_name`. A write that has no fields takes no body, an empty one or `{}`, and one that's only spaces isn't empty.
+- A retry gets 409 `already_done` if the first reply was over 1 MiB.
+- A supplier may see gaps in ids, which show how many other lines and changes were made, though nothing about them.
+- All amounts are in one currency, with two decimal places.
+
+### Names and lists
+- A name or a reference is 1 to 100 characters, with no space at either end, and a note is at most 2,000. A station can't list a part twice.
+- Names and references are never cleaned, and are compared exactly. So another case, dash, alphabet, number of spaces or encoding of an accent makes another one.
+- A hidden character is one of Unicode's default ignorable code points, a control character, or any space but U+0020. The 400 points at the field, and gives the first one's code. A reference is looked at before any 404 or 409, even if a saved delivery has it. A part name is looked at once its project is found, and before `based_on` is compared.
+- A saved part name with a hidden character is accepted while it's in the project's latest list or on one of its lines, even an empty one.
+- A revision's moves pair the stations that need fewer of a part with those that need more, in order of name, whether or not those units have been ordered yet.
+
+### Lines and changes
+- A project's units of a part are one pool, and a line belongs to no station. It's committed at every status, including unsent. Nothing is reused across projects.
+- `PUT …/status` records no delivery, and can't move a line that has no units left.
+- A change is an `increase`, a `cancellation`, a `return`, or the `decrease` of an unsent line, which has no fee. An accepted return leaves the committed units at once.
+- A line whose fee is more than its price is kept, and the next lowest fee is taken.
+- A shortage is drafted as one increase, on the unsent or confirmed line with the lowest price, unless that line is empty or would pass 100,000. The units stay uncovered until the increase is applied or accepted.
+- At equal fees or prices, the line that's least far along is cut or increased first, and then the oldest. A line that a delivery or an undo started is as old as that, and not as its order.
+- Changes are redrafted whenever a part's list or lines change. One that no longer fits is withdrawn for good, even if it was sent. A sent change that still fits stays on its own line, and the rest is a new draft.
+- After a supplier refuses an increase, that line isn't asked for another until the refusal is cleared or the line moves on, just as with a cut.
+
+### Deliveries and undos
+- An order is a line that a buyer added, with all the lines that came from it, and its `order_id` is that first line's id. No other id lists any deliveries.
+- Delivered units leave for a new line on the same terms, unless they're all that their line has, which then moves forward itself. They start with no refusals, and those that are left behind keep theirs.
+- Neither a delivery nor an undo needs the supplier's answer, or costs anything itself. Lines are never merged, and an empty one still counts toward the project's 10,000.
+- A delivery gets 409 for the first of these that applies: `already_recorded` (rule 13, and never without a reference), `not_confirmed` (the line is unsent), `goes_backward` (it's already that far along), `too_many_units`, and `too_many_lines`.
+- An undo puts the units back at the status that they had. They rejoin the line that they left, even an empty one, if it's still at that status and wouldn't pass 100,000. That line's refusals stay as they are. Otherwise they start a new line, with the refusals that theirs had just before the delivery, if those were saved.
+- An undo gets 409 for the first of these that applies: `too_old` (a version that had no undo saved the delivery), `units_moved_on` (its own units are no longer all at its status), and `too_many_lines`. A second undo gets 404.
+- Units that undoing a receipt puts on a new line still belong to the shipment that brought them, though its `line_id` stays as it was recorded. Another shipment's units never stand in.
+
+### Waste
+- A fee that's been paid always counts. Surplus that has to be kept counts at its price, on the lowest-priced of the lines that can't be backed out of.
+- Units that a buyer orders beyond the list, or before there is one, are surplus too, and their cost is `overordered`.
+- When surplus moves to other lines, its blame goes with it. Both the lines that lose it and those that gain it are taken in the order that they'd be cut.
+- A later revision reuses the surplus that would lose the most, whoever caused it, and that stops counting as waste: first what's stranded, then what has the highest fee, and on one line, what became surplus there last.
+- Discarding a line forgives as many surplus units as it had, starting with the first that became surplus once it was ordered, on any of the part's lines.
+- A line's open cuts stand for its surplus units in the order that those became surplus there. Each is charged for its own units, in whatever order they're answered.
