@@ -15,7 +15,7 @@ The service needs Postgres 14 or later, and creates its own tables. `ADMIN_TOKEN
 The last command prints `ok` once the service is ready, and server.log says why if it isn't. The service uses the database in `DATABASE_URL`, or starts one for development if that isn't set. To listen somewhere else, set `HOST` and `PORT`.
 
 ## Revising a list after ordering
-This example needs a new database, and goes on in the same shell. First add an account in each role:
+This example goes on in the same shell, and needs a new database. To repeat it, start the service with `DATA` set to a new folder. First add an account in each role:
 
     api() { curl -s -w '\n' -H "Authorization: Bearer $1" -H 'Content-Type: application/json' \
       -X "$2" "127.0.0.1:8080$3" -d "$4"; }
