@@ -43,18 +43,21 @@ def call_new_server(*request):
         return call(*request)
 
 
-def rows_read_once_closed():
-    # A connection reports its counts as it closes.
+def rows_read_so_far(ask=sql, staying_open=0):
+    """Waits for the other connections to close, since one may not report its counts until then.
+
+    psql exits before its connection has closed, so a setup's rows could count against a request.
+    """
     others = "datname = current_database() and usename = user and pid <> pg_backend_pid()"
     deadline = time.monotonic() + 60
-    while sql(f"select count(*) from pg_stat_activity where {others}") != "0":
+    while int(ask(f"select count(*) from pg_stat_activity where {others}")) > staying_open:
         assert time.monotonic() < deadline, "a connection stayed open"
         time.sleep(0.05)
-    return int(sql(ROWS_READ))
+    return int(ask(ROWS_READ))
 
 
 # Starts a server for the one request, so each statement is planned afresh. No other may be running.
-counted = counter(call_new_server, rows_read_once_closed)
+counted = counter(call_new_server, rows_read_so_far)
 
 
 def counter_for_running_server(psql, note):
@@ -66,9 +69,12 @@ def counter_for_running_server(psql, note):
         create trigger report after update on account execute function report()""")
     spare, _ = account("lead")
 
+    def ask(query):
+        print(f"{query};", file=psql.stdin, flush=True)
+        return psql.stdout.readline()
+
     def rows_read():
         call(ADMIN, "POST", f"/accounts/{spare}/token", status=201)
-        print(f"{ROWS_READ};", file=psql.stdin, flush=True)
-        return int(psql.stdout.readline())
+        return rows_read_so_far(ask, staying_open=1)
 
     return counter(call, rows_read, note)
