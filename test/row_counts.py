@@ -3,15 +3,18 @@
 They count rows because times vary. A request to a project of LINES lines may read a few dozen for
 each line, but not all of the lines for each.
 """
+import json
 import time
+from collections import Counter
 
 from database import sql
 from service import ADMIN, account, call, running_server
 
 LINES = 600
 ROWS_READ = """
-    select (select sum(seq_tup_read) from pg_stat_user_tables)
-      + (select sum(idx_tup_read) from pg_stat_user_indexes)"""
+    select jsonb_object_agg(relname, seq_tup_read) from (
+      select relname, seq_tup_read from pg_stat_user_tables
+      union all select indexrelname, idx_tup_read from pg_stat_user_indexes) counts"""
 
 too_costly = []
 
@@ -22,13 +25,14 @@ def counter(send, rows_read, note=""):
     def counted(token, method, path, body=None, status=200, revisions=0):
         before = rows_read()
         reply = send(token, method, path, body, status)
-        rows = rows_read() - before
+        by_source = rows_read() - before
+        rows = sum(by_source.values())
         report = f"{rows:9} rows  {method} {path}{note}"
         print(report, flush=True)
 
         # A request may also go through a history of that many revisions a few times.
         if rows > 50 * LINES + 5 * LINES * revisions:
-            too_costly.append(report)
+            too_costly.append(f"{report}: {by_source.most_common()}")
         return reply
 
     return counted
@@ -44,8 +48,9 @@ def call_new_server(*request):
 
 
 def rows_read_so_far(ask=sql, staying_open=0):
-    """Waits for the other connections to close, since one may not report its counts until then.
+    """Returns the rows that have been read, for each table that was scanned and each index.
 
+    It waits for the other connections to close, since one may not report its counts until then.
     psql exits before its connection has closed, so a setup's rows could count against a request.
     """
     others = "datname = current_database() and usename = user and pid <> pg_backend_pid()"
@@ -53,7 +58,7 @@ def rows_read_so_far(ask=sql, staying_open=0):
     while int(ask(f"select count(*) from pg_stat_activity where {others}")) > staying_open:
         assert time.monotonic() < deadline, "a connection stayed open"
         time.sleep(0.05)
-    return int(ask(ROWS_READ))
+    return Counter(json.loads(ask(ROWS_READ)))
 
 
 # Starts a server for the one request, so each statement is planned afresh. No other may be running.
