@@ -121,4 +121,4 @@ The service also checks on every call that a drafted cut takes only units that a
 
 Random runs also compare the service with a plain model after every step.
 
-To check all of this, run `stet prove --thorough` and `stet test --thorough --scripts`. Most of the scripts need `psql`, and one needs Postgres 15. `slow/run.sh tmp/main` tries the largest project and long histories, which takes much longer.
+To check all of this, run `stet prove --thorough` and `stet test --thorough --scripts`. Most of the scripts need `psql`, and four need Postgres 15. `slow/run.sh tmp/main` tries the largest project and long histories, which takes much longer.

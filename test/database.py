@@ -21,11 +21,6 @@ def needs_psql():
         skip("it needs psql")
 
 
-def drop_tables():
-    """The server makes them again when it next starts."""
-    sql("set client_min_messages = warning; drop schema public cascade; create schema public")
-
-
 def stop_gathering_statistics():
     """Returns the names of the tables."""
     tables = sql("select relname from pg_stat_user_tables").split()

@@ -1,18 +1,25 @@
-#!/usr/bin/env python3
 """Checks that each route's work is in proportion to its project, whatever Postgres knows of it.
 
 Postgres plans a statement by its statistics and by how large the tables are, and a connection may
-keep that plan as they grow. So this takes one connection from an empty database to a long history,
-once for each point at which the statistics might have last been gathered.
+keep that plan as they grow. So this takes one connection from an empty database to a long history.
+Each of the scripts named statistics-….py runs it, for one point at which those were last gathered.
 """
 import os
 import subprocess
+from enum import Enum
 from functools import partial
 
 from cell import Cell, ordered_cell
-from database import drop_tables, needs_psql, skip, sql, stop_gathering_statistics
+from database import needs_psql, skip, sql, stop_gathering_statistics
 from row_counts import LINES, counter_for_running_server, expect_none_too_costly
 from service import call, running_server
+
+
+class Gathered(Enum):
+    NEVER = "never"
+    WHEN_EMPTY = "when empty"
+    AFTER_SMALL_PROJECT = "after a small project"
+    BEFORE_LONG_HISTORY = "before a long history"
 
 
 def use_every_route(cell, send):
@@ -45,15 +52,15 @@ def use_every_route(cell, send):
 
 def grow_database(psql, gathered):
     tables = stop_gathering_statistics()
-    counted = counter_for_running_server(psql, f", with statistics gathered {gathered}")
+    counted = counter_for_running_server(psql, f", with statistics gathered {gathered.value}")
 
     def reach(point):
         if point == gathered:
             sql(f"analyze {', '.join(tables)}")
 
-    reach("when empty")
+    reach(Gathered.WHEN_EMPTY)
     use_every_route(ordered_cell("first", 3), call)
-    reach("after a small project")
+    reach(Gathered.AFTER_SMALL_PROJECT)
 
     # Postgres only keeps a statement's plan from its sixth run on.
     for number in range(6):
@@ -64,7 +71,7 @@ def grow_database(psql, gathered):
     long.revise(100)
     long.save_lines(100)
     long.save_history(2)
-    reach("before a long history")
+    reach(Gathered.BEFORE_LONG_HISTORY)
     for revisions in [15, 60]:
         send = partial(counted, revisions=revisions)
         long.save_history(revisions)
@@ -74,16 +81,15 @@ def grow_database(psql, gathered):
     long.answer(changes[0], "accept", send)
 
 
-needs_psql()
-if int(sql("show server_version_num")) < 150_000:
-    skip("it needs Postgres 15")
+def check_every_route(gathered):
+    needs_psql()
+    if int(sql("show server_version_num")) < 150_000:
+        skip("it needs Postgres 15")
 
-os.environ["SQL_POOL"] = "1"
-command = ["psql", os.environ["DATABASE_URL"], "-XAt", "-vON_ERROR_STOP=1"]
-with subprocess.Popen(command, stdin=subprocess.PIPE, stdout=subprocess.PIPE, text=True) as psql:
-    for gathered in ["never", "when empty", "after a small project", "before a long history"]:
+    os.environ["SQL_POOL"] = "1"
+    command = ["psql", os.environ["DATABASE_URL"], "-XAt", "-vON_ERROR_STOP=1"]
+    with subprocess.Popen(command, stdin=subprocess.PIPE, stdout=subprocess.PIPE, text=True) as psql:
         with running_server():
             grow_database(psql, gathered)
-        drop_tables()
 
-expect_none_too_costly()
+    expect_none_too_costly()
